@@ -1,0 +1,48 @@
+"""The Python side of urllib_split.stet."""
+import re
+from urllib.parse import unquote_to_bytes, urlsplit
+
+from stet import Split
+
+# urlsplit silently drops tabs and line breaks, which would turn one address into another.
+SPACE_OR_CONTROL = re.compile(rb"[\x00-\x20\x7f]")
+
+# unquote_to_bytes leaves a broken escape as it is, so that "%zz" would equal "%25zz".
+BROKEN_ESCAPE = re.compile(rb"%(?![0-9A-Fa-f]{2})")
+
+
+def raw_path(address: bytes) -> bytes | None:
+    """Returns the address's path, still encoded, or None if it isn't an HTTP request's address."""
+    if SPACE_OR_CONTROL.search(address):
+        return None
+
+    # urlsplit refuses bytes that aren't ASCII, so they cross it as surrogates.
+    text = address.decode("ascii", "surrogateescape")
+
+    # With no host in front, urlsplit would take the "a" in "//a/b" for one.
+    if text.startswith("/"):
+        text = "http://host" + text
+
+    try:
+        parts = urlsplit(text)
+    except ValueError:
+        return None
+
+    if parts.scheme not in ("http", "https") or not parts.netloc:
+        return None
+    return (parts.path or "/").encode("ascii", "surrogateescape")
+
+
+def split(address: bytes) -> Split:
+    path = raw_path(address)
+    if path is None:
+        return Split.not_an_address
+    if BROKEN_ESCAPE.search(path):
+        return Split.broken_escape
+
+    # Splitting comes before decoding, so that "%2F" stays inside its segment.
+    return Split.segments([unquote_to_bytes(segment) for segment in path.split(b"/")[1:]])
+
+
+def split_all(addresses: list[bytes]) -> list[Split]:
+    return [split(address) for address in addresses]
