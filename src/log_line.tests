@@ -1,0 +1,36 @@
+fn logged(request: Str) -> Text {
+  `192.0.2.1 - - [06/Jan/2027:10:00:00 +0000] "` + request + `" 200 5 "http://a.example/b" "GET /c"`
+}
+
+test "an address is found alone, in a request or in an access log's line" {
+  line = each(
+    " /a?b ",
+    "GET /a?b",
+    "POST /a?b HTTP/1.1",
+    logged("GET /a?b HTTP/2.0"),
+    logged("VERSION-CONTROL /a?b"),
+    `2027-01-06T10:00:00Z balancer 200 "GET /a?b HTTP/1.1" "curl"`,
+    `192.0.2.1 - "" [06/Jan/2027:10:00:00 +0000] "GET /a?b HTTP/1.1" 401 0`,
+  )
+  expect address_in(line) == "/a?b".bytes
+}
+
+test "a server's escapes are undone, but only inside quotes" {
+  expect address_in(logged(`GET /a\"b\\c\x22\xC3\xa9\xZZ\q HTTP/1.1`)) == `/a"b\c"é\xZZ\q`.bytes
+  expect address_in(`GET /a"b\x22 HTTP/1.1`) == `/a"b\x22`.bytes
+}
+
+test "the referrer and the user agent never stand in for a bad request" {
+  request = each("-", "", "/a", `\x16\x03\x01`, "get /a", "GET /a b HTTP/1.1", "GET /a FTP")
+  expect address_in(logged(request)) is none
+}
+
+test "other lines have no address" {
+  expect address_in(each("server started", `a b "GET /cut/sho`, `a b "GET /a\`)) is none
+}
+
+test "any bytes that a server escapes are read back" (bytes: List<u8>) {
+  address = concat(["/", bytes.filter(byte => not byte.is_space())])
+  escaped = address.map(byte => `\x` + Int(byte).hex(2)).join("")
+  expect address_in(logged("GET {escaped} HTTP/1.1")) == address
+}
