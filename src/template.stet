@@ -1,0 +1,23 @@
+// Route templates, such as /users/{number}/posts.
+import ./address { RequestPath, Segment }
+
+pub type Part = word(Segment)
+pub data Template { parts: List<Part> }
+
+pub fn Template.of_words(path: RequestPath) -> Template {
+  Template { parts: path.map(segment => Part.word(segment)) }
+}
+
+// RFC 3986 allows these in a segment. Encoding all the rest keeps a slash inside its segment, stops
+// a logged "{id}" from passing for an identifier, and keeps control characters off the terminal.
+const unescaped = ascii_set_where(byte => {
+  byte.is_letter() or byte.is_digit() or "-._~!$&'()*+,;=:@".has(byte)
+})
+
+fn Part.text(self) -> Text {
+  match self {
+    :word(word) => word.percent_encode(unescaped)
+  }
+}
+
+pub fn Template.text(self) -> Text { @parts.map(part => "/{part.text()}").join("") }

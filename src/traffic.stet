@@ -1,0 +1,59 @@
+// Counts the requests in logs, by path, or else by the reason that a line was rejected.
+import ./address { RequestPath }
+import ./log_line
+
+pub table Reason | description: Str {
+  no_request     | "no request in the line"
+  not_an_address | "not an HTTP address"
+  broken_escape  | "broken percent escape"
+}
+
+// The lines that were rejected for one reason, and where to find the first of them.
+pub data Rejected { lines: Int, first_log: Text, first_line_number: Int }
+
+pub type Traffic {
+  pub readonly requests: Int = 0,
+  pub readonly by_path: Map<RequestPath, Int> = Map(),
+  pub readonly rejected: Map<Reason, Rejected> = Map(),
+}
+  claim @requests == @by_path.values().sum() + @rejected.values().sum(each => each.lines)
+
+pub fn Traffic.new() -> Traffic { Traffic {} }
+
+fn Traffic.accept(edit self, take path: RequestPath) {
+  @by_path.increment(path)
+  @requests += 1
+}
+
+fn Traffic.reject(edit self, reason: Reason, log: Str, line_number: Int) {
+  first = Rejected { lines: 0, first_log: log, first_line_number: line_number }
+  @rejected.get_or_insert(reason, first).lines += 1
+  @requests += 1
+}
+
+// Counts a run of consecutive lines from the log with this name.
+pub fn Traffic.add_lines(edit self, log: Str, first_line_number: Int, lines: [List<u8>]) {
+  // Every line that isn't blank is one request.
+  claim if succeeds {
+    @requests == old @requests + lines.count(line => not line.trim().is_empty())
+  }
+
+  var addresses = List<List<u8>>(), line_numbers = List<Int>()
+  for at, line in lines {
+    if line.trim().is_empty() { continue }
+    if log_line.address_in(line) is some(found) {
+      addresses.push(found)
+      line_numbers.push(first_line_number + at)
+    } else {
+      @reject(:no_request, log, first_line_number + at)
+    }
+  }
+
+  for at, split in take address.split_all(addresses) {
+    match take split {
+      :segments(path) => @accept(path)
+      :not_an_address => @reject(:not_an_address, log, line_numbers[at])
+      :broken_escape => @reject(:broken_escape, log, line_numbers[at])
+    }
+  }
+}
