@@ -2,3 +2,8 @@ import ./address { RequestPath }
 
 // Splits a path that has no escapes.
 pub fn path(text: Str) -> RequestPath { text[1..].split('/').map(segment => copy segment.bytes) }
+
+// Returns different plain words, up to 676 of them.
+pub fn names(count: Size) -> List<Text> {
+  List.filled_by(count, n => "name-{Char(u8(n / 26) + 'a')}{Char(u8(n % 26) + 'a')}")
+}

@@ -1,6 +1,9 @@
 // Route templates, such as /users/{number}/posts.
 import ./address { RequestPath, Segment }
 
+// Stands for any segment that isn't empty. Its label is only for the reader.
+pub data Identifier { label: Text }
+
 pub type Part = word(Segment)
 pub data Template { parts: List<Part> }
 

@@ -1,0 +1,58 @@
+// Recognizes the shapes that identifiers tend to have.
+
+// One value of a conclusive shape is enough, since nobody names a route like that. The other shapes
+// are also those of fixed words, such as the 2 in /api/2, or sha256.
+pub table Shape | is_conclusive: Bool {
+  number        | false
+  date          | false
+  uuid          | true
+  hash          | true
+  token         | true
+  email         | false
+  code          | false
+}
+
+const min_random_size = 16    // for a hash or a token
+const min_token_switches = 5  // between a letter and a digit
+const min_code_digits = 3
+
+// Returns none for a plain word.
+pub fn of(value: [u8]) -> Shape? {
+  if value.is_empty() { return none }
+  if value.all(byte => byte.is_digit()) { return :number }
+  if has_groups(value, [4, 2, 2], radix: 10) { return :date }
+  if has_groups(value, [8, 4, 4, 4, 12], radix: 16) { return :uuid }
+  if value.cut('@') is (user, some(host)) and not user.is_empty() and host.has('.') {
+    return :email
+  }
+
+  if value.size >= min_random_size {
+    if is_digits(value, radix: 16) { return :hash }
+    if letter_digit_switches(value) >= min_token_switches { return :token }
+  }
+
+  if value.count(byte => byte.is_digit()) >= min_code_digits { :code } else { none }
+}
+
+type Radix = Int where 10 <= it <= 16
+
+fn is_digits(value: [u8], radix: Radix) -> Bool {
+  value.all(byte => byte.to_digit(radix) is not none)
+}
+
+// Whether the value is groups of digits of these sizes, with hyphens between them.
+fn has_groups(value: [u8], sizes: [Int], radix: Radix) -> Bool {
+  if value.size != sizes.sum() + sizes.size - 1 { return false }
+  groups = value.split('-').list()
+  groups.map(group => Int(group.size)) == sizes and groups.all(group => is_digits(group, radix))
+}
+
+fn letter_digit_switches(value: [u8]) -> Int {
+  var switches = 0
+  for at in 1..value.size {
+    (a, b) = (value[at - 1], value[at])
+    if (a.is_letter() and b.is_digit()) or (a.is_digit() and b.is_letter()) { switches += 1 }
+  }
+
+  switches
+}
