@@ -12,8 +12,8 @@ test "requests are counted across logs, and each kind of rejected line is locate
 
       Route templates
         2  /a
-        1  /b
         1  /a%2Fb
+        1  /b
 
       Rejected lines
         1  no request in the line, first at old.log:5
@@ -56,5 +56,13 @@ test "a reader that goes away ends the tool with 141" with scenarios {
     process = start_command("log")
     process.close_output()
     expect process.wait_for_exit(1m) == 141
+  })
+}
+
+test "requests for different identifiers add up under one template" with scenarios {
+  with_tool(() => {
+    output =
+      run_command("", input: "/files/1\n/files/2\n/files/1\n/files/2027%2F01\n/files/new").stdout
+    expect output.ends_with("Route templates\n  4  /files/\{id}\n  1  /files/new\n")
   })
 }

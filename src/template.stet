@@ -1,15 +1,11 @@
 // Route templates, such as /users/{number}/posts.
-import ./address { RequestPath, Segment }
+import ./address { Segment }
 
 // Stands for any segment that isn't empty. Its label is only for the reader.
 pub data Identifier { label: Text }
 
-pub type Part = word(Segment)
+pub type Part = word(Segment) | identifier(Identifier)
 pub data Template { parts: List<Part> }
-
-pub fn Template.of_words(path: RequestPath) -> Template {
-  Template { parts: path.map(segment => Part.word(segment)) }
-}
 
 // RFC 3986 allows these in a segment. Encoding all the rest keeps a slash inside its segment, stops
 // a logged "{id}" from passing for an identifier, and keeps control characters off the terminal.
@@ -20,6 +16,7 @@ const unescaped = ascii_set_where(byte => {
 fn Part.text(self) -> Text {
   match self {
     :word(word) => word.percent_encode(unescaped)
+    :identifier(identifier) => "\{{identifier.label}}"
   }
 }
 

@@ -1,0 +1,72 @@
+// The tree of logged paths. The identifiers at a node share one branch, so whatever follows them is
+// judged together, as /users/1/posts/5 and /users/2/posts/6 should be.
+import ./address { RequestPath, Segment }
+import ./identifiers { Place }
+import ./template { Identifier, Part, Template }
+
+type NodeId = index of PathTree.nodes
+type Node { identifiers: Map<Segment, Identifier> = Map(), children: Map<Part, NodeId> = Map() }
+
+// The first node is the root. Nothing here recurses, since a stranger chooses a path's depth.
+pub type PathTree { nodes: List<Node> }
+
+fn Node.part_for(self, segment: Segment) -> Part {
+  if @identifiers.get(segment) is some(identifier) {
+    :identifier(identifier)
+  } else {
+    :word(segment)
+  }
+}
+
+data Visit { path: read RequestPath, requests: Int }
+
+// A node that's yet to be judged, with the paths that go on past it.
+data Branch { node: NodeId, depth: Size, visits: List<Visit> }
+
+fn Branch.find_identifiers(self) -> Map<Segment, Identifier> {
+  var requests_by_value = Map<Segment, Int>()
+  for visit in @visits {
+    requests_by_value.get_or_insert(visit.path[@depth], 0) += visit.requests
+  }
+
+  identifiers.among(requests_by_value, Place { is_first_segment: @depth == 0 })
+}
+
+fn PathTree.add_node(edit self) -> NodeId {
+  @nodes.push(Node {})
+  NodeId.at(@nodes, @nodes.size - 1)
+}
+
+pub fn PathTree.new(requests_by_path: Map<RequestPath, Int>) -> PathTree {
+  var tree = PathTree { nodes: [] }, visits = List<Visit>()
+  for path, requests in requests_by_path {
+    if not path.is_empty() { visits.push(Visit { path, requests }) }
+  }
+
+  var pending: List<Branch> = [Branch { node: tree.add_node(), depth: 0, visits }]
+  while pending.pop() is some(branch) {
+    var node = Node { identifiers: branch.find_identifiers() }
+    onward = branch.visits.filter(visit => visit.path.size > branch.depth + 1)
+    for part, group in onward.group_by(visit => node.part_for(visit.path[branch.depth])) {
+      child = tree.add_node()
+      node.children[part] = child
+      pending.push(Branch { node: child, depth: branch.depth + 1, visits: group })
+    }
+
+    tree.nodes[branch.node] = node
+  }
+
+  tree
+}
+
+// Where a path leaves the tree, the rest of its segments are words.
+pub fn PathTree.template_of(self, path: RequestPath) -> Template {
+  var parts = List<Part>(), at: read Node? = @nodes.first()
+  for segment in path {
+    part = if at is some(node) { node.part_for(segment) } else { :word(segment) }
+    at = if at?.children.get(part) is some(child) { @nodes[child] } else { none }
+    parts.push(part)
+  }
+
+  Template { parts }
+}
