@@ -1,0 +1,69 @@
+// Reads the documented routes: one on each line, such as `/users/{id}` or `GET /users/:id`.
+import ./log_line
+import ./template { Identifier, Part, Template }
+
+pub table Problem | message: LogLine {
+  not_a_route     | "expected a route that begins with /, after an optional method"
+  broken_escape   | "broken percent escape"
+  bad_parameter   | "a parameter is written \{name} or :name"
+  reserved        | "wildcards, queries and <name> aren't supported, so encode a literal * ? # < or >"
+}
+
+pub data BadLine { line_number: Int, problem: Problem }
+
+// Returns each different route once, in the file's order.
+pub fn parse(text: Str) -> List<Template> {
+  var routes = Set<Template>()
+  for at, line in text.trim_prefix("\u{feff}").lines() {
+    words = line.words().list()
+    before_comment = words[..words.find_where(word => word.starts_with("#")) else words.size]
+    if before_comment.is_empty() { continue }
+    route = parse_line(before_comment) catch problem {
+      fail BadLine { line_number: at + 1, problem }
+    }
+
+    routes.add(route)
+  }
+
+  routes.keys()
+}
+
+fn parse_line(words: [Str]) -> Template {
+  route = match words {
+    [route] => route
+    [method, route] if log_line.is_method(method) => route
+    else => fail Problem.not_a_route
+  }
+
+  segments = route.strip_prefix("/") else fail Problem.not_a_route
+  Template { parts: segments.split('/').map(segment => parse_part(segment)) }
+}
+
+// Taking another tool's pattern for a word would report a busy route as never called.
+const reserved = ascii_set("*?#<>")
+const braces = ascii_set("\{}")
+
+fn parse_part(text: Str) -> Part {
+  if text.find_in(reserved) is not none { fail Problem.reserved }
+  if text.strip_prefix(":") is some(name) {
+    return :identifier(Identifier { label: parse_name(name) })
+  }
+
+  if text.strip_prefix("\{") is some(rest) {
+    name = rest.strip_suffix("}") else fail Problem.bad_parameter
+    return :identifier(Identifier { label: parse_name(name) })
+  }
+
+  :word(parse_word(text))
+}
+
+fn parse_name(text: Str) -> Text {
+  is_name = text.bytes.all(byte => byte.is_letter() or byte.is_digit() or byte is '_' | '-')
+  if text.is_empty() or not is_name { fail Problem.bad_parameter }
+  text
+}
+
+fn parse_word(text: Str) -> List<u8> {
+  if text.find_in(braces) is not none { fail Problem.bad_parameter }
+  text.bytes.percent_decode() else fail Problem.broken_escape
+}

@@ -1,0 +1,29 @@
+fn texts(file: Str) -> List<Text> { parse(file).map(route => route.text()) }
+
+test "methods, comments, blank lines and repeats are skipped" {
+  file = "\u{feff}# Users\r\n\r\nGET /users/:id  # one user\r\n DELETE\t/users/\{id}\n/\n/users/"
+  expect texts(file) == [`/users/{id}`, "/", "/users/"]
+}
+
+test "a word is decoded after the route is split" {
+  expect parse("/a%2Fb/%7Bid%7D")[0].parts == [Part.word("a/b".bytes), Part.word(`{id}`.bytes)]
+}
+
+test "a line that can't be understood is refused, and not taken for words" {
+  expect parse(each("users", "get /a", "GET", "/a /b", "GET /a b")) fails BadLine {
+    problem: :not_a_route,
+    ..,
+  }
+
+  expect parse(each("/a/*", "/a?b=1", "/a/<id>", `/{path*}`)) fails BadLine {
+    problem: :reserved,
+    ..,
+  }
+
+  expect parse(each(`/{}`, `/{id`, `/id}`, `/v{n}`, "/:", `/{id:int}`)) fails BadLine {
+    problem: :bad_parameter,
+    ..,
+  }
+
+  expect parse("/a\n\n/100%") fails BadLine { line_number: 3, problem: :broken_escape }
+}
