@@ -1,4 +1,6 @@
 import ./address { RequestPath }
+import ./route_file
+import ./routes { Routes }
 
 // Splits a path that has no escapes.
 pub fn path(text: Str) -> RequestPath { text[1..].split('/').map(segment => copy segment.bytes) }
@@ -7,3 +9,11 @@ pub fn path(text: Str) -> RequestPath { text[1..].split('/').map(segment => copy
 pub fn names(count: Size) -> List<Text> {
   List.filled_by(count, n => "name-{Char(u8(n / 26) + 'a')}{Char(u8(n % 26) + 'a')}")
 }
+
+pub fn traffic_by_path(paths: [Text]) -> Map<RequestPath, Int> {
+  var requests = Map<RequestPath, Int>()
+  for text in paths { requests.increment(path(text)) }
+  requests
+}
+
+pub fn documented(file: Str) -> Routes { Routes(route_file.parse(file)) }

@@ -1,6 +1,6 @@
 // Lays the report out as text.
 import printf
-import ./report { Row }
+import ./report { Report, Row }
 import ./traffic { Reason, Traffic }
 
 fn section(title: Str, lines: [Text]) -> Text {
@@ -8,16 +8,22 @@ fn section(title: Str, lines: [Text]) -> Text {
   "\n{title}\n{body}"
 }
 
-pub fn text(traffic: Traffic, rows: [Row]) -> Text {
+pub fn text(traffic: Traffic, report: Report, has_routes: Bool) -> Text {
   width = "{traffic.requests}".size
-  counted = rows.sum(row => row.requests)
+  counted = report.rows.sum(row => row.requests)
   rejected = traffic.rejected.values().sum(each => each.lines)
 
   var out = "Requests: {traffic.requests} ({counted} in templates, {rejected} rejected)\n"
-  out += section(
-    "Route templates",
-    rows.map(row => counted_line(row.requests, width, row.template.text())),
-  )
+  out += section("Route templates", report.rows.map(row => row_line(row, width)))
+  if has_routes {
+    undocumented = report.rows.filter(row => row.standing is :undocumented)
+    out += section("Undocumented routes", undocumented.map(row => row_line(row, width)))
+    out += section(
+      "Documented routes that nobody called",
+      report.never_called.map(route => route.text()),
+    )
+  }
+
   if rejected > 0 {
     out += section("Rejected lines", rejected_lines(traffic, width))
   }
@@ -27,6 +33,10 @@ pub fn text(traffic: Traffic, rows: [Row]) -> Text {
 
 fn counted_line(count: Int, width: Size, text: Str) -> Text {
   "{count}".pad_start(width) + "  {text}"
+}
+
+fn row_line(row: Row, width: Size) -> Text {
+  counted_line(row.requests, width, row.template.text())
 }
 
 fn rejected_lines(traffic: Traffic, width: Size) -> List<Text> {

@@ -1,19 +1,22 @@
-// endpoints [LOG...]
+// endpoints [--routes FILE] [LOG...]
 //
-// Reads access logs, and prints the routes that were called.
+// Reads access logs, and prints the routes that were called, compared with the documented ones.
 import cli
 import io
 import ./address
 import ./layout
-import ./report
+import ./report { Report }
+import ./route_file
+import ./routes { Routes }
 import ./traffic { Traffic }
 
 // Infers a web service's route templates from its access logs.
 data Options {
+  routes: cli.File?,           // the documented routes, one on each line, such as /users/{id}
   logs: List<cli.FileOrDash>,  // the logs to read, or standard input if there are none
 }
 
-Options is cli.Cli { logs as "LOG" }
+Options is cli.Cli { routes as "--routes FILE", logs as "LOG" }
 
 // Lines go to Python in batches, so that the calls are few and a log is never held in memory.
 const batch_lines = 4096
@@ -41,7 +44,17 @@ fn read_logs(logs: [cli.FileOrDash]) -> Traffic {
   traffic
 }
 
+fn read_routes(file: cli.File) -> Routes {
+  text = io.read_text(file.path()) catch e { fail Failure { exit_code: 2, message: "{e}" } }
+  all = route_file.parse(text) catch e {
+    fail Failure { exit_code: 2, message: "{file}: line {e.line_number}: {e.problem.message}" }
+  }
+
+  Routes(all)
+}
+
 fn run(options: Options) {
+  documented = if options.routes is some(file) { read_routes(file) } else { Routes([]) }
   seen = read_logs(options.logs) catch e {
     fail match e {
       io.Error(reason) => Failure { exit_code: 2, message: "{reason}" }
@@ -49,7 +62,7 @@ fn run(options: Options) {
     }
   }
 
-  output = layout.text(seen, report.rows(seen))
+  output = layout.text(seen, Report(seen, documented), has_routes: options.routes is not none)
   io.with_stdout(add => add(output)) catch e {
     fail Failure { exit_code: 3, message: "the output is incomplete: {e}" }
   }

@@ -66,3 +66,39 @@ test "requests for different identifiers add up under one template" with scenari
     expect output.ends_with("Route templates\n  4  /files/\{id}\n  1  /files/new\n")
   })
 }
+
+test "templates are compared with the documented routes" with scenarios {
+  with_tool(() => {
+    write_file("routes", "/users/:id\n/users/:id/avatar\n/health\n")
+    expected = """
+      Requests: 5 (5 in templates, 0 rejected)
+
+      Route templates
+        3  /users/\{number}
+        1  /health
+        1  /users/\{number}/export
+
+      Undocumented routes
+        1  /users/\{number}/export
+
+      Documented routes that nobody called
+        /users/\{id}/avatar
+
+      """
+    log = "/users/1\n/users/2\n/users/3\n/users/3/export\n/health"
+    expect run_command("--routes routes", input: log) == CommandResult { stdout: expected }
+  })
+}
+
+test "routes that can't be read or understood give no report" with scenarios {
+  with_tool(() => {
+    write_file("routes", "/a\n/b%\n")
+    expect run_command("--routes routes", input: "/a") == CommandResult {
+      exit_code: 2,
+      stderr: "endpoints: routes: line 2: broken percent escape\n",
+    }
+
+    expect run_command("--routes x", input: "/a")
+      == CommandResult { exit_code: 2, stderr: "endpoints: \"x\": no such file or folder\n" }
+  })
+}

@@ -1,10 +1,8 @@
-import ./helpers { names, path }
+import ./helpers { names, path, traffic_by_path }
 
 // Returns the different templates of these paths, in order.
 fn templates(texts: [Text]) -> List<Text> {
-  var requests = Map<RequestPath, Int>()
-  for text in texts { requests.increment(path(text)) }
-  tree = PathTree(requests)
+  tree = PathTree(traffic_by_path(texts))
   Set.of(texts.map(text => tree.template_of(path(text)).text())).keys()
 }
 

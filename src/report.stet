@@ -1,19 +1,35 @@
 // Works out what the report says.
 import ./path_tree { PathTree }
+import ./routes { Routes }
 import ./template { Template }
 import ./traffic { Traffic }
 
-pub data Row { template: Template, requests: Int }
+pub type Standing = documented | undocumented
+pub data Row { template: Template, requests: Int, standing: Standing }
 
-// Returns a row for each template, with the busiest first.
-pub fn rows(traffic: Traffic) -> List<Row> {
+pub data Report {
+  rows: List<Row>,  // one for each template, with the busiest first
+  never_called: List<Template>,
+}
+
+fn standing_of(template: Template, routes: Routes) -> Standing {
+  if routes.cover(template) { :documented } else { :undocumented }
+}
+
+pub fn Report.new(traffic: Traffic, routes: Routes) -> Report {
   tree = PathTree(traffic.by_path)
   var counts = Map<Template, Int>()
   for path, requests in traffic.by_path {
     counts.get_or_insert(tree.template_of(path), 0) += requests
   }
 
-  var rows = counts.map((template, requests) => Row { template, requests })
+  var rows = counts.map((template, requests) => Row {
+    template,
+    requests,
+    standing: standing_of(template, routes),
+  })
+
   rows.sort_by(row => (-row.requests, row.template.text()))
-  rows
+  never_called = routes.all.filter(route => not routes.is_called(route, traffic.by_path))
+  Report { rows, never_called }
 }
