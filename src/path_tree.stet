@@ -2,6 +2,7 @@
 // judged together, as /users/1/posts/5 and /users/2/posts/6 should be.
 import ./address { RequestPath, Segment }
 import ./identifiers { Place }
+import ./routes { Routes }
 import ./template { Identifier, Part, Template }
 
 type NodeId = index of PathTree.nodes
@@ -20,8 +21,8 @@ fn Node.part_for(self, segment: Segment) -> Part {
 
 data Visit { path: read RequestPath, requests: Int }
 
-// A node that's yet to be judged, with the paths that go on past it.
-data Branch { node: NodeId, depth: Size, visits: List<Visit> }
+// A node that's yet to be judged, with the paths and the documented routes that go on past it.
+data Branch { node: NodeId, depth: Size, visits: List<Visit>, routes: List<Template> }
 
 fn Branch.find_identifiers(self) -> Map<Segment, Identifier> {
   var requests_by_value = Map<Segment, Int>()
@@ -29,7 +30,16 @@ fn Branch.find_identifiers(self) -> Map<Segment, Identifier> {
     requests_by_value.get_or_insert(visit.path[@depth], 0) += visit.requests
   }
 
+  // Documented words are no evidence of variety: one forgotten word among thirty isn't a name.
+  for route in @routes {
+    if route.parts[@depth] is :word(word) { _ = requests_by_value.swap_remove(word) }
+  }
+
   identifiers.among(requests_by_value, Place { is_first_segment: @depth == 0 })
+}
+
+fn Branch.routes_past(self, part: Part) -> List<Template> {
+  @routes.filter(route => route.parts.size > @depth + 1 and route.parts[@depth].covers(part))
 }
 
 fn PathTree.add_node(edit self) -> NodeId {
@@ -37,20 +47,28 @@ fn PathTree.add_node(edit self) -> NodeId {
   NodeId.at(@nodes, @nodes.size - 1)
 }
 
-pub fn PathTree.new(requests_by_path: Map<RequestPath, Int>) -> PathTree {
+pub fn PathTree.new(requests_by_path: Map<RequestPath, Int>, routes: Routes) -> PathTree {
   var tree = PathTree { nodes: [] }, visits = List<Visit>()
   for path, requests in requests_by_path {
     if not path.is_empty() { visits.push(Visit { path, requests }) }
   }
 
-  var pending: List<Branch> = [Branch { node: tree.add_node(), depth: 0, visits }]
+  all_routes = routes.all.filter(route => not route.parts.is_empty())
+  var pending: List<Branch> = [
+    Branch { node: tree.add_node(), depth: 0, visits, routes: all_routes },
+  ]
   while pending.pop() is some(branch) {
     var node = Node { identifiers: branch.find_identifiers() }
     onward = branch.visits.filter(visit => visit.path.size > branch.depth + 1)
     for part, group in onward.group_by(visit => node.part_for(visit.path[branch.depth])) {
       child = tree.add_node()
       node.children[part] = child
-      pending.push(Branch { node: child, depth: branch.depth + 1, visits: group })
+      pending.push(Branch {
+        node: child,
+        depth: branch.depth + 1,
+        visits: group,
+        routes: branch.routes_past(part),
+      })
     }
 
     tree.nodes[branch.node] = node
@@ -59,11 +77,16 @@ pub fn PathTree.new(requests_by_path: Map<RequestPath, Int>) -> PathTree {
   tree
 }
 
-// Where a path leaves the tree, the rest of its segments are words.
-pub fn PathTree.template_of(self, path: RequestPath) -> Template {
+// The tree only proposes identifiers, and the routes have the last word. So the heuristics can
+// change freely, and never absorb a fixed word. Where a path leaves the tree, the rest is words.
+pub fn PathTree.template_of(self, path: RequestPath, routes: Routes) -> Template {
   var parts = List<Part>(), at: read Node? = @nodes.first()
-  for segment in path {
-    part = if at is some(node) { node.part_for(segment) } else { :word(segment) }
+  for depth, segment in path {
+    part: Part = match at?.identifiers.get(segment) {
+      some(identifier) if not routes.fix(path, depth) => :identifier(identifier)
+      else => :word(segment)
+    }
+
     at = if at?.children.get(part) is some(child) { @nodes[child] } else { none }
     parts.push(part)
   }

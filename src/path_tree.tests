@@ -1,9 +1,10 @@
-import ./helpers { names, path, traffic_by_path }
+import ./helpers { documented, names, path, traffic_by_path }
 
 // Returns the different templates of these paths, in order.
-fn templates(texts: [Text]) -> List<Text> {
-  tree = PathTree(traffic_by_path(texts))
-  Set.of(texts.map(text => tree.template_of(path(text)).text())).keys()
+fn templates(texts: [Text], route_file: Str = "") -> List<Text> {
+  routes = documented(route_file)
+  tree = PathTree(traffic_by_path(texts), routes)
+  Set.of(texts.map(text => tree.template_of(path(text), routes).text())).keys()
 }
 
 test "what follows different identifiers is judged together" {
@@ -27,4 +28,21 @@ test "a trailing slash makes another route" {
 
 test "a very deep path doesn't overflow the stack" {
   expect templates(["/a".repeat(100_000)]) == ["/a".repeat(100_000)]
+}
+
+test "a documented word stays out of the identifier beside it, whatever its shape" {
+  users = names(30).map(name => "/users/{name}") + ["/users/me", "/users/me/keys"]
+  expect templates(users) == [`/users/{name}`, `/users/{name}/keys`]
+  expect templates(users, "/users/me") == [`/users/{name}`, "/users/me", "/users/me/keys"]
+  expect templates(["/e/1", "/e/2", "/e/3", "/e/404"], "/e/404") == [`/e/{number}`, "/e/404"]
+}
+
+test "a word is fixed after a parameter too, but not in other routes" {
+  paths: List<Text> = ["/a/1/1", "/a/2/2", "/a/3/3", "/a/4/0", "/b/1", "/b/2", "/b/0"]
+  expect templates(paths, "/a/:id/0") == [`/a/{number}/{number}`, `/a/{number}/0`, `/b/{number}`]
+}
+
+test "a forgotten word isn't taken for a name because it has many documented neighbors" {
+  paths = names(30).map(name => "/api/{name}")
+  expect templates(paths, paths[1..].join("\n")) == paths
 }

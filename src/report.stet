@@ -17,10 +17,10 @@ fn standing_of(template: Template, routes: Routes) -> Standing {
 }
 
 pub fn Report.new(traffic: Traffic, routes: Routes) -> Report {
-  tree = PathTree(traffic.by_path)
+  tree = PathTree(traffic.by_path, routes)
   var counts = Map<Template, Int>()
   for path, requests in traffic.by_path {
-    counts.get_or_insert(tree.template_of(path), 0) += requests
+    counts.get_or_insert(tree.template_of(path, routes), 0) += requests
   }
 
   var rows = counts.map((template, requests) => Row {

@@ -1,10 +1,29 @@
 // The documented routes, and what they say about the paths that were logged.
-import ./address { RequestPath }
+import ./address { RequestPath, Segment }
 import ./template { Template }
 
-pub type Routes { pub readonly all: List<Template> }
+pub type Routes {
+  pub readonly all: List<Template>,
+  words: Set<Segment>,  // all that the routes have, so that most segments need no search
+}
 
-pub fn Routes.new(take all: List<Template>) -> Routes { Routes { all } }
+pub fn Routes.new(take all: List<Template>) -> Routes {
+  var words = Set<Segment>()
+  for route in all {
+    for part in route.parts {
+      if part is :word(word) { words.add(word) }
+    }
+  }
+
+  Routes { all, words }
+}
+
+// Whether the path's segment at `depth` is a fixed word of some route.
+pub fn Routes.fix(self, path: RequestPath, depth: Size) -> Bool {
+  require depth < path.size
+
+  @words.has(path[depth]) and @all.any(route => route.fixes(path, depth))
+}
 
 // Whether some route matches every path that the template does.
 pub fn Routes.cover(self, template: Template) -> Bool { @all.any(route => route.covers(template)) }

@@ -26,6 +26,16 @@ pub fn Template.matches(self, path: RequestPath) -> Bool {
   @parts.size == path.size and every i in 0..path.size { @parts[i].matches(path[i]) }
 }
 
+// Whether the path follows this route up to `depth`, where the route has the path's segment as a
+// word.
+pub fn Template.fixes(self, path: RequestPath, depth: Size) -> Bool {
+  require depth < path.size
+
+  depth < @parts.size
+    and @parts[depth] is :word(_)
+    and every i in 0..=depth { @parts[i].matches(path[i]) }
+}
+
 pub fn Template.covers(self, other: Template) -> Bool {
   @parts.size == other.parts.size and every i in 0..@parts.size { @parts[i].covers(other.parts[i]) }
 }
