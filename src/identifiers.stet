@@ -12,8 +12,11 @@ const min_names = 20
 // Among names, a word with at least one in this many of their requests is a route of its own.
 const busy_share = 10
 
+// Under a documented parameter, words stand out if there are this many shaped values for each.
+const shaped_per_stray_word = 3
+
 // What's known about a place, apart from its values.
-pub data Place { is_first_segment: Bool = false }
+pub data Place { is_first_segment: Bool = false, is_documented_parameter: Bool = false }
 
 data Value { segment: read Segment, requests: Int, shape: Shape? }
 
@@ -26,8 +29,18 @@ pub fn among(requests_by_value: Map<Segment, Int>, place: Place) -> Map<Segment,
     if value.shape is none { words.push(value) } else { shaped.push(value) }
   }
 
-  names = names_among(words, place)
-  chosen = if shaped.size >= min_shaped_values or not names.is_empty() {
+  // The export in /users/export fits /users/{id}, but among numbers it's likelier a forgotten
+  // route.
+  are_words_stray = shaped.size >= shaped_per_stray_word * words.size
+  names = if place.is_documented_parameter and not are_words_stray {
+    words
+  } else {
+    names_among(words, place)
+  }
+
+  chosen = if place.is_documented_parameter
+      or shaped.size >= min_shaped_values
+      or not names.is_empty() {
     shaped + names
   } else {
     shaped.filter(value => value.shape is some(found) and found.is_conclusive)

@@ -16,8 +16,8 @@ pub fn text(traffic: Traffic, report: Report, has_routes: Bool) -> Text {
   var out = "Requests: {traffic.requests} ({counted} in templates, {rejected} rejected)\n"
   out += section("Route templates", report.rows.map(row => row_line(row, width)))
   if has_routes {
-    undocumented = report.rows.filter(row => row.standing is :undocumented)
-    out += section("Undocumented routes", undocumented.map(row => row_line(row, width)))
+    undocumented = report.rows.filter(row => row.standing is not :documented)
+    out += section("Undocumented routes", undocumented.map(row => undocumented_line(row, width)))
     out += section(
       "Documented routes that nobody called",
       report.never_called.map(route => route.text()),
@@ -37,6 +37,15 @@ fn counted_line(count: Int, width: Size, text: Str) -> Text {
 
 fn row_line(row: Row, width: Size) -> Text {
   counted_line(row.requests, width, row.template.text())
+}
+
+fn undocumented_line(row: Row, width: Size) -> Text {
+  line = row_line(row, width)
+  if row.standing is :doubtful {
+    "{line}  (or an odd value of a documented parameter)"
+  } else {
+    line
+  }
 }
 
 fn rejected_lines(traffic: Traffic, width: Size) -> List<Text> {

@@ -102,3 +102,14 @@ test "routes that can't be read or understood give no report" with scenarios {
       == CommandResult { exit_code: 2, stderr: "endpoints: \"x\": no such file or folder\n" }
   })
 }
+
+test "a stray word under a parameter is listed with a warning, and a documented one isn't"
+    with scenarios {
+  with_tool(() => {
+    write_file("routes", "/users/me\n/users/:id/posts\n")
+    log = ["1", "2", "3", "me", "all"].map(user => "/users/{user}/posts\n").join("")
+    listed = "  1  /users/all/posts  (or an odd value of a documented parameter)\n"
+    expect run_command("--routes routes", input: log).stdout
+      .contains("Undocumented routes\n{listed}\n")
+  })
+}

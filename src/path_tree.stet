@@ -35,7 +35,12 @@ fn Branch.find_identifiers(self) -> Map<Segment, Identifier> {
     if route.parts[@depth] is :word(word) { _ = requests_by_value.swap_remove(word) }
   }
 
-  identifiers.among(requests_by_value, Place { is_first_segment: @depth == 0 })
+  place = Place {
+    is_first_segment: @depth == 0,
+    is_documented_parameter: @routes.any(route => route.parts[@depth] is :identifier(_)),
+  }
+
+  identifiers.among(requests_by_value, place)
 }
 
 fn Branch.routes_past(self, part: Part) -> List<Template> {

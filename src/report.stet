@@ -4,7 +4,12 @@ import ./routes { Routes }
 import ./template { Template }
 import ./traffic { Traffic }
 
-pub type Standing = documented | undocumented
+pub type Standing =
+  | documented
+  // A documented parameter accepts one of its words, which doesn't look like the others.
+  | doubtful
+  | undocumented
+
 pub data Row { template: Template, requests: Int, standing: Standing }
 
 pub data Report {
@@ -13,7 +18,8 @@ pub data Report {
 }
 
 fn standing_of(template: Template, routes: Routes) -> Standing {
-  if routes.cover(template) { :documented } else { :undocumented }
+  if not routes.cover(template) { return :undocumented }
+  if routes.know_words_of(template) { :documented } else { :doubtful }
 }
 
 pub fn Report.new(traffic: Traffic, routes: Routes) -> Report {

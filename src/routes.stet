@@ -28,6 +28,16 @@ pub fn Routes.fix(self, path: RequestPath, depth: Size) -> Bool {
 // Whether some route matches every path that the template does.
 pub fn Routes.cover(self, template: Template) -> Bool { @all.any(route => route.covers(template)) }
 
+// Whether each of the template's words is one that some route has at that place.
+pub fn Routes.know_words_of(self, template: Template) -> Bool {
+  every depth, part in template.parts {
+    part is :identifier(_) or @all.any(route => {
+      route.parts.get(depth) == part
+        and every i in 0..depth { route.parts[i].covers(template.parts[i]) }
+    })
+  }
+}
+
 // A request for /users/me calls that route, and not /users/{id} too. But where neither of two
 // routes is narrower, servers differ in which they choose, so a request that fits both calls both.
 pub fn Routes.is_called(self, route: Template, requests_by_path: Map<RequestPath, Int>) -> Bool {
