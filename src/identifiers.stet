@@ -1,7 +1,7 @@
 // Decides which of the values seen at one place in the tree of paths are identifiers.
 import ./address { Segment }
 import ./shape { Shape }
-import ./template { Identifier }
+import ./template { Identifier, has_ending }
 
 // This many values with a shape are identifiers. Two could be the versions of an API.
 const min_shaped_values = 3
@@ -16,41 +16,63 @@ const busy_share = 10
 const shaped_per_stray_word = 3
 
 // What's known about a place, apart from its values.
-pub data Place { is_first_segment: Bool = false, is_documented_parameter: Bool = false }
+pub data Place {
+  is_first_segment: Bool = false,
+  parameter_endings: List<List<u8>> = [],  // one for each documented parameter, and usually empty
+}
 
+// The shape is that of the segment without its ending.
 data Value { segment: read Segment, requests: Int, shape: Shape? }
 
 // Takes the requests for each value, and returns the values that are identifiers.
 pub fn among(requests_by_value: Map<Segment, Int>, place: Place) -> Map<Segment, Identifier> {
-  var shaped = List<Value>(), words = List<Value>()
+  var by_ending = Map<List<u8>, List<Value>>()
   for segment, requests in requests_by_value {
     if segment.is_empty() { continue }
-    value = Value { segment, requests, shape: shape.of(segment) }
-    if value.shape is none { words.push(value) } else { shaped.push(value) }
+    stem_size = segment.size - ending_size(segment, place)
+    value = Value { segment, requests, shape: shape.of(segment[..stem_size]) }
+    by_ending.get_or_insert(segment[stem_size..], []).push(value)
   }
 
-  // The export in /users/export fits /users/{id}, but among numbers it's likelier a forgotten
-  // route.
-  are_words_stray = shaped.size >= shaped_per_stray_word * words.size
-  names = if place.is_documented_parameter and not are_words_stray {
-    words
-  } else {
-    names_among(words, place)
+  var found = Map<Segment, Identifier>()
+  for ending, values in by_ending {
+    is_parameter = place.parameter_endings.any(documented => ending.ends_with(documented))
+    chosen = choose(values, place, is_parameter)
+    identifier = Identifier { label: label_for(chosen), ending }
+    for value in chosen { found[value.segment] = identifier }
   }
 
-  chosen = if place.is_documented_parameter
-      or shaped.size >= min_shaped_values
-      or not names.is_empty() {
-    shaped + names
-  } else {
-    shaped.filter(value => value.shape is some(found) and found.is_conclusive)
-  }
-
-  identifier = Identifier { label: label_for(chosen) }
-  Map.of(chosen, value => (copy value.segment, identifier))
+  found
 }
 
-fn names_among(words: [Value], place: Place) -> List<Value> {
+// An ending is what a documented parameter has after it, or a file's extension. The longest wins.
+fn ending_size(segment: [u8], place: Place) -> Size {
+  var size = shape.extension_size(segment)
+  for ending in place.parameter_endings {
+    if has_ending(segment, ending) { size = max(size, ending.size) }
+  }
+
+  size
+}
+
+// Returns the identifiers among values that have the same ending.
+fn choose(values: [Value], place: Place, is_parameter: Bool) -> List<Value> {
+  shaped = values.filter(value => value.shape is not none)
+  words = values.filter(value => value.shape is none)
+
+  // /users/export fits /users/{id}, but among numbers it's likelier to be a forgotten route.
+  are_words_stray = shaped.size >= shaped_per_stray_word * words.size
+  if is_parameter and not are_words_stray { return shaped + words }
+
+  names = names_among(words, place)
+  if is_parameter or shaped.size >= min_shaped_values or not names.is_empty() {
+    return shaped + names
+  }
+
+  shaped.filter(value => value.shape is some(found) and found.is_conclusive)
+}
+
+fn names_among(take words: List<Value>, place: Place) -> List<Value> {
   // Scanners try hundreds of first segments, and a forgotten /admin mustn't vanish among them.
   if place.is_first_segment { return [] }
 
@@ -58,7 +80,8 @@ fn names_among(words: [Value], place: Place) -> List<Value> {
   requests = words.sum(word => word.requests)
   if words.size < min_names or words.size * words.size < requests { return [] }
 
-  words.filter(word => word.requests * busy_share < requests)
+  words.retain(word => word.requests * busy_share < requests)
+  words
 }
 
 fn label_for(values: [Value]) -> Text {

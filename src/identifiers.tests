@@ -47,13 +47,13 @@ test "first segments aren't names, however many there are" {
 test "an empty segment is never an identifier" { expect judged(names(30) + [""]) == ([""], "name") }
 
 test "a documented parameter needs no variety" {
-  place = Place { is_first_segment: each(false, true), is_documented_parameter: true }
+  place = Place { is_first_segment: each(false, true), parameter_endings: [[]] }
   expect judged(["7"], place) == ([], "number")
   expect judged(["ann"], place) == ([], "name")
   expect judged(["1", "2", "ann", ""], place) == ([""], "name")
 }
 
 test "a word stands out from a documented parameter's numbers" {
-  expect judged(["1", "2", "3", "export"], Place { is_documented_parameter: true })
+  expect judged(["1", "2", "3", "export"], Place { parameter_endings: [[]] })
     == (["export"], "number")
 }

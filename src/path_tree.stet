@@ -35,12 +35,11 @@ fn Branch.find_identifiers(self) -> Map<Segment, Identifier> {
     if route.parts[@depth] is :word(word) { _ = requests_by_value.swap_remove(word) }
   }
 
-  place = Place {
-    is_first_segment: @depth == 0,
-    is_documented_parameter: @routes.any(route => route.parts[@depth] is :identifier(_)),
-  }
+  parameter_endings = @routes.filter_map(route => {
+    if route.parts[@depth] is :identifier(parameter) { copy parameter.ending } else { none }
+  })
 
-  identifiers.among(requests_by_value, place)
+  identifiers.among(requests_by_value, Place { is_first_segment: @depth == 0, parameter_endings })
 }
 
 fn Branch.routes_past(self, part: Part) -> List<Template> {

@@ -46,3 +46,14 @@ test "a forgotten word isn't taken for a name because it has many documented nei
   paths = names(30).map(name => "/api/{name}")
   expect templates(paths, paths[1..].join("\n")) == paths
 }
+
+test "an identifier's extension is kept" {
+  paths = ["1", "2", "3"].flat_map(n => ["/bills/{n}.pdf", "/bills/{n}"])
+  expect templates(paths) == [`/bills/{number}.pdf`, `/bills/{number}`]
+}
+
+test "a documented ending isn't absorbed into its identifier" {
+  paths = names(30).flat_map(name => ["/jobs/{name}", "/jobs/{name}:cancel"])
+  expect templates(paths, "/jobs/\{id}:cancel") == [`/jobs/{name}`, `/jobs/{name}:cancel`]
+  expect templates(["/a/1.tar.gz"], "/a/:id.gz\n/a/:id.tar.gz") == [`/a/{number}.tar.gz`]
+}

@@ -5,7 +5,7 @@ import ./template { Identifier, Part, Template }
 pub table Problem | message: LogLine {
   not_a_route     | "expected a route that begins with /, after an optional method"
   broken_escape   | "broken percent escape"
-  bad_parameter   | "a parameter is written \{name} or :name"
+  bad_parameter   | "a segment may have one parameter, \{name} or :name, at its start"
   reserved        | "wildcards, queries and <name> aren't supported, so encode a literal * ? # < or >"
 }
 
@@ -41,26 +41,32 @@ fn parse_line(words: [Str]) -> Template {
 
 // Taking another tool's pattern for a word would report a busy route as never called.
 const reserved = ascii_set("*?#<>")
+
+const name_characters =
+  ascii_set_where(byte => byte.is_letter() or byte.is_digit() or byte is '_' | '-')
+
 const braces = ascii_set("\{}")
 
 fn parse_part(text: Str) -> Part {
   if text.find_in(reserved) is not none { fail Problem.reserved }
-  if text.strip_prefix(":") is some(name) {
-    return :identifier(Identifier { label: parse_name(name) })
+  if text.strip_prefix(":") is some(rest) {
+    // These begin a second parameter or a pattern, as in :name.:format or :id(\d+).
+    if rest.has(':') or rest.has('(') { fail Problem.bad_parameter }
+    name_size = rest.skip(0, name_characters)
+    return parse_parameter(rest[..name_size], rest[name_size..])
   }
 
   if text.strip_prefix("\{") is some(rest) {
-    name = rest.strip_suffix("}") else fail Problem.bad_parameter
-    return :identifier(Identifier { label: parse_name(name) })
+    (name, some(ending)) = rest.cut('}') else fail Problem.bad_parameter
+    return parse_parameter(name, ending)
   }
 
   :word(parse_word(text))
 }
 
-fn parse_name(text: Str) -> Text {
-  is_name = text.bytes.all(byte => byte.is_letter() or byte.is_digit() or byte is '_' | '-')
-  if text.is_empty() or not is_name { fail Problem.bad_parameter }
-  text
+fn parse_parameter(name: Str, ending: Str) -> Part {
+  if name.is_empty() or name.skip(0, name_characters) < name.size { fail Problem.bad_parameter }
+  :identifier(Identifier { label: name, ending: parse_word(ending) })
 }
 
 fn parse_word(text: Str) -> List<u8> {

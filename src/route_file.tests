@@ -20,10 +20,24 @@ test "a line that can't be understood is refused, and not taken for words" {
     ..,
   }
 
-  expect parse(each(`/{}`, `/{id`, `/id}`, `/v{n}`, "/:", `/{id:int}`)) fails BadLine {
-    problem: :bad_parameter,
-    ..,
-  }
+  expect parse(
+    each(
+      `/{}`,
+      `/{id`,
+      `/id}`,
+      `/v{n}`,
+      "/:",
+      `/{id:int}`,
+      `/{a}.{b}`,
+      "/:a.:b",
+      "/:a-:b",
+      "/:a(x)",
+    )
+  ) fails BadLine { problem: :bad_parameter, .. }
 
   expect parse("/a\n\n/100%") fails BadLine { line_number: 3, problem: :broken_escape }
+}
+
+test "a parameter may have an ending" {
+  expect texts("/a/:id.json\n/a/\{id}:cancel") == [`/a/{id}.json`, `/a/{id}:cancel`]
 }

@@ -24,3 +24,8 @@ test "if neither route is narrower, both are called" {
 test "a parameter takes exactly one segment, which isn't empty" {
   expect called("/users/:id", ["/users", "/users/", "/users/7/", "/users/7/8"]).is_empty()
 }
+
+test "a parameter with an ending is narrower than one without" {
+  expect called("/a/:id\n/a/:id.json", ["/a/7.json"]) == [`/a/{id}.json`]
+  expect called("/a/:id\n/a/:id.json", ["/a/.json", "/a/7.xml"]) == [`/a/{id}`]
+}

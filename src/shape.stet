@@ -15,6 +15,7 @@ pub table Shape | is_conclusive: Bool {
 const min_random_size = 16    // for a hash or a token
 const min_token_switches = 5  // between a letter and a digit
 const min_code_digits = 3
+const max_extension_size = 5
 
 // Returns none for a plain word.
 pub fn of(value: [u8]) -> Shape? {
@@ -32,6 +33,16 @@ pub fn of(value: [u8]) -> Shape? {
   }
 
   if value.count(byte => byte.is_digit()) >= min_code_digits { :code } else { none }
+}
+
+// Returns the size of the .pdf in 1234.pdf, or 0 unless it follows something that has a shape.
+pub fn extension_size(value: [u8]) -> Size {
+  (stem, some(extension)) = value.cut_last('.') else return 0
+  is_extension = extension.size <= max_extension_size
+    and extension.first() is some(first)
+    and first.is_letter()
+    and extension.all(byte => byte.is_letter() or byte.is_digit())
+  if is_extension and of(stem) is not none and of(value) != :email { extension.size + 1 } else { 0 }
 }
 
 type Radix = Int where 10 <= it <= 16

@@ -13,3 +13,8 @@ test "words that name routes have no shape" {
     each("", "users", "v2", "v1.2", "oauth2", "base64", "facade", "@me", "getUserProfileV2Extended")
   expect of(word) is none
 }
+
+test "only a value with a shape has an extension" {
+  expect extension_size(each("1234.pdf", "main.3f2a1b.mp4")) == 4
+  expect extension_size(each("ann.lee", "ann123@shop.com", "1.5", "7.", ".pdf", "7.backup")) == 0
+}

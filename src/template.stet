@@ -1,16 +1,21 @@
 // Route templates, such as /users/{number}/posts.
 import ./address { RequestPath, Segment }
 
-// Stands for any segment that isn't empty. Its label is only for the reader.
-pub data Identifier { label: Text }
+// Stands for any segment that has something before its ending, as {id}.json does for 7.json. The
+// label is only for the reader.
+pub data Identifier { label: Text, ending: List<u8> = [] }
 
 pub type Part = word(Segment) | identifier(Identifier)
 pub data Template { parts: List<Part> }
 
+pub fn has_ending(segment: [u8], ending: [u8]) -> Bool {
+  segment.size > ending.size and segment.ends_with(ending)
+}
+
 pub fn Part.matches(self, segment: [u8]) -> Bool {
   match self {
     :word(word) => word == segment
-    :identifier(_) => not segment.is_empty()
+    :identifier(identifier) => has_ending(segment, identifier.ending)
   }
 }
 
@@ -18,7 +23,7 @@ pub fn Part.matches(self, segment: [u8]) -> Bool {
 pub fn Part.covers(self, other: Part) -> Bool {
   match other {
     :word(word) => @matches(word)
-    :identifier(_) => self is :identifier(_)
+    :identifier(theirs) => self is :identifier(ours) and theirs.ending.ends_with(ours.ending)
   }
 }
 
@@ -49,7 +54,7 @@ const unescaped = ascii_set_where(byte => {
 fn Part.text(self) -> Text {
   match self {
     :word(word) => word.percent_encode(unescaped)
-    :identifier(identifier) => "\{{identifier.label}}"
+    :identifier(identifier) => "\{{identifier.label}}{identifier.ending.percent_encode(unescaped)}"
   }
 }
 
