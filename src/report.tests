@@ -1,0 +1,123 @@
+// Checks the rules in NOTES.md on generated logs, from their text to the printed report. The model
+// works on text alone, and calls none of the code that it checks.
+import ./helpers { documented, names }
+import ./layout
+
+// With so few choices, paths and routes often meet. Each is spelled as the report would spell it.
+table Value | text: Str {
+  me        | "me"
+  users     | "users"
+  one       | "1"
+  two       | "2"
+  three     | "3"
+  json      | "1.json"
+  slash     | "a%2Fb"
+  hash      | "0123456789abcdef"
+  empty     | ""
+}
+
+type Piece = value(Value) | parameter | json_parameter
+type Values = List<Value> where 1 <= it.size <= 3
+type Pieces = List<Piece> where 1 <= it.size <= 3
+
+// `crowd` is twenty requests, with a different name in place of the last value.
+type Line = request(Values) | crowd(Values) | blank | broken | junk
+
+fn path_text(values: [Value]) -> Text { values.map(value => "/{value.text}").join("") }
+
+fn route_text(pieces: [Piece]) -> Text {
+  pieces
+    .map(piece => match piece {
+      :value(value) => "/{value.text}"
+      :parameter => "/\{id}"
+      :json_parameter => "/\{id}.json"
+    })
+    .join("")
+}
+
+fn segment_fits(pattern: Str, segment: Str) -> Bool {
+  (_, some(ending)) = pattern.cut('}') else return pattern == segment
+  segment.strip_suffix(ending) is some(stem) and stem != ""
+}
+
+fn fits(pattern: Str, path: Str) -> Bool {
+  (wanted, given) = (pattern.split('/').list(), path.split('/').list())
+  wanted.size == given.size and every i in 0..wanted.size { segment_fits(wanted[i], given[i]) }
+}
+
+fn beginning(path: Str, segments: Size) -> Text {
+  path.split('/').list().first_items(segments + 1).join("/")
+}
+
+// Whether the template has each word that a route fixes for this path.
+fn keeps_words(template: Str, path: Str, routes: [Text]) -> Bool {
+  for route in routes {
+    for at, word in route.split('/').list() {
+      is_fixed = not word.has('}') and fits(beginning(route, at), beginning(path, at))
+      if is_fixed and template.split('/').get(at) != word { return false }
+    }
+  }
+
+  true
+}
+
+// Returns the words of each line under the title.
+fn section(output: Str, title: Str) -> List<List<Text>> {
+  (_, some(rest)) = output.cut_text("\n{title}\n") else return []
+  lines = rest.cut_text("\n\n").0.lines().filter(line => line != "  (none)")
+  lines.map(line => line.words().map(word => copy word))
+}
+
+fn total(lines: [List<Text>]) -> Int { lines.sum(words => words[0].to_int() else panic("a count")) }
+
+test "the printed report keeps every rule" (lines: List<Line>, route_pieces: List<Pieces>) {
+  var log = List<Text>(), paths = List<Text>(), bad_lines = 0
+  for line in lines {
+    called: List<Text> = match line {
+      :request(values) => [path_text(values)]
+      :crowd(values) => names(20).map(name => "{path_text(values[..values.size - 1])}/{name}")
+      else => []
+    }
+
+    paths += called
+    log += called.map(path => "GET {path}?next=/a HTTP/1.1")
+    if line is :blank { log.push(" ") }
+    if line is :broken { log.push("/users/%2") }
+    if line is :junk { log.push("server started") }
+    if line is :broken | :junk { bad_lines += 1 }
+  }
+
+  routes = route_pieces.map(pieces => route_text(pieces))
+  var traffic = Traffic.new()
+  traffic.add_lines("log", 1, log.map(line => copy line.bytes))
+  output = layout.text(traffic, Report(traffic, documented(routes.join("\n"))), has_routes: true)
+
+  templates = section(output, "Route templates")
+  undocumented = section(output, "Undocumented routes").filter(words => words.size == 2)
+  never_called = section(output, "Documented routes that nobody called").map(words => words[0])
+
+  expect output.starts_with(
+    "Requests: {paths.size + bad_lines} ({paths.size} in templates, {bad_lines} rejected)"
+  )
+  expect total(templates) == paths.size and total(section(output, "Rejected lines")) == bad_lines
+  for words in templates {
+    expect total([words]) <= paths.count(path => fits(words[1], path))
+  }
+
+  // The undocumented templates have exactly the requests that fit no route.
+  unknown = paths.filter(path => not routes.any(route => fits(route, path)))
+  expect total(undocumented) == unknown.size
+  for path in unknown { expect undocumented.any(words => fits(words[1], path)) }
+
+  for path in Set.of(paths) {
+    expect templates.any(words => fits(words[1], path) and keeps_words(words[1], path, routes))
+
+    // Deleting the routes that nobody called would break no request.
+    fitting = routes.filter(route => fits(route, path))
+    expect fitting.is_empty() or fitting.any(route => not never_called.has(route))
+  }
+
+  for route in routes {
+    if not paths.any(path => fits(route, path)) { expect never_called.has(route) }
+  }
+}
