@@ -1,0 +1,67 @@
+#!/usr/bin/env python3
+"""Runs the built program on a large log whose true routes are known, and expects exactly those.
+
+An argument sets the number of lines.
+"""
+import os
+import random
+import string
+import subprocess
+import sys
+import uuid
+from collections import Counter
+
+LINES = int(sys.argv[1]) if len(sys.argv) > 1 else 300_000
+rng = random.Random(1)
+
+
+def word():
+    return "".join(rng.choices(string.ascii_lowercase, k=8))
+
+
+def number():
+    return rng.randrange(10**6)
+
+
+# Each template, and how to make an address for it.
+DOCUMENTED = {
+    "/api/v2/users/{number}": lambda: f"/api/v2/users/{number()}?fields=a/b",
+    "/api/v2/users/me": lambda: "/api/v2/users/me",
+    "/api/v2/orders/{uuid}": lambda: f"/api/v2/orders/{uuid.UUID(int=rng.getrandbits(128))}",
+    "/files/{name}/raw": lambda: f"/files/{word()}%2F{word()}/raw",
+}
+FORGOTTEN = {
+    "/api/v1/users/{number}/bills/{date}.pdf":
+        lambda: f"/api/v1/users/{number()}/bills/2026-{rng.randrange(1, 13):02}-01.pdf",
+    "/people/{name}": lambda: f"http://shop.example/people/{word()}",
+}
+CALLED_ROUTES = ["/api/v2/users/{id}", "/api/v2/users/me", "/api/v2/orders/:id", "/files/{path}/raw"]
+UNUSED_ROUTES = [f"/api/v2/{word()}/{{id}}" for _ in range(500)]
+
+makers = {**DOCUMENTED, **FORGOTTEN, "rejected": lambda: f"/files/{word()}%/raw"}
+counts = Counter()
+with open("access.log", "w") as log:
+    for template in rng.choices(list(makers), k=LINES):
+        counts[template] += 1
+        log.write(f'192.0.2.1 - - [06/Jan/2027:10:00:00 +0000] "GET {makers[template]()} HTTP/1.1" 200 5 "-" "curl"\n')
+with open("routes.txt", "w") as routes:
+    routes.write("\n".join(CALLED_ROUTES + UNUSED_ROUTES))
+
+command = [os.environ["PROGRAM"], "--routes", "routes.txt", "access.log"]
+output = subprocess.run(command, check=True, stdout=subprocess.PIPE, text=True).stdout
+summary, templates, undocumented, never_called, _ = output.split("\n\n")
+
+
+def rows(section):
+    return [line.split() for line in section.splitlines()[1:]]
+
+
+def expected_rows(names):
+    return [[str(counts[name]), name] for name in sorted(names, key=lambda name: (-counts[name], name))]
+
+
+rejected = counts["rejected"]
+assert summary == f"Requests: {LINES} ({LINES - rejected} in templates, {rejected} rejected)", summary
+assert rows(templates) == expected_rows([*DOCUMENTED, *FORGOTTEN]), templates[:2000]
+assert rows(undocumented) == expected_rows(FORGOTTEN), undocumented[:2000]
+assert rows(never_called) == [[route] for route in UNUSED_ROUTES], never_called[:2000]
