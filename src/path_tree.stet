@@ -87,7 +87,7 @@ pub fn PathTree.template_of(self, path: RequestPath, routes: Routes) -> Template
   var parts = List<Part>(), at: read Node? = @nodes.first()
   for depth, segment in path {
     part: Part = match at?.identifiers.get(segment) {
-      some(identifier) if not routes.fix(path, depth) => :identifier(identifier)
+      some(identifier) if routes.allow(identifier, path, depth) => :identifier(identifier)
       else => :word(segment)
     }
 

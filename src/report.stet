@@ -36,6 +36,10 @@ pub fn Report.new(traffic: Traffic, routes: Routes) -> Report {
   })
 
   rows.sort_by(row => (-row.requests, row.template.text()))
-  never_called = routes.all.filter(route => not routes.is_called(route, traffic.by_path))
+
+  // A template keeps all that's fixed, so a route covers it just when the route matches its paths.
+  // There are usually far fewer templates than paths.
+  called = counts.keys()
+  never_called = routes.all.filter(route => not routes.is_called(route, called))
   Report { rows, never_called }
 }

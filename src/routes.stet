@@ -1,28 +1,41 @@
 // The documented routes, and what they say about the paths that were logged.
 import ./address { RequestPath, Segment }
-import ./template { Template }
+import ./template { Identifier, Part, Template, has_ending }
 
 pub type Routes {
   pub readonly all: List<Template>,
-  words: Set<Segment>,  // all that the routes have, so that most segments need no search
+
+  // All that the routes have, so that most segments need no search of them.
+  words: Set<Segment>,
+  endings: Set<List<u8>>,
 }
 
 pub fn Routes.new(take all: List<Template>) -> Routes {
-  var words = Set<Segment>()
+  var words = Set<Segment>(), endings = Set<List<u8>>()
   for route in all {
     for part in route.parts {
-      if part is :word(word) { words.add(word) }
+      match part {
+        :word(word) => words.add(word)
+        :identifier(parameter) => endings.add(parameter.ending)
+      }
     }
   }
 
-  Routes { all, words }
+  Routes { all, words, endings }
 }
 
-// Whether the path's segment at `depth` is a fixed word of some route.
-pub fn Routes.fix(self, path: RequestPath, depth: Size) -> Bool {
+// Whether the identifier can replace the path's segment at `depth` without absorbing a word or an
+// ending that's fixed there, in a route that the path has followed so far.
+pub fn Routes.allow(self, identifier: Identifier, path: RequestPath, depth: Size) -> Bool {
   require depth < path.size
 
-  @words.has(path[depth]) and @all.any(route => route.fixes(path, depth))
+  segment = path[depth]
+  absorbs_ending =
+    @endings.any(ending => has_ending(segment, ending) and not identifier.ending.ends_with(ending))
+  if not @words.has(segment) and not absorbs_ending { return true }
+
+  part = Part.identifier(identifier)
+  @all.all(route => not route.matches_through(path, depth) or route.parts[depth].covers(part))
 }
 
 // Whether some route matches every path that the template does.
@@ -40,9 +53,9 @@ pub fn Routes.know_words_of(self, template: Template) -> Bool {
 
 // A request for /users/me calls that route, and not /users/{id} too. But where neither of two
 // routes is narrower, servers differ in which they choose, so a request that fits both calls both.
-pub fn Routes.is_called(self, route: Template, requests_by_path: Map<RequestPath, Int>) -> Bool {
+pub fn Routes.is_called(self, route: Template, called: [Template]) -> Bool {
   narrower = @all.filter(other => route.covers(other) and not other.covers(route))
-  requests_by_path.any(
-    (path, _) => route.matches(path) and not narrower.any(other => other.matches(path))
+  called.any(
+    template => route.covers(template) and not narrower.any(other => other.covers(template))
   )
 }

@@ -1,10 +1,9 @@
-import ./helpers { documented, traffic_by_path }
+import ./helpers { documented, path }
 
 fn called(file: Str, paths: [Text]) -> List<Text> {
   routes = documented(file)
-  routes.all
-    .filter(route => routes.is_called(route, traffic_by_path(paths)))
-    .map(route => route.text())
+  templates = documented(paths.join("\n")).all
+  routes.all.filter(route => routes.is_called(route, templates)).map(route => route.text())
 }
 
 test "a request calls the narrowest route that it fits" {
@@ -28,4 +27,12 @@ test "a parameter takes exactly one segment, which isn't empty" {
 test "a parameter with an ending is narrower than one without" {
   expect called("/a/:id\n/a/:id.json", ["/a/7.json"]) == [`/a/{id}.json`]
   expect called("/a/:id\n/a/:id.json", ["/a/.json", "/a/7.xml"]) == [`/a/{id}`]
+}
+
+test "an identifier may not absorb a word or an ending that's fixed at its place" {
+  routes = documented("/a/me\n/a/:id.json\n/b/:id")
+  plain = Identifier { label: "id" }
+  expect not routes.allow(plain, path(each("/a/me", "/a/me/keys", "/a/7.json")), 1)
+  expect routes.allow(plain, path(each("/a/7", "/b/me", "/b/7.json")), 1)
+  expect routes.allow(Identifier { label: "id", ending: ".json".bytes }, path("/a/7.json"), 1)
 }

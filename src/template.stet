@@ -31,14 +31,9 @@ pub fn Template.matches(self, path: RequestPath) -> Bool {
   @parts.size == path.size and every i in 0..path.size { @parts[i].matches(path[i]) }
 }
 
-// Whether the path follows this route up to `depth`, where the route has the path's segment as a
-// word.
-pub fn Template.fixes(self, path: RequestPath, depth: Size) -> Bool {
-  require depth < path.size
-
-  depth < @parts.size
-    and @parts[depth] is :word(_)
-    and every i in 0..=depth { @parts[i].matches(path[i]) }
+// Whether the path matches this template as far as `depth`, including the segment there.
+pub fn Template.matches_through(self, path: RequestPath, depth: Size) -> Bool {
+  depth < @parts.size and depth < path.size and every i in 0..=depth { @parts[i].matches(path[i]) }
 }
 
 pub fn Template.covers(self, other: Template) -> Bool {
