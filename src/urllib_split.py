@@ -1,5 +1,6 @@
 """The Python side of urllib_split.stet."""
 import re
+from functools import lru_cache
 from urllib.parse import unquote_to_bytes, urlsplit
 
 from stet import Split
@@ -33,6 +34,8 @@ def raw_path(address: bytes) -> bytes | None:
     return (parts.path or "/").encode("ascii", "surrogateescape")
 
 
+# Splitting is most of a run's time, and a real log repeats its popular addresses.
+@lru_cache(maxsize=16384)
 def split(address: bytes) -> Split:
     path = raw_path(address)
     if path is None:
