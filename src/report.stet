@@ -22,13 +22,24 @@ fn standing_of(template: Template, routes: Routes) -> Standing {
   if routes.know_words_of(template) { :documented } else { :doubtful }
 }
 
-pub fn Report.new(traffic: Traffic, routes: Routes) -> Report {
+fn count_by_template(traffic: Traffic, routes: Routes) -> Map<Template, Int> {
+  claim result.values().sum() == traffic.by_path.values().sum()
+
   tree = PathTree(traffic.by_path, routes)
   var counts = Map<Template, Int>()
   for path, requests in traffic.by_path {
     counts.get_or_insert(tree.template_of(path, routes), 0) += requests
   }
 
+  counts
+}
+
+pub fn Report.new(traffic: Traffic, routes: Routes) -> Report {
+  // **Template counts plus rejected lines add up to the number of requests.**
+  claim result.rows.sum(row => row.requests) + traffic.rejected.values().sum(each => each.lines)
+    == traffic.requests
+
+  counts = count_by_template(traffic, routes)
   var rows = counts.map((template, requests) => Row {
     template,
     requests,

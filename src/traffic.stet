@@ -16,12 +16,13 @@ pub type Traffic {
   pub readonly by_path: Map<RequestPath, Int> = Map(),
   pub readonly rejected: Map<Reason, Rejected> = Map(),
 }
+  // **No request is lost.** Each is under one path, or rejected for one reason.
   claim @requests == @by_path.values().sum() + @rejected.values().sum(each => each.lines)
 
 pub fn Traffic.new() -> Traffic { Traffic {} }
 
 fn Traffic.accept(edit self, take path: RequestPath) {
-  @by_path.increment(path)
+  @by_path.get_or_insert(path, 0) += 1
   @requests += 1
 }
 
@@ -40,6 +41,9 @@ pub fn Traffic.add_lines(edit self, log: Str, first_line_number: Int, lines: [Li
 
   var addresses = List<List<u8>>(), line_numbers = List<Int>()
   for at, line in lines {
+    invariant @requests + addresses.size
+      == old @requests + lines[..at].count(each => not each.trim().is_empty())
+
     if line.trim().is_empty() { continue }
     if log_line.address_in(line) is some(found) {
       addresses.push(found)
@@ -49,7 +53,10 @@ pub fn Traffic.add_lines(edit self, log: Str, first_line_number: Int, lines: [Li
     }
   }
 
+  spec counted_before = @requests
   for at, split in take address.split_all(addresses) {
+    invariant @requests == counted_before + at
+
     match take split {
       :segments(path) => @accept(path)
       :not_an_address => @reject(:not_an_address, log, line_numbers[at])
