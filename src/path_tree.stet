@@ -6,6 +6,7 @@ import ./routes { Routes }
 import ./template { Identifier, Part, Template }
 
 type NodeId = index of PathTree.nodes
+
 type Node { identifiers: Map<Segment, Identifier> = Map(), children: Map<Part, NodeId> = Map() }
 
 // The first node is the root. Nothing here recurses, since a stranger chooses a path's depth.
@@ -84,8 +85,15 @@ pub fn PathTree.new(requests_by_path: Map<RequestPath, Int>, routes: Routes) -> 
 // The tree only proposes identifiers, and the routes have the last word. So the heuristics can
 // change freely, and never absorb a fixed word. Where a path leaves the tree, the rest is words.
 pub fn PathTree.template_of(self, path: RequestPath, routes: Routes) -> Template {
+  claim routes.are_kept_by(result, path)
+
   var parts = List<Part>(), at: read Node? = @nodes.first()
   for depth, segment in path {
+    invariant parts.size == depth
+    invariant every i in 0..depth {
+      parts[i].matches(path[i]) and routes.are_kept_at(parts[i], path, i)
+    }
+
     part: Part = match at?.identifiers.get(segment) {
       some(identifier) if routes.allow(identifier, path, depth) => :identifier(identifier)
       else => :word(segment)

@@ -1,4 +1,5 @@
 // Works out what the report says.
+import ./address { RequestPath }
 import ./path_tree { PathTree }
 import ./routes { Routes }
 import ./template { Template }
@@ -22,24 +23,67 @@ fn standing_of(template: Template, routes: Routes) -> Standing {
   if routes.know_words_of(template) { :documented } else { :doubtful }
 }
 
-fn count_by_template(traffic: Traffic, routes: Routes) -> Map<Template, Int> {
-  claim result.values().sum() == traffic.by_path.values().sum()
+spec fn requests_under(
+  template: Template,
+  entries: [MapEntry<RequestPath, Int>],
+  tree: PathTree,
+  routes: Routes,
+) -> Int {
+  entries.sum(entry => if tree.template_of(entry.key, routes) == template {
+    entry.value
+  } else {
+    0
+  })
+}
 
-  tree = PathTree(traffic.by_path, routes)
+fn count_by_template(traffic: Traffic, tree: PathTree, routes: Routes) -> Map<Template, Int> {
+  claim result.values().sum() == traffic.by_path.values().sum()
+  claim every path, _ in traffic.by_path {
+    any template, _ in result { routes.are_kept_by(template, path) }
+  }
+
+  claim every template, _ in result {
+    any path, _ in traffic.by_path { routes.are_kept_by(template, path) }
+  }
+
+  // **A request is only counted under its own template,** which `template_of` claims that it fits.
+  claim every template: Template {
+    (result.get(template) else 0)
+      == requests_under(template, traffic.by_path.entry_list(), tree, routes)
+  }
+
   var counts = Map<Template, Int>()
   for path, requests in traffic.by_path {
+    invariant every done, _ in traffic.by_path {
+      _rest.has(done) or any template, _ in counts { routes.are_kept_by(template, done) }
+    }
+
+    invariant every template, _ in counts {
+      any seen, _ in traffic.by_path { routes.are_kept_by(template, seen) }
+    }
+
+    invariant every template: Template {
+      (counts.get(template) else 0) + requests_under(template, _rest.entry_list(), tree, routes)
+        == requests_under(template, traffic.by_path.entry_list(), tree, routes)
+    }
+
     counts.get_or_insert(tree.template_of(path, routes), 0) += requests
   }
 
   counts
 }
 
-pub fn Report.new(traffic: Traffic, routes: Routes) -> Report {
-  // **Template counts plus rejected lines add up to the number of requests.**
-  claim result.rows.sum(row => row.requests) + traffic.rejected.values().sum(each => each.lines)
-    == traffic.requests
+fn sorted_rows(counts: Map<Template, Int>, routes: Routes) -> List<Row> {
+  claim result.sum(row => row.requests) == counts.values().sum()
+  claim every template, _ in counts {
+    any row in result { row.template == template }
+  }
 
-  counts = count_by_template(traffic, routes)
+  claim every row in result {
+    counts.get(row.template) == row.requests
+      and (row.standing is :undocumented) == not routes.cover(row.template)
+  }
+
   var rows = counts.map((template, requests) => Row {
     template,
     requests,
@@ -47,10 +91,24 @@ pub fn Report.new(traffic: Traffic, routes: Routes) -> Report {
   })
 
   rows.sort_by(row => (-row.requests, row.template.text()))
+  rows
+}
+
+pub fn Report.new(traffic: Traffic, routes: Routes) -> Report {
+  // **Template counts plus rejected lines add up to the number of requests.**
+  claim result.rows.sum(row => row.requests) + traffic.rejected.values().sum(each => each.lines)
+    == traffic.requests
+
+  // **A fixed word is never absorbed,** and each path has a template that it fits.
+  claim every path, _ in traffic.by_path {
+    any row in result.rows { routes.are_kept_by(row.template, path) }
+  }
+
+  counts = count_by_template(traffic, PathTree(traffic.by_path, routes), routes)
 
   // A template keeps all that's fixed, so a route covers it just when the route matches its paths.
   // There are usually far fewer templates than paths.
   called = counts.keys()
   never_called = routes.all.filter(route => not routes.is_called(route, called))
-  Report { rows, never_called }
+  Report { rows: sorted_rows(counts, routes), never_called }
 }

@@ -1,6 +1,6 @@
 // The documented routes, and what they say about the paths that were logged.
 import ./address { RequestPath, Segment }
-import ./template { Identifier, Part, Template, has_ending }
+import ./template { Identifier, Part, Template, covering_matches, has_ending }
 
 pub type Routes {
   pub readonly all: List<Template>,
@@ -8,6 +8,28 @@ pub type Routes {
   // All that the routes have, so that most segments need no search of them.
   words: Set<Segment>,
   endings: Set<List<u8>>,
+}
+  claim every route in @all {
+    every part in route.parts { is_listed(part, @words, @endings) }
+  }
+
+spec fn is_listed(part: Part, words: Set<Segment>, endings: Set<List<u8>>) -> Bool {
+  match part {
+    :word(word) => words.has(word)
+    :identifier(parameter) => endings.has(parameter.ending)
+  }
+}
+
+// The template matches the path, and has every word and ending that a route fixes along that path.
+pub spec fn Routes.are_kept_by(self, template: Template, path: RequestPath) -> Bool {
+  template.matches(path)
+    and every depth in 0..path.size { @are_kept_at(template.parts[depth], path, depth) }
+}
+
+pub spec fn Routes.are_kept_at(self, part: Part, path: RequestPath, depth: Size) -> Bool {
+  every route in @all {
+    if route.matches_through(path, depth) { route.parts[depth].covers(part) }
+  }
 }
 
 pub fn Routes.new(take all: List<Template>) -> Routes {
@@ -24,18 +46,35 @@ pub fn Routes.new(take all: List<Template>) -> Routes {
   Routes { all, words, endings }
 }
 
-// Whether the identifier can replace the path's segment at `depth` without absorbing a word or an
-// ending that's fixed there, in a route that the path has followed so far.
+// Whether the identifier matches the path's segment at `depth`, and absorbs no word or ending
+// that's fixed there, in a route that the path has followed so far.
 pub fn Routes.allow(self, identifier: Identifier, path: RequestPath, depth: Size) -> Bool {
   require depth < path.size
+  claim result
+    == (has_ending(path[depth], identifier.ending)
+      and @are_kept_at(:identifier(identifier), path, depth))
 
   segment = path[depth]
+  if not has_ending(segment, identifier.ending) { return false }
+
   absorbs_ending =
     @endings.any(ending => has_ending(segment, ending) and not identifier.ending.ends_with(ending))
   if not @words.has(segment) and not absorbs_ending { return true }
 
   part = Part.identifier(identifier)
   @all.all(route => not route.matches_through(path, depth) or route.parts[depth].covers(part))
+}
+
+// So a template can stand in for its paths when it's compared with the routes.
+pub proof fn covers_just_what_matches(routes: Routes, template: Template, path: RequestPath) {
+  require routes.are_kept_by(template, path)
+  claim every route in routes.all { route.covers(template) == route.matches(path) }
+
+  prove every route in routes.all {
+    if route.covers(template) { route.matches(path) }
+  } by {
+    covering_matches(route, template, path)
+  }
 }
 
 // Whether some route matches every path that the template does.

@@ -40,6 +40,11 @@ pub fn Template.covers(self, other: Template) -> Bool {
   @parts.size == other.parts.size and every i in 0..@parts.size { @parts[i].covers(other.parts[i]) }
 }
 
+// Whatever a covered template matches, so does the one that covers it.
+pub proof fn covering_matches(wide: Template, narrow: Template, path: RequestPath) {
+  claim if wide.covers(narrow) and narrow.matches(path) { wide.matches(path) }
+}
+
 // RFC 3986 allows these in a segment. Encoding all the rest keeps a slash inside its segment, stops
 // a logged "{id}" from passing for an identifier, and keeps control characters off the terminal.
 const unescaped = ascii_set_where(byte => {
