@@ -1,7 +1,7 @@
 // Works out what the report says.
 import ./address { RequestPath }
 import ./path_tree { PathTree }
-import ./routes { Routes }
+import ./routes { Routes, covers_just_what_matches }
 import ./template { Template }
 import ./traffic { Traffic }
 
@@ -104,10 +104,34 @@ pub fn Report.new(traffic: Traffic, routes: Routes) -> Report {
     any row in result.rows { routes.are_kept_by(row.template, path) }
   }
 
+  // **A path that fits no route is listed as undocumented,** and no other path is.
+  claim every path, _ in traffic.by_path {
+    any row in result.rows {
+      row.template.matches(path)
+        and (row.standing is :undocumented) == not any route in routes.all { route.matches(path) }
+    }
+  }
+
+  // **A route is listed as never called just when no request went to it.**
+  claim every route in routes.all {
+    result.never_called.has(route)
+      == not any path, _ in traffic.by_path { routes.send_to(route, path) }
+  }
+
   counts = count_by_template(traffic, PathTree(traffic.by_path, routes), routes)
 
   // A template keeps all that's fixed, so a route covers it just when the route matches its paths.
   // There are usually far fewer templates than paths.
+  prove every template, _ in counts {
+    every path, _ in traffic.by_path {
+      if routes.are_kept_by(template, path) {
+        every route in routes.all { route.covers(template) == route.matches(path) }
+      }
+    }
+  } by {
+    covers_just_what_matches(routes, template, path)
+  }
+
   called = counts.keys()
   never_called = routes.all.filter(route => not routes.is_called(route, called))
   Report { rows: sorted_rows(counts, routes), never_called }

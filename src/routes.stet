@@ -92,7 +92,20 @@ pub fn Routes.know_words_of(self, template: Template) -> Bool {
 
 // A request for /users/me calls that route, and not /users/{id} too. But where neither of two
 // routes is narrower, servers differ in which they choose, so a request that fits both calls both.
+pub spec fn Routes.send_to(self, route: Template, path: RequestPath) -> Bool {
+  route.matches(path) and every other in @all {
+    not (other.matches(path) and route.covers(other) and not other.covers(route))
+  }
+}
+
+// Takes the templates of the logged paths.
 pub fn Routes.is_called(self, route: Template, called: [Template]) -> Bool {
+  claim result == any template in called {
+    route.covers(template) and every other in @all {
+      not (other.covers(template) and route.covers(other) and not other.covers(route))
+    }
+  }
+
   narrower = @all.filter(other => route.covers(other) and not other.covers(route))
   called.any(
     template => route.covers(template) and not narrower.any(other => other.covers(template))
