@@ -1,7 +1,7 @@
 // Works out what the report says.
 import ./address { RequestPath }
 import ./path_tree { PathTree }
-import ./routes { Routes, covers_just_what_matches }
+import ./routes { Routes, covers_just_what_matches, matching_path_is_sent }
 import ./template { Template }
 import ./traffic { Traffic }
 
@@ -116,6 +116,15 @@ pub fn Report.new(traffic: Traffic, routes: Routes) -> Report {
   claim every route in routes.all {
     result.never_called.has(route)
       == not any path, _ in traffic.by_path { routes.send_to(route, path) }
+  }
+
+  // **Deleting every route that's listed as never called breaks no logged request.**
+  claim every path, _ in traffic.by_path {
+    if any route in routes.all { route.matches(path) } {
+      any route in routes.all { route.matches(path) and not result.never_called.has(route) }
+    }
+  } by {
+    matching_path_is_sent(routes, path)
   }
 
   counts = count_by_template(traffic, PathTree(traffic.by_path, routes), routes)

@@ -1,6 +1,8 @@
 // The documented routes, and what they say about the paths that were logged.
 import ./address { RequestPath, Segment }
-import ./template { Identifier, Part, Template, covering_matches, has_ending }
+import ./template {
+  Identifier, Part, Template, covering_is_transitive, covering_matches, has_ending,
+}
 
 pub type Routes {
   pub readonly all: List<Template>,
@@ -65,6 +67,16 @@ pub fn Routes.allow(self, identifier: Identifier, path: RequestPath, depth: Size
   @all.all(route => not route.matches_through(path, depth) or route.parts[depth].covers(part))
 }
 
+// This is what keeping a word comes to.
+pub proof fn fixed_word_stays(routes: Routes, template: Template, path: RequestPath, depth: Size) {
+  require routes.are_kept_by(template, path)
+  claim every route in routes.all {
+    if route.matches_through(path, depth) and route.parts[depth] is :word(word) {
+      template.parts[depth] == :word(word)
+    }
+  }
+}
+
 // So a template can stand in for its paths when it's compared with the routes.
 pub proof fn covers_just_what_matches(routes: Routes, template: Template, path: RequestPath) {
   require routes.are_kept_by(template, path)
@@ -96,6 +108,53 @@ pub spec fn Routes.send_to(self, route: Template, path: RequestPath) -> Bool {
   route.matches(path) and every other in @all {
     not (other.matches(path) and route.covers(other) and not other.covers(route))
   }
+}
+
+// Returns a route that matches the path, and that no other such route is narrower than.
+spec fn narrowest(all: [Template], path: RequestPath) -> Template? {
+  last = all.last() else return none
+  best = narrowest(all[..all.size - 1], path)
+  if not last.matches(path) { return best }
+  if best is some(so_far) and not (so_far.covers(last) and not last.covers(so_far)) {
+    best
+  } else {
+    last
+  }
+}
+
+proof fn narrowest_is_found(all: [Template], path: RequestPath) {
+  claim if narrowest(all, path) is some(route) {
+    all.has(route) and route.matches(path) and every other in all {
+      not (other.matches(path) and route.covers(other) and not other.covers(route))
+    }
+  } else {
+    every route in all { not route.matches(path) }
+  }
+
+  if all.last() is some(last) {
+    narrowest_is_found(all[..all.size - 1], path)
+    if narrowest(all[..all.size - 1], path) is some(best) {
+      prove every other in all {
+        if best.covers(last) and last.covers(other) { best.covers(other) }
+      } by {
+        covering_is_transitive(best, last, other)
+      }
+
+      prove every other in all {
+        if other.covers(best) and best.covers(last) { other.covers(last) }
+      } by {
+        covering_is_transitive(other, best, last)
+      }
+    }
+  }
+}
+
+pub proof fn matching_path_is_sent(routes: Routes, path: RequestPath) {
+  claim if any route in routes.all { route.matches(path) } {
+    any route in routes.all { routes.send_to(route, path) }
+  }
+
+  narrowest_is_found(routes.all, path)
 }
 
 // Takes the templates of the logged paths.
