@@ -1,8 +1,6 @@
 // The documented routes, and what they say about the paths that were logged.
 import ./address { RequestPath, Segment }
-import ./template {
-  Identifier, Part, Template, covering_is_transitive, covering_matches, has_ending,
-}
+import ./template { Identifier, Part, Template, has_ending }
 
 pub type Routes {
   pub readonly all: List<Template>,
@@ -81,12 +79,6 @@ pub proof fn fixed_word_stays(routes: Routes, template: Template, path: RequestP
 pub proof fn covers_just_what_matches(routes: Routes, template: Template, path: RequestPath) {
   require routes.are_kept_by(template, path)
   claim every route in routes.all { route.covers(template) == route.matches(path) }
-
-  prove every route in routes.all {
-    if route.covers(template) { route.matches(path) }
-  } by {
-    covering_matches(route, template, path)
-  }
 }
 
 // Whether some route matches every path that the template does.
@@ -131,22 +123,7 @@ proof fn narrowest_is_found(all: [Template], path: RequestPath) {
     every route in all { not route.matches(path) }
   }
 
-  if all.last() is some(last) {
-    narrowest_is_found(all[..all.size - 1], path)
-    if narrowest(all[..all.size - 1], path) is some(best) {
-      prove every other in all {
-        if best.covers(last) and last.covers(other) { best.covers(other) }
-      } by {
-        covering_is_transitive(best, last, other)
-      }
-
-      prove every other in all {
-        if other.covers(best) and best.covers(last) { other.covers(last) }
-      } by {
-        covering_is_transitive(other, best, last)
-      }
-    }
-  }
+  if all.last() is some(last) { narrowest_is_found(all[..all.size - 1], path) }
 }
 
 pub proof fn matching_path_is_sent(routes: Routes, path: RequestPath) {

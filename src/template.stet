@@ -45,10 +45,6 @@ pub proof fn covering_matches(wide: Template, narrow: Template, path: RequestPat
   claim if wide.covers(narrow) and narrow.matches(path) { wide.matches(path) }
 }
 
-pub proof fn covering_is_transitive(a: Template, b: Template, c: Template) {
-  claim if a.covers(b) and b.covers(c) { a.covers(c) }
-}
-
 // RFC 3986 allows these in a segment. Encoding all the rest keeps a slash inside its segment, stops
 // a logged "{id}" from passing for an identifier, and keeps control characters off the terminal.
 const unescaped = ascii_set_where(byte => {
