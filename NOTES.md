@@ -13,3 +13,21 @@
 4. A request is only counted under a template that it fits.
 5. I'm never told that nobody called a route when somebody did.
 6. A request that fits no documented route always shows up among the undocumented routes.
+
+## Other rules
+- An address is rejected unless it begins with `/`, or is an `http` or `https` URL with a host. So are `OPTIONS *`, a `CONNECT`, and an address with a space or a control character.
+- A `%` in the path without two hex digits after it rejects the line. One in the query doesn't.
+- A segment is decoded once, needn't be UTF-8, and is printed percent-encoded. `+` isn't a space.
+- In a quoted request, the server's `\"`, `\\` and `\xHH` are undone.
+- An empty segment is never an identifier, and never fits a parameter.
+- A hash is 16 or more hex digits. A token is 16 or more bytes that switch between letters and digits at least five times. A code is anything else with three or more digits.
+- Twenty or more plain words are names if their average number of requests is no more than the number of words. A word with a tenth of their requests stays a word, and numbers and codes beside names are identifiers too.
+- Plain words in the first segment are names only under a documented parameter, so that a forgotten `/admin` doesn't vanish among a scanner's guesses.
+- Documented words don't count toward the variety at their place.
+- Under a documented parameter, plain words are stray if there are at least three shaped values for each. A stray word is listed as undocumented with a warning, and still counts as calling the route.
+- A file's extension is kept after a value that has a shape, and values with different endings are judged apart.
+- An identifier is labeled with its values' shape, with `id` if they have several, or with `name` if any is a plain word.
+- A request that fits two routes, neither of which is narrower, calls both.
+- A route with a wildcard, a query, `<name>`, a pattern or a parameter in the middle of a segment is refused, and there's no report.
+- Templates are listed busiest first, and then by their text. Routes that nobody called are in their file's order.
+- Rejected lines are counted by reason, with the place of the first.
