@@ -113,3 +113,27 @@ test "a stray word under a parameter is listed with a warning, and a documented 
       .contains("Undocumented routes\n{listed}\n")
   })
 }
+
+test "an encoded slash in a parameter's ending stays encoded in every list" with scenarios {
+  with_tool(() => {
+    write_file("routes", "/a/\{id}%2Fx\n/b/\{id}%2fx\n")
+    expected = """
+      Requests: 3 (3 in templates, 0 rejected)
+
+      Route templates
+        1  /a/7/x
+        1  /a/\{number}%2Fx
+        1  /a/\{number}%2Fx/y
+
+      Undocumented routes
+        1  /a/7/x
+        1  /a/\{number}%2Fx/y
+
+      Documented routes that nobody called
+        /b/\{id}%2Fx
+
+      """
+    expect run_command("--routes routes", input: "/a/7%2Fx\n/a/7/x\n/a/8%2fx/y")
+      == CommandResult { stdout: expected }
+  })
+}

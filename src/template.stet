@@ -3,7 +3,10 @@ import ./address { RequestPath, Segment }
 
 // Stands for any segment that has something before its ending, as {id}.json does for 7.json. The
 // label is only for the reader.
-pub data Identifier { label: Text, ending: List<u8> = [] }
+pub data Identifier { label: Label, ending: List<u8> = [] }
+
+// A label is printed as it is, so it mustn't end its segment or its braces.
+pub type Label = Text where not it.has('/') and not it.has('}')
 
 pub type Part = word(Segment) | identifier(Identifier)
 pub data Template { parts: List<Part> }
@@ -51,9 +54,22 @@ const unescaped = ascii_set_where(byte => {
   byte.is_letter() or byte.is_digit() or "-._~!$&'()*+,;=:@".has(byte)
 })
 
+// Whether a reader gets the part back from the text: a word by decoding it, and an identifier from
+// the label in braces and the decoded rest. A word has no brace, so neither passes for the other.
+spec fn Part.is_spelled(self, text: [u8]) -> Bool {
+  match self {
+    :word(word) => not text.has('{') and text.percent_decoded(false) == some(word)
+    :identifier(identifier) => {
+      head = ['{'] + identifier.label.bytes + ['}']
+      head.is_prefix_of(text)
+        and text[head.size..].percent_decoded(false) == some(identifier.ending)
+    }
+  }
+}
+
 fn Part.text(self) -> Text {
-  // **A slash inside a segment is never printed as one.**
-  claim if self is :word(_) { not result.has('/') }
+  claim not result.has('/')
+  claim @is_spelled(result)
 
   match self {
     :word(word) => word.percent_encode(unescaped)
@@ -61,4 +77,20 @@ fn Part.text(self) -> Text {
   }
 }
 
-pub fn Template.text(self) -> Text { @parts.map(part => "/{part.text()}").join("") }
+pub fn Template.text(self) -> Text {
+  // **An encoded slash never splits a printed segment.** Cutting at the slashes gives the parts.
+  claim result.parts('/').size == @parts.size + 1 and result.parts('/')[0].is_empty()
+  claim every i, part in @parts { part.is_spelled(result.parts('/')[i + 1]) }
+
+  var text = ""
+  for at, part in @parts {
+    invariant text.parts('/').size == at + 1 and text.parts('/')[0].is_empty()
+    invariant every i in 0..at { @parts[i].is_spelled(text.parts('/')[i + 1]) }
+
+    segment = part.text()
+    proof parts_join(text, '/', segment)
+    text += "/{segment}"
+  }
+
+  text
+}
