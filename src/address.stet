@@ -10,33 +10,85 @@ pub type RequestPath = List<Segment>
 
 pub data WrongSplit {}
 
-// Returns how many segments the address has as it's written, before anything is decoded.
-fn written_segment_count(address: [u8]) -> Int {
-  slashes = address[..address.find_in_or_end(path_end)].count(byte => byte == '/')
+// An address before anything is decoded. The path lacks its first slash, and the host may be empty.
+pub data Written { host: [u8], path: [u8] }
 
-  // The two slashes in "http://" begin no segment, and "http://host" means "http://host/".
-  if address.starts_with("/") { slashes } else { max(slashes - 2, 1) }
+const space_or_control = ascii_set_where(byte => byte <= ' ' or byte == 0x7f)
+const path_end = ascii_set("?#")
+const plain_host = ascii_set_where(byte => byte.is_letter() or byte.is_digit() or "-._:".has(byte))
+
+// Returns none unless the address begins with /, or is an http or https URL with a host.
+pub fn as_written(address: [u8]) -> Written? {
+  if address.find_in(space_or_control) is not none { return none }
+  before_query = address[..address.find_in_or_end(path_end)]
+  if before_query.strip_prefix("/") is some(path) { return Written { host: [], path } }
+
+  (scheme, some(rest)) = before_query.cut_bytes("://") else return none
+  is_http = scheme.equals_no_case_ascii("http") or scheme.equals_no_case_ascii("https")
+  (host, path) = rest.cut('/')
+  if is_http and not host.is_empty() { Written { host, path: path else [] } } else { none }
 }
 
-const path_end = ascii_set("?#")
+// Python alone judges any other host, such as [::1], since its versions differ on them.
+pub fn Written.has_plain_host(self) -> Bool { @host.skip(0, plain_host) == @host.size }
 
-fn is_split_as_written(address: [u8], split: Split) -> Bool {
-  if split is :segments(path) { path.size == written_segment_count(address) } else { true }
+// The path is cut at its slashes first, and each segment is the decoding of the piece at its place.
+pub spec fn Written.decodes_to(self, path: RequestPath) -> Bool {
+  pieces = @path.parts('/')
+  pieces.size == path.size
+    and every i in 0..path.size { pieces[i].percent_decoded(false) == some(path[i]) }
+}
+
+pub spec fn Written.has_broken_escape(self) -> Bool {
+  any piece in @path.parts('/') { piece.percent_decoded(false) is none }
+}
+
+fn Written.is_decoded_as(self, path: RequestPath) -> Bool {
+  claim result == @decodes_to(path)
+
+  pieces = @path.split('/').list()
+  pieces.size == path.size and every i in 0..path.size { is_decoding(pieces[i], path[i]) }
+}
+
+// Most pieces have no escape, and need no copy.
+fn is_decoding(piece: [u8], segment: Segment) -> Bool {
+  claim result == (piece.percent_decoded(false) == some(segment))
+
+  if piece.has('%') { piece.percent_decode() == segment } else { piece == segment }
+}
+
+fn is_right(address: [u8], split: Split) -> Bool {
+  claim result == is_answer(address, split)
+
+  written = as_written(address) else return split is :not_an_address
+  match split {
+    :segments(path) => written.is_decoded_as(path)
+    :broken_escape => written.path.split('/').list().any(piece => piece.percent_decode() is none)
+    :not_an_address => not written.has_plain_host()
+  }
+}
+
+pub spec fn is_answer(address: [u8], split: Split) -> Bool {
+  match split {
+    :segments(path) => as_written(address) is some(written) and written.decodes_to(path)
+    :broken_escape => as_written(address) is some(written) and written.has_broken_escape()
+    :not_an_address => not (as_written(address) is some(written) and written.has_plain_host())
+  }
 }
 
 // Returns an answer for each address, in order.
 pub fn split_all(addresses: [List<u8>]) -> List<Split> {
   claim if succeeds { result.size == addresses.size }
 
-  // **An encoded slash never splits a segment.**
+  // **An encoded slash never splits a segment,** and no address is rejected without a reason.
   claim if succeeds {
-    every i in 0..addresses.size { is_split_as_written(addresses[i], result[i]) }
+    every i in 0..addresses.size { is_answer(addresses[i], result[i]) }
   }
 
   splits = UrllibSplit.split_all(addresses)
   if splits.size != addresses.size { fail WrongSplit {} }
   for i, address in addresses {
-    if not is_split_as_written(address, splits[i]) { fail WrongSplit {} }
+    if not is_right(address, splits[i]) { fail WrongSplit {} }
   }
 
   splits

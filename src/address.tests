@@ -63,6 +63,19 @@ test "Python's answer always passes the check" (start: Fragment, rest: List<Frag
   _ = split(each("", "/", "http://") + start.text + rest.map(fragment => fragment.text).join(""))
 }
 
+test "Python's answer passes the check with any byte anywhere in the address" {
+  var addresses = List<List<u8>>()
+  for sample in ["/a%2Fb/c?d#e", "https://u@h:1/a%41?b", "http://[::1]/a", "http://h"] {
+    for at in 0..=sample.size {
+      for byte in 0..256 {
+        addresses.push(concat([sample.bytes[..at], [u8(byte)], sample.bytes[at..]]))
+      }
+    }
+  }
+
+  expect split_all(addresses) succeeds
+}
+
 test "an answer that splits at an encoded slash is refused" {
   UrllibSplit.split_all.answer_next([segments(["a", "b"])])
   expect split(each("/a%2Fb", "http://host/a%2Fb", "/a%2Fb?/")) fails WrongSplit {}
@@ -71,4 +84,39 @@ test "an answer that splits at an encoded slash is refused" {
 test "an answer that leaves out an address is refused" {
   UrllibSplit.split_all.answer_next([])
   expect split("/a") fails WrongSplit {}
+}
+
+test "an answer with the right number of wrong segments is refused" {
+  wrong = each(
+    segments(["a", "b/c+%41"]),    // split at the encoded slash, and joined at the real one
+    segments(["c+%41", "a/b"]),    // out of order
+    segments(["a%2Fb", "c+%41"]),  // not decoded
+    segments(["a/b", "c+A"]),      // decoded twice
+    segments(["a/b", "c %41"]),    // decoded as a form is
+    segments(["a/b", "c+%41?d"]),  // with the query
+  )
+  UrllibSplit.split_all.answer_next([wrong])
+  expect split(each("", "http://host") + "/a%2Fb/c+%2541?d") fails WrongSplit {}
+}
+
+test "answers that are swapped between addresses are refused" {
+  UrllibSplit.split_all.answer_next([segments(["a"]), segments(["c"]), segments(["b"])])
+  expect split_all(["/a".bytes, "/b".bytes, "/c".bytes]) fails WrongSplit {}
+}
+
+test "an answer that rejects a good address is refused" {
+  UrllibSplit.split_all.answer_next([each(Split.broken_escape, Split.not_an_address)])
+  expect split(each("/a", "/a%25?%", "HTTPS://shop-1.example:443/a")) fails WrongSplit {}
+}
+
+test "an answer that accepts a bad address is refused" {
+  (address, segment) = each(
+    ("/%zz", "%zz"),
+    ("/a\tb", "a\tb"),
+    ("/a\x7f", "a\x7f"),
+    ("ftp://h/a", "a"),
+    ("http:///a", "a"),
+  )
+  UrllibSplit.split_all.answer_next([segments([segment])])
+  expect split(address) fails WrongSplit {}
 }
