@@ -1,5 +1,6 @@
 // These tests run the real main, and the real Python, on a simulated machine.
 import server/scenarios { CommandResult, run_command, start_command, write_file }
+import ./urllib_split { UrllibSplit }
 
 fn with_tool(scene: fn()) { scenarios.run(main, autostart: false, scene) }
 
@@ -135,5 +136,36 @@ test "an encoded slash in a parameter's ending stays encoded in every list" with
       """
     expect run_command("--routes routes", input: "/a/7%2Fx\n/a/7/x\n/a/8%2fx/y")
       == CommandResult { stdout: expected }
+  })
+}
+
+test "a wrong answer from Python gives no report, and exit code 1" with scenarios {
+  UrllibSplit.split_all.answer_next([:segments(["b".bytes])])
+  with_tool(() => {
+    expect run_command("", input: "/a")
+      == CommandResult { exit_code: 1, stderr: "endpoints: Python split an address wrongly\n" }
+  })
+}
+
+test "a bad option gives no report" with scenarios {
+  with_tool(() => {
+    stderr = "endpoints: unknown option --route. Did you mean --routes? (see --help)\n"
+    expect run_command("--route x", input: "/a") == CommandResult { exit_code: 2, stderr }
+  })
+}
+
+test "a routes file that has no routes leaves everything undocumented" with scenarios {
+  with_tool(() => {
+    write_file("routes", "# to do\n")
+    expect run_command("--routes routes", input: "/a").stdout
+      .ends_with("Undocumented routes\n  1  /a\n\nDocumented routes that nobody called\n  (none)\n")
+  })
+}
+
+test "a log's name can't put control characters in the report" with scenarios {
+  with_tool(() => {
+    write_file("a\x1bb", "/%")
+    output = run_command("a\x1bb").stdout
+    expect output.contains("broken percent escape, first at a") and not output.has('\x1b')
   })
 }

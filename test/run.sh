@@ -26,5 +26,14 @@ expect_text out '1  /a%2Fb'
 expect_exit 2 "$PROGRAM" missing
 expect_text err 'no such file or folder'
 
+expect_exit 3 sh -c '"$PROGRAM" in >&-'
+expect_text err 'the output is incomplete'
+
+# Not every system has this device, which is always out of space.
+if [ -c /dev/full ]; then
+  expect_exit 3 sh -c '"$PROGRAM" in > /dev/full'
+  expect_text err 'the output is incomplete'
+fi
+
 expect_exit 0 "$PROGRAM" --help
 expect_text out usage
