@@ -169,3 +169,14 @@ test "a log's name can't put control characters in the report" with scenarios {
     expect output.contains("broken percent escape, first at a") and not output.has('\x1b')
   })
 }
+
+test "a stray word is still listed when a route that leads elsewhere has that word" with scenarios {
+  elsewhere = each("/orders/export", "/export", "/users/:id/export", "/:id.json/export")
+  with_tool(() => {
+    write_file("routes", "/users/:id\n{elsewhere}")
+    log = "/users/1\n/users/2\n/users/3\n/users/export"
+    listed = "  1  /users/export  (or an odd value of a documented parameter)\n"
+    expect run_command("--routes routes", input: log).stdout
+      .contains("Undocumented routes\n{listed}\n")
+  })
+}

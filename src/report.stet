@@ -1,7 +1,7 @@
 // Works out what the report says.
 import ./address { RequestPath }
 import ./path_tree { PathTree }
-import ./routes { Routes, covers_just_what_matches, matching_path_is_sent }
+import ./routes { Routes, covers_just_what_matches, matching_path_is_sent, unknown_words_are_stray }
 import ./template { Template }
 import ./traffic { Traffic }
 
@@ -21,6 +21,21 @@ pub data Report {
 fn standing_of(template: Template, routes: Routes) -> Standing {
   if not routes.cover(template) { return :undocumented }
   if routes.know_words_of(template) { :documented } else { :doubtful }
+}
+
+// Says which standing a path's template should have, from the routes that the path itself fits.
+spec fn standing_for(path: RequestPath, template: Template, routes: Routes) -> Standing {
+  if not any route in routes.all { route.matches(path) } { return :undocumented }
+  has_stray_word = any depth in 0..path.size { routes.is_stray_word(template, path, depth) }
+  if has_stray_word { :doubtful } else { :documented }
+}
+
+proof fn standing_follows_path(routes: Routes, template: Template, path: RequestPath) {
+  require routes.are_kept_by(template, path)
+  claim standing_of(template, routes) == standing_for(path, template, routes)
+
+  covers_just_what_matches(routes, template, path)
+  unknown_words_are_stray(routes, template, path)
 }
 
 spec fn requests_under(
@@ -80,8 +95,7 @@ fn sorted_rows(counts: Map<Template, Int>, routes: Routes) -> List<Row> {
   }
 
   claim every row in result {
-    counts.get(row.template) == row.requests
-      and (row.standing is :undocumented) == not routes.cover(row.template)
+    counts.get(row.template) == row.requests and row.standing == standing_of(row.template, routes)
   }
 
   var rows = counts.map((template, requests) => Row {
@@ -110,6 +124,17 @@ pub fn Report.new(traffic: Traffic, routes: Routes) -> Report {
       row.template.matches(path)
         and (row.standing is :undocumented) == not any route in routes.all { route.matches(path) }
     }
+  }
+
+  // **A path that fits a route is listed too, with the warning, just when it has a stray word.**
+  claim every row in result.rows {
+    every path, _ in traffic.by_path {
+      if routes.are_kept_by(row.template, path) {
+        row.standing == standing_for(path, row.template, routes)
+      }
+    }
+  } by {
+    standing_follows_path(routes, row.template, path)
   }
 
   // **A route is listed as never called just when no request went to it.**

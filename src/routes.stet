@@ -84,13 +84,41 @@ pub proof fn covers_just_what_matches(routes: Routes, template: Template, path: 
 // Whether some route matches every path that the template does.
 pub fn Routes.cover(self, template: Template) -> Bool { @all.any(route => route.covers(template)) }
 
+// Whether the route leads to this place in the template, and has the same part there.
+fn shares_part(route: Template, template: Template, depth: Size) -> Bool {
+  require depth < template.parts.size
+
+  route.parts.get(depth) == template.parts[depth]
+    and every i in 0..depth { route.parts[i].covers(template.parts[i]) }
+}
+
 // Whether each of the template's words is one that some route has at that place.
 pub fn Routes.know_words_of(self, template: Template) -> Bool {
   every depth, part in template.parts {
-    part is :identifier(_) or @all.any(route => {
-      route.parts.get(depth) == part
-        and every i in 0..depth { route.parts[i].covers(template.parts[i]) }
-    })
+    part is :identifier(_) or @all.any(route => shares_part(route, template, depth))
+  }
+}
+
+// The template keeps the path's segment as a word, though no route that the path follows that far
+// has a word there.
+pub spec fn Routes.is_stray_word(self, template: Template, path: RequestPath, depth: Size) -> Bool {
+  template.parts.get(depth) is some(:word(_)) and every route in @all {
+    not (route.matches_through(path, depth) and route.parts[depth] is :word(_))
+  }
+}
+
+pub proof fn unknown_words_are_stray(routes: Routes, template: Template, path: RequestPath) {
+  require routes.are_kept_by(template, path)
+  claim routes.know_words_of(template)
+    == every depth in 0..path.size { not routes.is_stray_word(template, path, depth) }
+
+  prove every depth in 0..path.size {
+    every route in routes.all {
+      if template.parts[depth] is :word(_) {
+        shares_part(route, template, depth)
+          == (route.matches_through(path, depth) and route.parts[depth] is :word(_))
+      }
+    }
   }
 }
 
