@@ -113,6 +113,16 @@ pub fn Report.new(traffic: Traffic, routes: Routes) -> Report {
   claim result.rows.sum(row => row.requests) + traffic.rejected.values().sum(each => each.lines)
     == traffic.requests
 
+  // **A row counts exactly the requests that have its template,** and no row is made up.
+  claim every row in result.rows {
+    tree = PathTree(traffic.by_path, routes)
+    row.requests == requests_under(row.template, traffic.by_path.entry_list(), tree, routes)
+  }
+
+  claim every row in result.rows {
+    any path, _ in traffic.by_path { routes.are_kept_by(row.template, path) }
+  }
+
   // **A fixed word is never absorbed,** and each path has a template that it fits.
   claim every path, _ in traffic.by_path {
     any row in result.rows { routes.are_kept_by(row.template, path) }
@@ -142,6 +152,8 @@ pub fn Report.new(traffic: Traffic, routes: Routes) -> Report {
     result.never_called.has(route)
       == not any path, _ in traffic.by_path { routes.send_to(route, path) }
   }
+
+  claim every route in result.never_called { routes.all.has(route) }
 
   // **Deleting every route that's listed as never called breaks no logged request.**
   claim every path, _ in traffic.by_path {
