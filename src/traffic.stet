@@ -1,5 +1,5 @@
 // Counts the requests in logs, by path, or else by the reason that a line was rejected.
-import ./address { RequestPath }
+import ./address { RequestPath, as_written }
 import ./log_line
 
 pub table Reason | description: Str {
@@ -32,6 +32,21 @@ fn Traffic.reject(edit self, reason: Reason, log: Str, line_number: Int) {
   @requests += 1
 }
 
+spec fn leads_to(found: [u8], path: RequestPath) -> Bool {
+  as_written(found) is some(written) and written.decodes_to(path)
+}
+
+// If the address is a good one, its decoded path is among those that were counted.
+spec fn Traffic.has_seen(self, found: [u8]) -> Bool {
+  if as_written(found) is some(written)
+      and written.has_plain_host()
+      and not written.has_broken_escape() {
+    any path, _ in @by_path { written.decodes_to(path) }
+  } else {
+    true
+  }
+}
+
 // Counts a run of consecutive lines from the log with this name.
 pub fn Traffic.add_lines(edit self, log: Str, first_line_number: Int, lines: [List<u8>]) {
   // Every line that isn't blank is one request.
@@ -39,10 +54,38 @@ pub fn Traffic.add_lines(edit self, log: Str, first_line_number: Int, lines: [Li
     @requests == old @requests + lines.count(line => not line.trim().is_empty())
   }
 
+  // **The path of every good request is seen,** and no path is forgotten or made up.
+  claim if succeeds {
+    every line in lines {
+      if not line.trim().is_empty() and log_line.address_in(line) is some(found) {
+        @has_seen(found)
+      }
+    }
+  }
+
+  claim every path, _ in old @by_path { @by_path.has(path) }
+  claim every path, _ in @by_path {
+    (old @by_path).has(path) or any line in lines {
+      log_line.address_in(line) is some(found) and leads_to(found, path)
+    }
+  }
+
   var addresses = List<List<u8>>(), line_numbers = List<Int>()
   for at, line in lines {
     invariant @requests + addresses.size
       == old @requests + lines[..at].count(each => not each.trim().is_empty())
+
+    invariant every done in lines[..at] {
+      if not done.trim().is_empty() and log_line.address_in(done) is some(found) {
+        addresses.has(found)
+      }
+    }
+
+    invariant every found in addresses {
+      any done in lines { log_line.address_in(done) == found }
+    }
+
+    invariant identical(@by_path, old @by_path)
 
     if line.trim().is_empty() { continue }
     if log_line.address_in(line) is some(found) {
@@ -56,6 +99,11 @@ pub fn Traffic.add_lines(edit self, log: Str, first_line_number: Int, lines: [Li
   spec counted_before = @requests
   for at, split in take address.split_all(addresses) {
     invariant @requests == counted_before + at
+    invariant every i in 0..at { @has_seen(addresses[i]) }
+    invariant every path, _ in old @by_path { @by_path.has(path) }
+    invariant every path, _ in @by_path {
+      (old @by_path).has(path) or any found in addresses { leads_to(found, path) }
+    }
 
     match take split {
       :segments(path) => @accept(path)
