@@ -20,6 +20,34 @@ test "one value of a conclusive shape is enough" {
   expect judged([a_uuid, "2", "new"]) == (["2", "new"], "uuid")
 }
 
+// Returns a different value of the shape for each digit, and how many README.md says that it takes.
+fn sample(kind: Shape, digit: Int) -> (Text, Int) {
+  match kind {
+    :uuid => ("123e4567-e89b-12d3-a456-42661417400{digit}", 1)
+    :hash => ("0123456789abcde{digit}", 1)
+    :token => ("cus_N3fA9xQ2mZ7kL{digit}", 1)
+    :number => ("{digit}", 3)
+    :date => ("2027-01-1{digit}", 3)
+    :email => ("ann{digit}@shop.example", 3)
+    :code => ("ORD-12{digit}", 3)
+  }
+}
+
+test "each shape takes just as many values as README.md says" {
+  (kind, count) = (each(Shape.all), each(1..=3))
+  values = List.filled_by(count, digit => sample(kind, digit).0)
+  place = Place { is_first_segment: each(false, true) }
+  if count >= sample(kind, 0).1 {
+    expect judged(values, place) == ([], kind.name)
+  } else {
+    expect judged(values, place) == (values, none)
+  }
+}
+
+test "values with different endings are judged apart" {
+  expect judged(["1.pdf", "2.pdf", "3.csv", "4"]) == (["1.pdf", "2.pdf", "3.csv", "4"], none)
+}
+
 test "identifiers of different shapes share one label" {
   expect judged([a_uuid, "2", "ORD-123"]) == ([], "id")
 }
@@ -56,4 +84,24 @@ test "a documented parameter needs no variety" {
 test "a word stands out from a documented parameter's numbers" {
   expect judged(["1", "2", "3", "export"], Place { parameter_endings: [[]] })
     == (["export"], "number")
+}
+
+test "it takes three shaped values for each stray word" {
+  (numbers, words) = (List.filled_by(6, n => "{n}"), names(2))
+  place = Place { parameter_endings: [[]] }
+  expect judged(numbers + words, place) == (words, "number")
+  expect judged(numbers[1..] + words, place) == ([], "name")
+}
+
+test "twenty stray words are names after all, except in the first segment" {
+  values = List.filled_by(60, n => "{n}") + names(20)
+  expect judged(values, Place { parameter_endings: [[]] }) == ([], "name")
+  expect judged(values, Place { is_first_segment: true, parameter_endings: [[]] })
+    == (names(20), "number")
+}
+
+test "a documented parameter is no evidence for values that lack its ending" {
+  place = Place { parameter_endings: [".json".bytes] }
+  expect judged(["7", "8.xml", "ann", ".json", "bo.json"], place)
+    == (["7", "8.xml", "ann", ".json"], "name")
 }

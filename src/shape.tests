@@ -18,3 +18,31 @@ test "only a value with a shape has an extension" {
   expect extension_size(each("1234.pdf", "main.3f2a1b.mp4")) == 4
   expect extension_size(each("ann.lee", "ann123@shop.com", "1.5", "7.", ".pdf", "7.backup")) == 0
 }
+
+test "a token has at least 16 bytes, and five switches between letters and digits" {
+  expect of(each("x1x1x1----------", "1x1x1xzzzzzzzzzz", "zzzzzzzzzzx1x1x1")) == :token
+  expect of("x1x1xzzzzzzzzzzz") is none   // four switches
+  expect of("x1x1x1-zzzzzzzz") == :code   // 15 bytes
+  expect of("x-1-x-1-x-1-x-1-") == :code  // no letter is beside a digit
+}
+
+test "a near miss doesn't have the shape" {
+  expect of(each("2027-01-0a", "2027/01/06", "202-701-06", "-123", "12.5")) == :code
+  expect of("aaaaaaaa-aaaa-aaaa-aaaa-aaaaaaaaaaaa") == :uuid
+  word = each(
+    "aaaaaaaa-aaaa-aaaa-aaaa-aaaaaaaaaaag",
+    "aaaaaaa-aaaaa-aaaa-aaaa-aaaaaaaaaaaa",
+    "aaaaaaaaaaaaaaag",
+    "aaaaaaaaaaaaaaa",
+    "ann@shop",
+    "@shop.example",
+    "ann.lee@shop",
+  )
+  expect of(word) is none
+}
+
+test "an extension is a letter and up to four more letters or digits" {
+  expect extension_size("7.c") == 2
+  expect extension_size("7.xhtml") == 6
+  expect extension_size(each("7.7z", "7.a-b")) == 0
+}
