@@ -16,6 +16,11 @@ pub fn has_ending(segment: [u8], ending: [u8]) -> Bool {
 }
 
 pub fn Part.matches(self, segment: [u8]) -> Bool {
+  claim if self is :word(word) { result == (segment == word) }
+  claim if self is :identifier(identifier) {
+    result == any stem_size in 1..=segment.size { segment[stem_size..] == identifier.ending }
+  }
+
   match self {
     :word(word) => word == segment
     :identifier(identifier) => has_ending(segment, identifier.ending)

@@ -13,3 +13,25 @@ test "only visible ASCII is printed, whatever was logged" (word: Segment, ending
   template = Template { parts: [:word(word), :identifier(Identifier { label: "id", ending })] }
   expect template.text().bytes.all(byte => byte is '!'..='~')
 }
+
+// Every text of up to this many bytes, each of which is a or b.
+fn short_texts(max_size: Size) -> List<Segment> {
+  var texts: List<Segment> = [[]]
+  for _ in 0..max_size {
+    texts = [Segment()] + texts.flat_map(text => [concat([text, "a"]), concat([text, "b"])])
+  }
+
+  texts
+}
+
+test "a part covers another just when it matches all that the other does" {
+  parts = short_texts(2)
+    .flat_map(text => [Part.word(text), Part.identifier(Identifier { label: "id", ending: text })])
+  segments = short_texts(3)
+  for wide in parts {
+    for narrow in parts {
+      matched = segments.filter(segment => narrow.matches(segment))
+      expect wide.covers(narrow) == matched.all(segment => wide.matches(segment))
+    }
+  }
+}
