@@ -6,6 +6,7 @@ pub table Problem | message: LogLine {
   not_a_route     | "expected a route that begins with /, after an optional method"
   broken_escape   | "broken percent escape"
   bad_parameter   | "a segment may have one parameter, \{name} or :name, at its start"
+  pattern         | "patterns aren't supported, so write \{name}, or encode a literal \\ [ ] ^ | ( or :"
   reserved        | "wildcards, queries and <name> aren't supported, so encode a literal * ? # < or >"
 }
 
@@ -69,7 +70,19 @@ fn parse_parameter(name: Str, ending: Str) -> Part {
   :identifier(Identifier { label: name, ending: parse_word(ending) })
 }
 
+const pattern_characters = ascii_set(`\[]^|`)
+
+// Parentheses and colons are usual in words, as in Products(1) and all:cancel. So they count only
+// as they're used in (.+), report.:format and users(/:id).
+fn is_pattern(text: Str) -> Bool {
+  text.find_in(pattern_characters) is not none
+    or text.contains("(.")
+    or text.contains(".:")
+    or text.ends_with("(")
+}
+
 fn parse_word(text: Str) -> List<u8> {
   if text.find_in(braces) is not none { fail Problem.bad_parameter }
+  if is_pattern(text) { fail Problem.pattern }
   text.bytes.percent_decode() else fail Problem.broken_escape
 }

@@ -41,3 +41,24 @@ test "a line that can't be understood is refused, and not taken for words" {
 test "a parameter may have an ending" {
   expect texts("/a/:id.json\n/a/\{id}:cancel") == [`/a/{id}.json`, `/a/{id}:cancel`]
 }
+
+test "a pattern is refused, since as a word it would be listed as never called" {
+  route = each(
+    `/users/(\d+)`,
+    "/users/[0-9]+",
+    "/users/[id]",
+    "/users/(me|you)",
+    "/users/(.+)",
+    "/users(.:format)",
+    "/users(/:id)",
+    "/report.:format",
+    `/users/{id}.:format`,
+    `/users/{id}\.json`,
+  )
+  expect parse(route) fails BadLine { problem: :pattern, .. }
+}
+
+test "punctuation that's usual in words, or encoded, isn't a pattern" {
+  route = each("/jobs/all:cancel", "/Products(1)/Top()", "/$metadata", "/c++", "/%5Bid%5D%7C")
+  expect texts(route) == [route]
+}
