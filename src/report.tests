@@ -1,7 +1,8 @@
-// Checks the rules in NOTES.md on generated logs, from their text to the printed report. The model
-// works on text alone, and calls none of the code that it checks.
+// Checks the rules in NOTES.md on generated logs, from their text to the printed report. Each rule
+// is checked by itself, and then the whole text is compared with a model's.
 import ./helpers { documented, names }
 import ./layout
+import ./model { beginning, fits }
 
 // With so few choices, paths and routes often meet. Each is spelled as the report would spell it.
 table Value | text: Str {
@@ -12,16 +13,18 @@ table Value | text: Str {
   three     | "3"
   json      | "1.json"
   slash     | "a%2Fb"
-  hash      | "0123456789abcdef"
+  one_slash | "1%2Fb"
+  hash      | model.hash
   empty     | ""
 }
 
-type Piece = value(Value) | parameter | json_parameter
+type Piece = value(Value) | parameter | json_parameter | slash_parameter
 type Values = List<Value> where 1 <= it.size <= 3
 type Pieces = List<Piece> where 1 <= it.size <= 3
 
-// `crowd` is twenty requests, with a different name in place of the last value.
-type Line = request(Values) | crowd(Values) | blank | broken | junk
+// `crowd` is twenty requests, with a different name in place of the last value. `numbered` is
+// the request and six more, with numbers in place of its last value, which may then be stray.
+type Line = request(Values) | crowd(Values) | numbered(Values) | blank | broken | junk
 
 fn path_text(values: [Value]) -> Text { values.map(value => "/{value.text}").join("") }
 
@@ -31,22 +34,9 @@ fn route_text(pieces: [Piece]) -> Text {
       :value(value) => "/{value.text}"
       :parameter => "/\{id}"
       :json_parameter => "/\{id}.json"
+      :slash_parameter => "/\{id}%2Fb"
     })
     .join("")
-}
-
-fn segment_fits(pattern: Str, segment: Str) -> Bool {
-  (_, some(ending)) = pattern.cut('}') else return pattern == segment
-  segment.strip_suffix(ending) is some(stem) and stem != ""
-}
-
-fn fits(pattern: Str, path: Str) -> Bool {
-  (wanted, given) = (pattern.split('/').list(), path.split('/').list())
-  wanted.size == given.size and every i in 0..wanted.size { segment_fits(wanted[i], given[i]) }
-}
-
-fn beginning(path: Str, segments: Size) -> Text {
-  path.split('/').list().first_items(segments + 1).join("/")
 }
 
 // Whether the template has each word that a route fixes for this path.
@@ -70,12 +60,14 @@ fn section(output: Str, title: Str) -> List<List<Text>> {
 
 fn total(lines: [List<Text>]) -> Int { lines.sum(words => words[0].to_int() else panic("a count")) }
 
-test "the printed report keeps every rule" (lines: List<Line>, route_pieces: List<Pieces>) {
+fn check_report(lines: [Line], routes: [Text]) {
   var log = List<Text>(), paths = List<Text>(), bad_lines = 0
   for line in lines {
     called: List<Text> = match line {
       :request(values) => [path_text(values)]
       :crowd(values) => names(20).map(name => "{path_text(values[..values.size - 1])}/{name}")
+      :numbered(values) =>
+        [path_text(values)] + List.filled_by(6, n => "{path_text(values[..values.size - 1])}/{n}")
       else => []
     }
 
@@ -87,7 +79,6 @@ test "the printed report keeps every rule" (lines: List<Line>, route_pieces: Lis
     if line is :broken | :junk { bad_lines += 1 }
   }
 
-  routes = route_pieces.map(pieces => route_text(pieces))
   var traffic = Traffic.new()
   traffic.add_lines("log", 1, log.map(line => copy line.bytes))
   output = layout.text(traffic, Report(traffic, documented(routes.join("\n"))), has_routes: true)
@@ -119,5 +110,48 @@ test "the printed report keeps every rule" (lines: List<Line>, route_pieces: Lis
 
   for route in routes {
     if not paths.any(path => fits(route, path)) { expect never_called.has(route) }
+  }
+
+  expected = model.sections(paths, routes, width: "{paths.size + bad_lines}".size)
+  expect "\n" + (output.cut_text("\n\n").1 else "").cut_text("\nRejected lines").0 == expected
+}
+
+test "the printed report keeps every rule" (lines: List<Line>, route_pieces: List<Pieces>) {
+  check_report(lines, route_pieces.map(pieces => route_text(pieces)))
+}
+
+// Generated routes seldom come close enough to each other, and to a stray word, to interfere.
+const close_routes: List<Text> = [
+  `/users/{id}`,
+  `/users/{id}.json`,
+  `/users/{id}%2Fb`,
+  `/users/{id}/me`,
+  `/users/me`,
+  `/users/1/{id}`,
+  `/{id}/me`,
+  `/{id}/{id}`,
+  `/me/me`,
+  `/me/{id}`,
+  `/me/users/{id}`,
+]
+
+test "so does the report for any three routes that are close together" {
+  lines: List<Line> = [
+    :numbered([:users, :me]),
+    :numbered([:users, :one, :me]),
+    :numbered([:me, :users]),
+    :request([:users, :json]),
+    :request([:users, :one_slash]),
+    :request([:users, :me, :me]),
+    :request([:users, :two, :me]),
+    :request([:users, :empty]),
+    :request([:me, :hash]),
+  ]
+  for third in 0..close_routes.size {
+    for second in 0..=third {
+      for first in 0..=second {
+        check_report(lines, [close_routes[third], close_routes[first], close_routes[second]])
+      }
+    }
   }
 }

@@ -1,0 +1,140 @@
+// A slow model of the report, from the rules in README.md and NOTES.md. It works on text alone, and
+// calls none of the code that it checks. Paths and routes are spelled as the report spells them.
+//
+// It knows only the values in report.tests: short numbers, one hash, plain words and `.json`.
+
+pub const hash = "0123456789abcdef"
+
+fn segment_fits(pattern: Str, segment: Str) -> Bool {
+  (_, some(ending)) = pattern.cut('}') else return pattern == segment
+  segment.strip_suffix(ending) is some(stem) and stem != ""
+}
+
+pub fn fits(pattern: Str, path: Str) -> Bool {
+  (wanted, given) = (pattern.split('/').list(), path.split('/').list())
+  wanted.size == given.size and every i in 0..wanted.size { segment_fits(wanted[i], given[i]) }
+}
+
+pub fn beginning(path: Str, segments: Size) -> Text {
+  path.split('/').list().first_items(segments + 1).join("/")
+}
+
+// Returns what the routes have at this place, if the path has followed them up to it. The first
+// segment is at place 1.
+fn documented_at(routes: [Text], path: Str, place: Size) -> List<Text> {
+  routes
+    .filter(route => fits(beginning(route, place - 1), beginning(path, place - 1)))
+    .filter_map(route => route.split('/').get(place).map(segment => copy segment))
+}
+
+fn shape_of(stem: Str) -> Text {
+  if stem == hash { "hash" } else if stem.to_u64() is not none { "number" } else { "name" }
+}
+
+fn ending_of(value: Str, endings: [Text]) -> Text {
+  if value.strip_suffix(".json") is some(stem) and shape_of(stem) != "name" { return ".json" }
+  endings.first_where(ending => segment_fits("\{id}{ending}", value)) else ""
+}
+
+// Takes a stem for each request, and returns the different ones that are identifiers.
+fn identifiers(stems: [Text], is_parameter: Bool, is_first: Bool) -> List<Text> {
+  different = Set.of(stems).keys()
+  shaped = different.filter(stem => shape_of(stem) != "name")
+  words = different.filter(stem => shape_of(stem) == "name")
+  if is_parameter and shaped.size < 3 * words.size { return different }
+
+  word_requests = stems.filter(stem => shape_of(stem) == "name")
+  if not is_first and words.size >= 20 and word_requests.size <= words.size * words.size {
+    quiet =
+      words.filter(word => 10 * word_requests.count(each => each == word) < word_requests.size)
+    return shaped + quiet
+  }
+
+  if is_parameter or shaped.size >= 3 { shaped } else { shaped.filter(stem => stem == hash) }
+}
+
+// Takes a value for each request at one place, and returns what replaces those that aren't words.
+fn judge(values: [Text], documented: [Text], is_first: Bool) -> Map<Text, Text> {
+  endings = documented.filter_map(segment => segment.cut('}').1.map(ending => copy ending))
+  open = values.filter(value => value != "" and not documented.has(value))
+  var replacements = Map<Text, Text>()
+  for ending, group in open.group_by(
+    value => ending_of(value, endings.filter(each => each != ""))
+  ) {
+    stems = group.map(value => copy value.trim_suffix(ending))
+    chosen = identifiers(stems, is_parameter: endings.has("") or endings.has(ending), is_first)
+    shapes = Set.of(chosen.map(stem => shape_of(stem))).keys()
+    for stem in chosen {
+      label: Text = if shapes.has("name") {
+        "name"
+      } else if shapes.size > 1 {
+        "id"
+      } else {
+        shapes[0]
+      }
+
+      replacements[stem + ending] = "\{{label}}{ending}"
+    }
+  }
+
+  replacements
+}
+
+data Request { path: Text, template: Text = "", has_stray_word: Bool = false }
+
+// Adds a segment to the templates of requests that have had the same template so far.
+fn advance(take group: List<Request>, routes: [Text], place: Size) -> List<Request> {
+  documented = documented_at(routes, group[0].path, place)
+  values = group.filter_map(request => request.path.split('/').get(place).map(value => copy value))
+  replacements = judge(values, documented, is_first: place == 1)
+  for edit request in group {
+    value = copy request.path.split('/').get(place) else continue
+    request.template += "/{replacements.get(value) else value}"
+    if not replacements.has(value) and not documented.has(value) { request.has_stray_word = true }
+  }
+
+  group
+}
+
+fn templated(paths: [Text], routes: [Text]) -> List<Request> {
+  var requests = paths.map(path => Request { path })
+  for place in 1..=(paths.map(path => path.count("/")).max() else 0) {
+    groups = requests.group_by(request => copy request.template).values()
+    requests = groups.flat_map(group => advance(group, routes, place))
+  }
+
+  requests
+}
+
+// A route is narrower if the other takes whatever it does, and more. A parameter's own text serves
+// as a value that only parameters take.
+fn is_called(route: Str, paths: [Text], routes: [Text]) -> Bool {
+  narrower = routes.filter(other => fits(route, other) and not fits(other, route))
+  paths.any(path => fits(route, path) and not narrower.any(other => fits(other, path)))
+}
+
+fn section(title: Str, lines: [Text]) -> Text {
+  "\n{title}\n  " + (if lines.is_empty() { "(none)" } else { lines.join("\n  ") }) + "\n"
+}
+
+// Returns the report from its first title up to the rejected lines. Counts are `width` wide.
+pub fn sections(paths: [Text], routes: [Text], width: Size) -> Text {
+  var groups = templated(paths, routes).group_by(request => copy request.template).values()
+  groups.sort_by(group => (-group.size, group[0].template[..]))
+
+  var templates = List<Text>(), undocumented = List<Text>()
+  for group in groups {
+    line = "{group.size}".pad_start(width) + "  {group[0].template}"
+    templates.push(line)
+    if not routes.any(route => fits(route, group[0].path)) {
+      undocumented.push(line)
+    } else if group[0].has_stray_word {
+      undocumented.push("{line}  (or an odd value of a documented parameter)")
+    }
+  }
+
+  never_called = Set.of(routes).keys().filter(route => not is_called(route, paths, routes))
+  section("Route templates", templates)
+    + section("Undocumented routes", undocumented)
+    + section("Documented routes that nobody called", never_called)
+}
