@@ -34,3 +34,8 @@ test "any bytes that a server escapes are read back" (bytes: List<u8>) {
   escaped = address.map(byte => `\x` + Int(byte).hex(2)).join("")
   expect address_in(logged("GET {escaped} HTTP/1.1")) == address
 }
+
+test "a method is capitals, with hyphens or underscores after the first" {
+  expect is_method(each("GET", "AZ", "ZA", "M-SEARCH", "RPC_IN_DATA"))
+  expect not is_method(each("", "-", "_GET", "Get", "GET:"))
+}

@@ -35,7 +35,7 @@ test "an empty log has no templates" with scenarios {
 }
 
 test "no line is lost or misnumbered at the edge of a batch" with scenarios {
-  good = each(batch_lines - 1, batch_lines, batch_lines + 1)
+  good = each(batch_lines - 1, batch_lines, batch_lines + 1, 2 * batch_lines)
   with_tool(() => {
     output = run_command("", input: "/a\n".repeat(good) + "/%\n").stdout
     expect output.starts_with("Requests: {good + 1} ({good} in templates, 1 rejected)\n")

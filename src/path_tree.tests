@@ -57,3 +57,9 @@ test "a documented ending isn't absorbed into its identifier" {
   expect templates(paths, "/jobs/\{id}:cancel") == [`/jobs/{name}`, `/jobs/{name}:cancel`]
   expect templates(["/a/1.tar.gz"], "/a/:id.gz\n/a/:id.tar.gz") == [`/a/{number}.tar.gz`]
 }
+
+test "words are weighed by their requests, and not by their different paths" {
+  paths = names(20).map(name => "/api/{name}")
+  expect templates(paths) == [`/api/{name}`]
+  expect templates(paths + ["/api/all", "/api/all", "/api/all"]) == [`/api/{name}`, "/api/all"]
+}

@@ -62,3 +62,7 @@ test "punctuation that's usual in words, or encoded, isn't a pattern" {
   route = each("/jobs/all:cancel", "/Products(1)/Top()", "/$metadata", "/c++", "/%5Bid%5D%7C")
   expect texts(route) == [route]
 }
+
+test "a parameter's name may have digits, hyphens and underscores" {
+  expect texts(each(`/{user_id-2}`, "/:user_id-2")) == [`/{user_id-2}`]
+}
