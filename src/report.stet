@@ -1,7 +1,7 @@
 // Works out what the report says.
 import ./address { RequestPath }
 import ./path_tree { PathTree }
-import ./routes { Routes, covers_just_what_matches, matching_path_is_sent, unknown_words_are_stray }
+import ./routes { Routes, covers_just_what_matches, matching_path_is_sent }
 import ./template { Template }
 import ./traffic { Traffic }
 
@@ -33,9 +33,6 @@ spec fn standing_for(path: RequestPath, template: Template, routes: Routes) -> S
 proof fn standing_follows_path(routes: Routes, template: Template, path: RequestPath) {
   require routes.are_kept_by(template, path)
   claim standing_of(template, routes) == standing_for(path, template, routes)
-
-  covers_just_what_matches(routes, template, path)
-  unknown_words_are_stray(routes, template, path)
 }
 
 spec fn requests_under(

@@ -107,21 +107,6 @@ pub spec fn Routes.is_stray_word(self, template: Template, path: RequestPath, de
   }
 }
 
-pub proof fn unknown_words_are_stray(routes: Routes, template: Template, path: RequestPath) {
-  require routes.are_kept_by(template, path)
-  claim routes.know_words_of(template)
-    == every depth in 0..path.size { not routes.is_stray_word(template, path, depth) }
-
-  prove every depth in 0..path.size {
-    every route in routes.all {
-      if template.parts[depth] is :word(_) {
-        shares_part(route, template, depth)
-          == (route.matches_through(path, depth) and route.parts[depth] is :word(_))
-      }
-    }
-  }
-}
-
 // A request for /users/me calls that route, and not /users/{id} too. But where neither of two
 // routes is narrower, servers differ in which they choose, so a request that fits both calls both.
 pub spec fn Routes.send_to(self, route: Template, path: RequestPath) -> Bool {

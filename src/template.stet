@@ -90,11 +90,8 @@ pub fn Template.text(self) -> Text {
   var text = ""
   for at, part in @parts {
     invariant text.parts('/').size == at + 1 and text.parts('/')[0].is_empty()
-    invariant every i in 0..at { @parts[i].is_spelled(text.parts('/')[i + 1]) }
 
-    segment = part.text()
-    proof parts_join(text, '/', segment)
-    text += "/{segment}"
+    text += "/{part.text()}"
   }
 
   text

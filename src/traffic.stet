@@ -100,10 +100,6 @@ pub fn Traffic.add_lines(edit self, log: Str, first_line_number: Int, lines: [Li
   for at, split in take address.split_all(addresses) {
     invariant @requests == counted_before + at
     invariant every i in 0..at { @has_seen(addresses[i]) }
-    invariant every path, _ in old @by_path { @by_path.has(path) }
-    invariant every path, _ in @by_path {
-      (old @by_path).has(path) or any found in addresses { leads_to(found, path) }
-    }
 
     match take split {
       :segments(path) => @accept(path)
