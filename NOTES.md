@@ -24,7 +24,7 @@
 - Twenty or more plain words are names if their average number of requests is no more than the number of words. A word with a tenth of their requests stays a word, and numbers and codes beside names are identifiers too.
 - Plain words in the first segment are names only under a documented parameter, so that a forgotten `/admin` doesn't vanish among a scanner's guesses.
 - Documented words don't count toward the variety at their place.
-- Under a documented parameter, plain words are stray if there are at least three shaped values for each. A stray word is listed as undocumented with a warning, and still counts as calling the route.
+- Under a documented parameter, plain words are stray if there are at least three shaped values for each. A stray word is listed as undocumented with a warning, and still counts as calling the route. Past the first segment, twenty or more stray words are judged as any other plain words are, and may be names.
 - A file's extension is kept after a value that has a shape, and values with different endings are judged apart.
 - An identifier is labeled with its values' shape, with `id` if they have several, or with `name` if any is a plain word.
 - A request that fits two routes, neither of which is narrower, calls both.
