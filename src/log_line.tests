@@ -39,3 +39,13 @@ test "a method is capitals, with hyphens or underscores after the first" {
   expect is_method(each("GET", "AZ", "ZA", "M-SEARCH", "RPC_IN_DATA"))
   expect not is_method(each("", "-", "_GET", "Get", "GET:"))
 }
+
+test "an escaped control character stays in the address" {
+  (request, address) = each(
+    (`GET /admin\x09 HTTP/1.1`, "/admin\t"),
+    (`GET /a\x0AHTTP/1.1`, "/a\nHTTP/1.1"),
+    (`GET /\n`, "/\n"),
+    (`GET /a\tb HTTP/1.1`, "/a\tb"),
+  )
+  expect address_in(logged(request)) == address.bytes
+}
