@@ -29,10 +29,37 @@ test "other lines have no address" {
   expect address_in(each("server started", `a b "GET /cut/sho`, `a b "GET /a\`)) is none
 }
 
+type Server = nginx | apache
+
+// Writes a byte as the server does in a quoted field. A space is escaped too, to keep it in its
+// word.
+fn escaped(byte: u8, server: Server) -> Text {
+  if server is :apache and "\"\\\x08\n\r\t\x0b".find(byte) is some(at) {
+    return `\` + `"\bnrtv`[at..at + 1]
+  }
+
+  is_plain = byte is '!'..='~' and byte is not '"' | '\\'
+  if is_plain { "{Char(byte)}" } else { `\x` + Int(byte).hex(2) }
+}
+
+fn check_read_back(address: [u8]) {
+  (server, version) = (each(Server.all), each(" HTTP/1.1", ""))
+  written = address.map(byte => escaped(byte, server)).join("")
+  expect address_in(logged("GET {written}{version}")) == address
+}
+
 test "any bytes that a server escapes are read back" (bytes: List<u8>) {
-  address = concat(["/", bytes.filter(byte => not byte.is_space())])
-  escaped = address.map(byte => `\x` + Int(byte).hex(2)).join("")
-  expect address_in(logged("GET {escaped} HTTP/1.1")) == address
+  address = concat(["/", bytes])
+  check_read_back(address)
+
+  all_in_hex = address.map(byte => `\x` + Int(byte).hex(2)).join("")
+  expect address_in(logged("GET {all_in_hex} HTTP/1.1")) == address
+}
+
+test "so is each byte, at the start, in the middle and at the end" {
+  (before, after) = each(("", "/a"), (`/a\`, "n"), ("/a", ""))
+  byte = u8(each(0..256))
+  check_read_back(concat([before, [byte], after]))
 }
 
 test "a method is capitals, with hyphens or underscores after the first" {
