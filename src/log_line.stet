@@ -5,7 +5,9 @@
 pub fn address_in(line: [u8]) -> List<u8>? {
   if line.words_n(2) is [address] { return address }
   if address_in_request(line) is some(address) { return address }
-  address_in_request(try quoted_request(line))
+
+  // The words are found first, since an escaped tab or line break is part of its word.
+  unescaped(try address_in_request(try quoted_request(line)))
 }
 
 pub fn is_method(word: [u8]) -> Bool {
@@ -20,30 +22,44 @@ fn address_in_request(request: [u8]) -> [u8]? {
   }
 }
 
-// Returns the quoted field that follows the time in brackets, or else the first quoted field, with
-// the server's backslash escapes undone. The time matters because a user's name comes before it,
-// and may have quotes in it.
-fn quoted_request(line: [u8]) -> List<u8>? {
-  var rest = try (line.cut_bytes(`] "`).1 else line.cut('"').1)
-  var request = List<u8>()
+// Returns the quoted field that follows the time in brackets, or else the first quoted field. The
+// time matters because a user's name comes before it, and may have quotes in it.
+fn quoted_request(line: [u8]) -> [u8]? {
+  rest = try (line.cut_bytes(`] "`).1 else line.cut('"').1)
+  var end = 0
   loop {
-    end = try rest.find_in(quote_or_backslash)
-    request.extend(rest[..end])
-    if rest[end] == '"' { return request }
-
-    (byte, size) = unescape(rest[end..])
-    request.push(byte)
-    rest = rest[end + size..]
+    end += try rest[end..].find_in(quote_or_backslash)
+    if rest[end] == '"' { return rest[..end] }
+    end += unescape(rest[end..]).1
   }
 }
 
 const quote_or_backslash = ascii_set("\"\\")
+
+// Undoes the server's backslash escapes.
+fn unescaped(text: [u8]) -> List<u8> {
+  var bytes = List<u8>(), rest = text
+  while rest.find('\\') is some(at) {
+    (byte, size) = unescape(rest[at..])
+    bytes.extend(rest[..at])
+    bytes.push(byte)
+    rest = rest[at + size..]
+  }
+
+  bytes.extend(rest)
+  bytes
+}
 
 // Returns the byte that the escape at the start of `text` stands for, and the escape's size.
 fn unescape(text: [u8]) -> (u8, Size) {
   match text {
     [_, '"', ..] => ('"', 2)
     [_, '\\', ..] => ('\\', 2)
+    [_, 'b', ..] => ('\x08', 2)
+    [_, 't', ..] => ('\t', 2)
+    [_, 'n', ..] => ('\n', 2)
+    [_, 'v', ..] => ('\x0b', 2)
+    [_, 'r', ..] => ('\r', 2)
     [_, 'x', _, _, ..] if text[2..4].parse_digits(16) is some(code) => (u8(code), 4)
     else => ('\\', 1)
   }
