@@ -66,3 +66,16 @@ test "punctuation that's usual in words, or encoded, isn't a pattern" {
 test "a parameter's name may have digits, hyphens and underscores" {
   expect texts(each(`/{user_id-2}`, "/:user_id-2")) == [`/{user_id-2}`]
 }
+
+test "a parameter or a pattern that isn't understood is refused, wherever it is in its segment" {
+  route = each(
+    "/(:locale)/users",
+    "/@:user",
+    "/user-:id",
+    "/v:version/users/:id",
+    "/files/:path+",
+    "/files/.+",
+    "/users/:année",
+  )
+  expect parse(route) fails BadLine { .. }
+}
