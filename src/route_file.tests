@@ -1,3 +1,5 @@
+import ./helpers { path }
+
 fn texts(file: Str) -> List<Text> { parse(file).map(route => route.text()) }
 
 test "methods, comments, blank lines and repeats are skipped" {
@@ -78,4 +80,47 @@ test "a parameter or a pattern that isn't understood is refused, wherever it is 
     "/users/:année",
   )
   expect parse(route) fails BadLine { .. }
+}
+
+// Ways in which routers spell "anything", each of which would take the value 7.
+const named: List<Text> = [":id", ":_id", ":année", ":id+", ":id?", ":id*", `:id(\d+)`, "(:id)"]
+
+const others: List<Text> = [
+  `{id}`,
+  `{id+}`,
+  `{id:\d+}`,
+  "<id>",
+  "[id]",
+  "*",
+  "**",
+  ".+",
+  ".*",
+  `\d+`,
+]
+
+fn check_refused_or_called(file: Str, request: Str) {
+  routes = parse(file) catch _ { return }
+  expect routes[0].matches(path(request))
+}
+
+test "a route is either refused, or fits a request that its own router would send to it" {
+  (before, after) = (each("", "@", "~", "a-", "a_", "a.", "a="), each("", ".json", "/a"))
+  check_refused_or_called("/{before}{each(named + others)}{after}", "/{before}7{after}")
+}
+
+test "so is one whose pattern stands alone" {
+  (route, request) = each(("/a/...", "/a/7"), ("/a/(7)", "/a/7"), ("/a$", "/a"), ("/a/$", "/a/"))
+  check_refused_or_called(route, request)
+}
+
+test "so is one with two parameters in a segment" {
+  (first, second) = (each(":a", `{a}`), each(named + others))
+  between = each("-", ".", ",", "@")
+  check_refused_or_called("/{first}{between}{second}", "/7{between}7")
+}
+
+test "so is one with a parameter straight after a letter, if the file has :name elsewhere" {
+  (rest, more_lines) = each(("/:x", ""), ("", "\nGET /b/:x"))
+  request = if rest == "" { "/v7" } else { "/v7/7" }
+  check_refused_or_called("/v{each(named + others)}{rest}{more_lines}", request)
 }
