@@ -29,6 +29,7 @@
 - An identifier is labeled with its values' shape, with `id` if they have several, or with `name` if any is a plain word.
 - A request that fits two routes, neither of which is narrower, calls both.
 - A route with a wildcard, a query, `<name>`, a pattern or a parameter in the middle of a segment is refused, and there's no report.
-- A route's segment is a pattern if it has any of `\ [ ] ^ |`, has `(.` or `.:`, or ends with `(`. Other parentheses and colons belong to the word, as in `/Products(1)` and `/jobs/all:cancel`.
+- A route's segment is a pattern if it has any of `\ [ ] ^ |`, has `(.`, `.:` or `.+`, begins with `(`, or ends with `(`, `$` or `...`. So is `:name+`. Other punctuation belongs to the word, as in `/Products(1)` and `/$metadata`.
+- A colon and a name in the middle of a segment are a parameter if they follow punctuation, as in `/@:user`, or if the file has a `:name` parameter anywhere. Otherwise they belong to the word, as in `/jobs/all:cancel`. `%3A` always does, and so does the colon in `{id}:cancel`.
 - Templates are listed busiest first, and then by their text. Routes that nobody called are in their file's order.
 - Rejected lines are counted by reason, with the place of the first.

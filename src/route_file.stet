@@ -6,7 +6,8 @@ pub table Problem | message: LogLine {
   not_a_route     | "expected a route that begins with /, after an optional method"
   broken_escape   | "broken percent escape"
   bad_parameter   | "a segment may have one parameter, \{name} or :name, at its start"
-  pattern         | "patterns aren't supported, so write \{name}, or encode a literal \\ [ ] ^ | ( or :"
+  inner_colon     | "a parameter must begin its segment, so write a literal : as %3A"
+  pattern         | "patterns aren't supported, so write \{name}, or encode a literal \\ [ ] ^ | ( : + $ or ."
   reserved        | "wildcards, queries and <name> aren't supported, so encode a literal * ? # < or >"
 }
 
@@ -14,12 +15,13 @@ pub data BadLine { line_number: Int, problem: Problem }
 
 // Returns each different route once, in the file's order.
 pub fn parse(text: Str) -> List<Template> {
+  lines = text.trim_prefix("\u{feff}").lines().map(line => words_before_comment(line))
+  uses_colons = lines.any(words => words.any(word => word.contains("/:")))
+
   var routes = Set<Template>()
-  for at, line in text.trim_prefix("\u{feff}").lines() {
-    words = line.words().list()
-    before_comment = words[..words.find_where(word => word.starts_with("#")) else words.size]
-    if before_comment.is_empty() { continue }
-    route = parse_line(before_comment) catch problem {
+  for at, words in lines {
+    if words.is_empty() { continue }
+    route = parse_line(words, uses_colons) catch problem {
       fail BadLine { line_number: at + 1, problem }
     }
 
@@ -29,7 +31,14 @@ pub fn parse(text: Str) -> List<Template> {
   routes.keys()
 }
 
-fn parse_line(words: [Str]) -> Template {
+fn words_before_comment(line: Str) -> List<Str> {
+  var words = line.words().list()
+  if words.find_where(word => word.starts_with("#")) is some(at) { words.truncate(at) }
+  words
+}
+
+// `uses_colons` says whether the file spells any parameter as :name.
+fn parse_line(words: [Str], uses_colons: Bool) -> Template {
   route = match words {
     [route] => route
     [method, route] if log_line.is_method(method) => route
@@ -37,7 +46,7 @@ fn parse_line(words: [Str]) -> Template {
   }
 
   segments = route.strip_prefix("/") else fail Problem.not_a_route
-  Template { parts: segments.split('/').map(segment => parse_part(segment)) }
+  Template { parts: segments.split('/').map(segment => parse_part(segment, uses_colons)) }
 }
 
 // Taking another tool's pattern for a word would report a busy route as never called.
@@ -48,41 +57,59 @@ const name_characters =
 
 const braces = ascii_set("\{}")
 
-fn parse_part(text: Str) -> Part {
+fn parse_part(text: Str, uses_colons: Bool) -> Part {
   if text.find_in(reserved) is not none { fail Problem.reserved }
   if text.strip_prefix(":") is some(rest) {
     // These begin a second parameter or a pattern, as in :name.:format or :id(\d+).
     if rest.has(':') or rest.has('(') { fail Problem.bad_parameter }
     name_size = rest.skip(0, name_characters)
-    return parse_parameter(rest[..name_size], rest[name_size..])
+    ending = rest[name_size..]
+
+    // These repeat the parameter or go on with its name, as in :path+ or :année.
+    if ending.get(0) is some('+' | 0x80..=0xff) { fail Problem.bad_parameter }
+    return parse_parameter(rest[..name_size], ending, uses_colons)
   }
 
   if text.strip_prefix("\{") is some(rest) {
     (name, some(ending)) = rest.cut('}') else fail Problem.bad_parameter
-    return parse_parameter(name, ending)
+    return parse_parameter(name, ending, uses_colons)
   }
 
-  :word(parse_word(text))
+  :word(parse_word(text, uses_colons))
 }
 
-fn parse_parameter(name: Str, ending: Str) -> Part {
+fn parse_parameter(name: Str, ending: Str, uses_colons: Bool) -> Part {
   if name.is_empty() or name.skip(0, name_characters) < name.size { fail Problem.bad_parameter }
-  :identifier(Identifier { label: name, ending: parse_word(ending) })
+  :identifier(Identifier { label: name, ending: parse_word(ending, uses_colons) })
 }
 
 const pattern_characters = ascii_set(`\[]^|`)
 
-// Parentheses and colons are usual in words, as in Products(1) and all:cancel. So they count only
-// as they're used in (.+), report.:format and users(/:id).
+// Other punctuation is usual in words, as in Products(1), $metadata and c++. So it counts only as
+// it's used in (en), (.+), report.:format, users(/:id), users$ and static/...
 fn is_pattern(text: Str) -> Bool {
   text.find_in(pattern_characters) is not none
-    or text.contains("(.")
-    or text.contains(".:")
-    or text.ends_with("(")
+    or text.starts_with("(")
+    or ["(.", ".:", ".+"].any(sign => text.contains(sign))
+    or ["(", "$", "..."].any(sign => text.ends_with(sign))
 }
 
-fn parse_word(text: Str) -> List<u8> {
+// A colon after punctuation begins a parameter, as in @:user. One after a letter or a digit is part
+// of a word such as all:cancel, unless the file's router would read it as it does v:version.
+fn has_inner_parameter(text: [u8], uses_colons: Bool) -> Bool {
+  any at in 1..text.size - 1 {
+    text[at] == ':'
+      and (is_letter(text[at + 1]) or text[at + 1] == '_')
+      and (uses_colons or not (is_letter(text[at - 1]) or text[at - 1].is_digit()))
+  }
+}
+
+// Whatever isn't ASCII is taken for part of a letter.
+fn is_letter(byte: u8) -> Bool { byte.is_letter() or byte >= 0x80 }
+
+fn parse_word(text: Str, uses_colons: Bool) -> List<u8> {
   if text.find_in(braces) is not none { fail Problem.bad_parameter }
   if is_pattern(text) { fail Problem.pattern }
+  if has_inner_parameter(text, uses_colons) { fail Problem.inner_colon }
   text.bytes.percent_decode() else fail Problem.broken_escape
 }

@@ -98,29 +98,40 @@ const others: List<Text> = [
   `\d+`,
 ]
 
-fn check_refused_or_called(file: Str, request: Str) {
-  routes = parse(file) catch _ { return }
-  expect routes[0].matches(path(request))
+fn is_refused_or_called(file: Str, request: Str) -> Bool {
+  routes = parse(file) catch _ { return true }
+  routes[0].matches(path(request))
 }
 
 test "a route is either refused, or fits a request that its own router would send to it" {
   (before, after) = (each("", "@", "~", "a-", "a_", "a.", "a="), each("", ".json", "/a"))
-  check_refused_or_called("/{before}{each(named + others)}{after}", "/{before}7{after}")
+  expect is_refused_or_called("/{before}{each(named + others)}{after}", "/{before}7{after}")
 }
 
 test "so is one whose pattern stands alone" {
   (route, request) = each(("/a/...", "/a/7"), ("/a/(7)", "/a/7"), ("/a$", "/a"), ("/a/$", "/a/"))
-  check_refused_or_called(route, request)
+  expect is_refused_or_called(route, request)
 }
 
 test "so is one with two parameters in a segment" {
   (first, second) = (each(":a", `{a}`), each(named + others))
   between = each("-", ".", ",", "@")
-  check_refused_or_called("/{first}{between}{second}", "/7{between}7")
+  expect is_refused_or_called("/{first}{between}{second}", "/7{between}7")
 }
 
 test "so is one with a parameter straight after a letter, if the file has :name elsewhere" {
   (rest, more_lines) = each(("/:x", ""), ("", "\nGET /b/:x"))
   request = if rest == "" { "/v7" } else { "/v7/7" }
-  check_refused_or_called("/v{each(named + others)}{rest}{more_lines}", request)
+  expect is_refused_or_called("/v{each(named + others)}{rest}{more_lines}", request)
+}
+
+test "a colon in a word has to be encoded only if the file has :name parameters" {
+  expect parse("/jobs/all:cancel\n/jobs/:id") fails BadLine {
+    line_number: 1,
+    problem: :inner_colon,
+  }
+
+  expect texts("/jobs/all%3Acancel\n/jobs/:id") == ["/jobs/all:cancel", `/jobs/{id}`]
+  expect texts("/v1:batch  # not /:id\n/jobs/\{id}") == ["/v1:batch", `/jobs/{id}`]
+  expect texts("/at/12:30/a:\n/jobs/:id") == ["/at/12:30/a:", `/jobs/{id}`]
 }
