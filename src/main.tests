@@ -180,3 +180,14 @@ test "a stray word is still listed when a route that leads elsewhere has that wo
       .contains("Undocumented routes\n{listed}\n")
   })
 }
+
+test "a second routes file is refused, and doesn't silently replace the first" with scenarios {
+  with_tool(() => {
+    write_file("a", "/a")
+    write_file("b", "/b")
+    expect run_command("--routes a --routes b", input: "/a") == CommandResult {
+      exit_code: 2,
+      stderr: "endpoints: --routes was given twice (see --help)\n",
+    }
+  })
+}
