@@ -69,7 +69,7 @@ fn run(options: Options) {
 }
 
 fn main() -> u8 {
-  options = cli.read<Options>("endpoints") catch e { return cli.report(e) }
+  options = cli.read<Options>("endpoints", reject_repeats: true) catch e { return cli.report(e) }
   run(options) catch failure {
     return io.report(failure.exit_code, "endpoints: {failure.message}")
   }
