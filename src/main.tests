@@ -191,3 +191,11 @@ test "a second routes file is refused, and doesn't silently replace the first" w
     }
   })
 }
+
+test "a logged :id isn't printed as if it were the documented parameter" with scenarios {
+  with_tool(() => {
+    write_file("routes", "/users/:id")
+    expect run_command("--routes routes", input: "/users/1\n/users/2\n/users/3\n/users/:id").stdout
+      .contains("Undocumented routes\n  1  /users/%3Aid  (or")
+  })
+}
