@@ -135,3 +135,9 @@ test "a colon in a word has to be encoded only if the file has :name parameters"
   expect texts("/v1:batch  # not /:id\n/jobs/\{id}") == ["/v1:batch", `/jobs/{id}`]
   expect texts("/at/12:30/a:\n/jobs/:id") == ["/at/12:30/a:", `/jobs/{id}`]
 }
+
+test "a printed word is read back as that word, or else refused" {
+  (before, after) = each(("", "id"), ("a", "id"), ("a", ""))
+  printed = Template { parts: [:word(concat([before, [u8(each(0..256))], after]))] }
+  expect (parse(printed.text()) catch _ { [printed] }) == [printed]
+}

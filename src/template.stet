@@ -60,10 +60,12 @@ const unescaped = ascii_set_where(byte => {
 })
 
 // Whether a reader gets the part back from the text: a word by decoding it, and an identifier from
-// the label in braces and the decoded rest. A word has no brace, so neither passes for the other.
+// the label in braces and the decoded rest. A word has no brace and doesn't begin with a colon, so
+// it can't pass for {id} or :id.
 spec fn Part.is_spelled(self, text: [u8]) -> Bool {
   match self {
-    :word(word) => not text.has('{') and text.percent_decoded(false) == some(word)
+    :word(word) =>
+      not text.has('{') and text.first() != some(':') and text.percent_decoded(false) == some(word)
     :identifier(identifier) => {
       head = ['{'] + identifier.label.bytes + ['}']
       head.is_prefix_of(text)
