@@ -17,7 +17,7 @@
 ## Other rules
 - An address is rejected unless it begins with `/`, or is an `http` or `https` URL with a host. So are `OPTIONS *`, a `CONNECT`, and an address with a space or a control character.
 - A `%` in the path without two hex digits after it rejects the line. One in the query doesn't.
-- A segment is decoded once, needn't be UTF-8, and is printed percent-encoded. `+` isn't a space.
+- A segment is decoded once, needn't be UTF-8, and is printed percent-encoded. A word that begins with a colon has its colons encoded too. `+` isn't a space.
 - In a quoted request, the server's `\"`, `\\`, `\xHH`, `\b`, `\t`, `\n`, `\v` and `\r` are undone. An escaped space or control character is part of the address, which is then rejected.
 - An empty segment is never an identifier, and never fits a parameter.
 - A hash is 16 or more hex digits. A token is 16 or more bytes that switch between letters and digits at least five times. A code is anything else with three or more digits.

@@ -59,6 +59,8 @@ const unescaped = ascii_set_where(byte => {
   byte.is_letter() or byte.is_digit() or "-._~!$&'()*+,;=:@".has(byte)
 })
 
+const unescaped_but_colon = ascii_set_where(byte => unescaped.has(byte) and byte != ':')
+
 // Whether a reader gets the part back from the text: a word by decoding it, and an identifier from
 // the label in braces and the decoded rest. A word has no brace and doesn't begin with a colon, so
 // it can't pass for {id} or :id.
@@ -79,6 +81,7 @@ fn Part.text(self) -> Text {
   claim @is_spelled(result)
 
   match self {
+    :word(word) if word.starts_with(":") => word.percent_encode(unescaped_but_colon)
     :word(word) => word.percent_encode(unescaped)
     :identifier(identifier) => "\{{identifier.label}}{identifier.ending.percent_encode(unescaped)}"
   }
