@@ -120,3 +120,7 @@ test "an answer that accepts a bad address is refused" {
   UrllibSplit.split_all.answer_next([segments([segment])])
   expect split(address) fails WrongSplit {}
 }
+
+test "a port or a user isn't a host" {
+  expect split(each("http://:80/a", "http://@/a")) == :not_an_address
+}
