@@ -124,3 +124,11 @@ test "an answer that accepts a bad address is refused" {
 test "a port or a user isn't a host" {
   expect split(each("http://:80/a", "http://@/a")) == :not_an_address
 }
+
+// Stet's check lets Python reject the unusual hosts here, so only this test says that it mustn't.
+test "a well-formed URL is accepted just when it has a host" {
+  user = each("", "@", "ann@", "ann:p%40ss@", "a@b@")
+  host = each("", "h", "192.0.2.1", "é.example", "a%41~!", "[::1]", "[::ffff:192.0.2.1]")
+  url = each("http", "HTTPS") + "://{user}{host}" + each("", ":", ":80") + "/a"
+  expect split(url) == if host == "" { Split.not_an_address } else { segments(["a"]) }
+}
