@@ -26,7 +26,13 @@ pub fn as_written(address: [u8]) -> Written? {
   (scheme, some(rest)) = before_query.cut_bytes("://") else return none
   is_http = scheme.equals_no_case_ascii("http") or scheme.equals_no_case_ascii("https")
   (host, path) = rest.cut('/')
-  if is_http and not host.is_empty() { Written { host, path: path else [] } } else { none }
+  if is_http and names_host(host) { Written { host, path: path else [] } } else { none }
+}
+
+// Whether user@host:port has its middle part. The other two are optional.
+fn names_host(authority: [u8]) -> Bool {
+  host_and_port = authority.cut_last('@').1 else authority
+  not host_and_port.is_empty() and not host_and_port.starts_with(":")
 }
 
 // Python alone judges any other host, such as [::1], since its versions differ on them.

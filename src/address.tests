@@ -54,6 +54,9 @@ table Fragment  | text: Str {
   query         | "?"
   fragment      | "#"
   bracket       | "["
+  at_sign       | "@"
+  colon         | ":"
+  ipv6          | "[::1]"
   backslash     | "\\"
   wide_slash    | "\u{ff0f}"
   letter        | "a"

@@ -29,7 +29,9 @@ def raw_path(address: bytes) -> bytes | None:
     except ValueError:
         return None
 
-    if parts.scheme not in ("http", "https") or not parts.netloc:
+    # parts.hostname would find a host in ":[::1]", where a port comes first.
+    host_and_port = parts.netloc.rpartition("@")[2]
+    if parts.scheme not in ("http", "https") or host_and_port[:1] in ("", ":"):
         return None
     return (parts.path or "/").encode("ascii", "surrogateescape")
 
