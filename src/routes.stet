@@ -33,6 +33,9 @@ pub spec fn Routes.are_kept_at(self, part: Part, path: RequestPath, depth: Size)
 }
 
 pub fn Routes.new(take all: List<Template>) -> Routes {
+  // The report's claims are about `all`, so they'd say nothing of a route that was dropped here.
+  claim result.all == old all
+
   var words = Set<Segment>(), endings = Set<List<u8>>()
   for route in all {
     for part in route.parts {
