@@ -53,6 +53,21 @@ pub proof fn covering_matches(wide: Template, narrow: Template, path: RequestPat
   claim if wide.covers(narrow) and narrow.matches(path) { wide.matches(path) }
 }
 
+// And a part that doesn't cover another misses a segment that the other matches. Two stems are
+// tried, since a word or a longer ending may happen to match one of them.
+pub proof fn uncovered_part_is_missed(wide: Part, narrow: Part) {
+  claim if not wide.covers(narrow) {
+    match narrow {
+      :word(word) => narrow.matches(word) and not wide.matches(word)
+      :identifier(identifier) => if identifier.ending.size < Size.max_items() {
+        not wide.matches(['a'] + identifier.ending) or not wide.matches(['b'] + identifier.ending)
+      } else {
+        true  // No segment is long enough to have this ending.
+      }
+    }
+  }
+}
+
 // RFC 3986 allows these in a segment. Encoding all the rest keeps a slash inside its segment, stops
 // a logged "{id}" from passing for an identifier, and keeps control characters off the terminal.
 const unescaped = ascii_set_where(byte => {

@@ -47,6 +47,20 @@ spec fn Traffic.has_seen(self, found: [u8]) -> Bool {
   }
 }
 
+// Whether the line is a request for this path.
+spec fn asks_for(line: [u8], path: RequestPath) -> Bool {
+  not line.trim().is_empty() and log_line.address_in(line) is some(found) and leads_to(found, path)
+}
+
+// Python can't reject such an address for its host.
+spec fn is_plain(found: [u8]) -> Bool {
+  as_written(found) is some(written) and written.has_plain_host()
+}
+
+spec fn plainly_asks_for(line: [u8], path: RequestPath) -> Bool {
+  asks_for(line, path) and log_line.address_in(line) is some(found) and is_plain(found)
+}
+
 // Counts a run of consecutive lines from the log with this name.
 pub fn Traffic.add_lines(edit self, log: Str, first_line_number: Int, lines: [List<u8>]) {
   // Every line that isn't blank is one request.
@@ -70,6 +84,15 @@ pub fn Traffic.add_lines(edit self, log: Str, first_line_number: Int, lines: [Li
     }
   }
 
+  // **A path is counted once for each request for it,** but for any whose odd host Python rejects.
+  claim if succeeds {
+    every path: RequestPath {
+      lines.count(line => plainly_asks_for(line, path))
+        <= (@by_path.get(path) else 0) - ((old @by_path).get(path) else 0)
+        <= lines.count(line => asks_for(line, path))
+    }
+  }
+
   var addresses = List<List<u8>>(), line_numbers = List<Int>()
   for at, line in lines {
     invariant @requests + addresses.size
@@ -83,6 +106,16 @@ pub fn Traffic.add_lines(edit self, log: Str, first_line_number: Int, lines: [Li
 
     invariant every found in addresses {
       any done in lines { log_line.address_in(done) == found }
+    }
+
+    invariant every path: RequestPath {
+      addresses.count(found => leads_to(found, path))
+        == lines[..at].count(done => asks_for(done, path))
+    }
+
+    invariant every path: RequestPath {
+      addresses.count(found => leads_to(found, path) and is_plain(found))
+        == lines[..at].count(done => plainly_asks_for(done, path))
     }
 
     invariant identical(@by_path, old @by_path)
@@ -100,6 +133,11 @@ pub fn Traffic.add_lines(edit self, log: Str, first_line_number: Int, lines: [Li
   for at, split in take address.split_all(addresses) {
     invariant @requests == counted_before + at
     invariant every i in 0..at { @has_seen(addresses[i]) }
+    invariant every path: RequestPath {
+      addresses[..at].count(found => leads_to(found, path) and is_plain(found))
+        <= (@by_path.get(path) else 0) - ((old @by_path).get(path) else 0)
+        <= addresses[..at].count(found => leads_to(found, path))
+    }
 
     match take split {
       :segments(path) => @accept(path)
