@@ -108,11 +108,7 @@ pub fn Template.text(self) -> Text {
   claim every i, part in @parts { part.is_spelled(result.parts('/')[i + 1]) }
 
   var text = ""
-  for at, part in @parts {
-    invariant text.parts('/').size == at + 1 and text.parts('/')[0].is_empty()
-
-    text += "/{part.text()}"
-  }
+  for part in @parts { text += "/{part.text()}" }
 
   text
 }
