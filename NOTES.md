@@ -1,9 +1,12 @@
 # Notes
 
 ## Open questions
-- **Do methods matter?** SPEC.md speaks only of addresses, so they're ignored. A documented `DELETE /users/{id}` counts as called if someone sent `GET /users/7`.
+- **Do methods matter?** SPEC.md speaks only of addresses, so they're ignored. A documented `DELETE /users/{id}` counts as called if someone sent `GET /users/7`. It can go the harmful way too: beside a documented `GET /users/me`, a `DELETE /users/me` is credited to that route, and `DELETE /users/{id}` may be listed as never called. The alternative is to count and compare by method and path.
+- **Should a rejected line keep a route off the never-called list?** It doesn't. So a compressed log, or one in another format, lists every route as never called, with exit code 0, and only the count of rejected lines warns of it. The alternative is to give no report when every line is rejected.
+- **Is `/v:version` or `/users/$id` a parameter?** They look just like `/jobs:cancel` and `/$metadata`, so they're words, and are listed as never called. The first is refused if the file has a `:name` parameter elsewhere. The alternative is to refuse them all, and have a literal `:` or `$` encoded.
 - **Does a request that the server refused count?** It does, since status codes aren't read. So a scanner's 404s are listed as undocumented, unless they're filtered out of the log first.
 - **Where is a documented word fixed?** Only at its own place in its route. `/users/me` protects the `me` in `/users/me/settings`, and `/api/2/status` doesn't protect the `2` in `/orders/2`.
+- **Should a path's depth be limited?** It isn't, and each segment of a new path can cost 250 bytes. So 500 requests of 8,000 slashes each take 1 GB. The alternative is to reject a path past some depth.
 - **Is `/users/` the same route as `/users`?** Servers differ, so paths are compared exactly. A trailing slash, a doubled slash, `.`, `..` and letter case all count.
 
 ## Rules that must always hold
@@ -11,16 +14,17 @@
 2. An encoded slash never splits a segment, either when an address is read or when a template is printed.
 3. A word that's fixed in a documented route is never absorbed into a neighboring identifier.
 4. A request is only counted under a template that it fits.
-5. I'm never told that nobody called a route when somebody did.
+5. I'm never told that nobody called a route when somebody did, as far as the paths of the accepted lines show.
 6. A request that fits no documented route always shows up among the undocumented routes.
 
 ## Other rules
 - An address is rejected unless it begins with `/`, or is an `http` or `https` URL with a host. So are `OPTIONS *`, a `CONNECT`, and an address with a space or a control character.
 - A `%` in the path without two hex digits after it rejects the line. One in the query doesn't.
 - A segment is decoded once, needn't be UTF-8, and is printed percent-encoded. A word that begins with a colon has its colons encoded too. `+` isn't a space.
+- A line's request is the quoted field after its first `] `, or else its first quoted field. So in a format that has no time in brackets, a later field in brackets can mislead it.
 - In a quoted request, the server's `\"`, `\\`, `\xHH`, `\b`, `\t`, `\n`, `\v` and `\r` are undone. An escaped space or control character is part of the address, which is then rejected.
 - An empty segment is never an identifier, and never fits a parameter.
-- A hash is 16 or more hex digits. A token is 16 or more bytes that switch between letters and digits at least five times. A code is anything else with three or more digits.
+- Digits alone are a number, however many. An e-mail address has an `@` with something before it and a dot after it, so `logo@2x.png` passes for one. A hash is 16 or more hex digits. A token is 16 or more bytes that switch between letters and digits at least five times. A code is anything else with three or more digits.
 - Twenty or more plain words are names if their average number of requests is no more than the number of words. A word with a tenth of their requests stays a word, and numbers and codes beside names are identifiers too.
 - Plain words in the first segment are names only under a documented parameter, so that a forgotten `/admin` doesn't vanish among a scanner's guesses.
 - Documented words don't count toward the variety at their place.
