@@ -199,3 +199,24 @@ test "a logged :id isn't printed as if it were the documented parameter" with sc
       .contains("Undocumented routes\n  1  /users/%3Aid  (or")
   })
 }
+
+test "a request isn't credited to a narrower route that has another method" with scenarios {
+  with_tool(() => {
+    write_file("routes", "GET /users/me\nDELETE /users/\{id}\n")
+    expected = """
+      Requests: 1 (1 in templates, 0 rejected)
+
+      Route templates
+        1  /users/me
+
+      Undocumented routes
+        (none)
+
+      Documented routes that nobody called
+        GET /users/me
+
+      """
+    expect run_command("--routes routes", input: "DELETE /users/me HTTP/1.1\n")
+      == CommandResult { stdout: expected }
+  })
+}
