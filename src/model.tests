@@ -1,5 +1,6 @@
 // A slow model of the report, from the rules in README.md and NOTES.md. It works on text alone, and
 // calls none of the code that it checks. Paths and routes are spelled as the report spells them.
+// A request or a route is a path, after a method and a space if it has one.
 //
 // It knows only the values in report.tests: short numbers, one hash, plain words and `.json`.
 
@@ -13,6 +14,25 @@ fn segment_fits(pattern: Str, segment: Str) -> Bool {
 pub fn fits(pattern: Str, path: Str) -> Bool {
   (wanted, given) = (pattern.split('/').list(), path.split('/').list())
   wanted.size == given.size and every i in 0..wanted.size { segment_fits(wanted[i], given[i]) }
+}
+
+pub fn path_of(line: Str) -> Text { line.cut(' ').1 else line }
+fn method_of(line: Str) -> Text { line.trim_suffix(path_of(line)).trim() }
+
+// Whether a request that has a method fits the route.
+pub fn takes(route: Str, request: Str) -> Bool {
+  (documented, sent) = (method_of(route), method_of(request))
+  (documented == "" or documented == sent or (documented, sent) == ("GET", "HEAD"))
+    and fits(path_of(route), path_of(request))
+}
+
+// Puts a request with each method in place of an address alone. No route in the tests has TRACE.
+pub fn with_every_method(requests: [Text]) -> List<Text> {
+  Set.of(requests).keys().flat_map(request => if method_of(request) == "" {
+    ["GET", "HEAD", "DELETE", "TRACE"].map(method => "{method} {request}")
+  } else {
+    [request]
+  })
 }
 
 pub fn beginning(path: Str, segments: Size) -> Text {
@@ -108,9 +128,15 @@ fn templated(paths: [Text], routes: [Text]) -> List<Request> {
 
 // A route is narrower if the other takes whatever it does, and more. A parameter's own text serves
 // as a value that only parameters take.
-fn is_called(route: Str, paths: [Text], routes: [Text]) -> Bool {
-  narrower = routes.filter(other => fits(route, other) and not fits(other, route))
-  paths.any(path => fits(route, path) and not narrower.any(other => fits(other, path)))
+fn is_narrower(route: Str, than: Str) -> Bool {
+  fits(path_of(than), path_of(route)) and not fits(path_of(route), path_of(than))
+}
+
+fn is_called(route: Str, requests: [Text], routes: [Text]) -> Bool {
+  narrower = routes.filter(other => is_narrower(other, than: route))
+  requests.any(
+    request => takes(route, request) and not narrower.any(other => takes(other, request))
+  )
 }
 
 fn section(title: Str, lines: [Text]) -> Text {
@@ -118,22 +144,24 @@ fn section(title: Str, lines: [Text]) -> Text {
 }
 
 // Returns the report from its first title up to the rejected lines. Counts are `width` wide.
-pub fn sections(paths: [Text], routes: [Text], width: Size) -> Text {
-  var groups = templated(paths, routes).group_by(request => copy request.template).values()
+pub fn sections(requests: [Text], routes: [Text], width: Size) -> Text {
+  (paths, route_paths) = (requests.map(path_of), routes.map(path_of))
+  var groups = templated(paths, route_paths).group_by(request => copy request.template).values()
   groups.sort_by(group => (-group.size, group[0].template[..]))
 
   var templates = List<Text>(), undocumented = List<Text>()
   for group in groups {
     line = "{group.size}".pad_start(width) + "  {group[0].template}"
     templates.push(line)
-    if not routes.any(route => fits(route, group[0].path)) {
+    if not route_paths.any(route => fits(route, group[0].path)) {
       undocumented.push(line)
     } else if group[0].has_stray_word {
       undocumented.push("{line}  (or an odd value of a documented parameter)")
     }
   }
 
-  never_called = Set.of(routes).keys().filter(route => not is_called(route, paths, routes))
+  possible = with_every_method(requests)
+  never_called = Set.of(routes).keys().filter(route => not is_called(route, possible, routes))
   section("Route templates", templates)
     + section("Undocumented routes", undocumented)
     + section("Documented routes that nobody called", never_called)

@@ -2,7 +2,7 @@
 // is checked by itself, and then the whole text is compared with a model's.
 import ./helpers { documented, names }
 import ./layout
-import ./model { beginning, fits }
+import ./model { beginning, fits, path_of, takes }
 
 // With so few choices, paths and routes often meet. Each is spelled as the report would spell it.
 table Value | text: Str {
@@ -18,15 +18,31 @@ table Value | text: Str {
   empty     | ""
 }
 
+// What comes before the path, in a request or a route.
+table Verb | prefix: Str {
+  get      | "GET "
+  head     | "HEAD "
+  delete   | "DELETE "
+  omitted  | ""
+}
+
 type Piece = value(Value) | parameter | json_parameter | slash_parameter
 type Values = List<Value> where 1 <= it.size <= 3
 type Pieces = List<Piece> where 1 <= it.size <= 3
 
 // `crowd` is twenty requests, with a different name in place of the last value. `numbered` is
 // the request and six more, with numbers in place of its last value, which may then be stray.
-type Line = request(Values) | crowd(Values) | numbered(Values) | blank | broken | junk
+type Line =
+  | request(Verb, Values)
+  | crowd(Verb, Values)
+  | numbered(Verb, Values)
+  | blank
+  | broken
+  | junk
 
-fn path_text(values: [Value]) -> Text { values.map(value => "/{value.text}").join("") }
+fn request_text(verb: Verb, values: [Value]) -> Text {
+  verb.prefix + values.map(value => "/{value.text}").join("")
+}
 
 fn route_text(pieces: [Piece]) -> Text {
   pieces
@@ -61,18 +77,21 @@ fn section(output: Str, title: Str) -> List<List<Text>> {
 fn total(lines: [List<Text>]) -> Int { lines.sum(words => words[0].to_int() else panic("a count")) }
 
 fn check_report(lines: [Line], routes: [Text]) {
-  var log = List<Text>(), paths = List<Text>(), bad_lines = 0
+  var log = List<Text>(), requests = List<Text>(), bad_lines = 0
   for line in lines {
     called: List<Text> = match line {
-      :request(values) => [path_text(values)]
-      :crowd(values) => names(20).map(name => "{path_text(values[..values.size - 1])}/{name}")
-      :numbered(values) =>
-        [path_text(values)] + List.filled_by(6, n => "{path_text(values[..values.size - 1])}/{n}")
+      :request(verb, values) => [request_text(verb, values)]
+      :crowd(verb, values) =>
+        names(20).map(name => "{request_text(verb, values[..values.size - 1])}/{name}")
+      :numbered(verb, values) => [request_text(verb, values)]
+        + List.filled_by(6, n => "{request_text(verb, values[..values.size - 1])}/{n}")
       else => []
     }
 
-    paths += called
-    log += called.map(path => "GET {path}?next=/a HTTP/1.1")
+    requests += called
+    log += called.map(
+      request => "{request}?next=/a" + if request.has(' ') { " HTTP/1.1" } else { "" }
+    )
     if line is :blank { log.push(" ") }
     if line is :broken { log.push("/users/%2") }
     if line is :junk { log.push("server started") }
@@ -83,9 +102,11 @@ fn check_report(lines: [Line], routes: [Text]) {
   traffic.add_lines("log", 1, log.map(line => copy line.bytes))
   output = layout.text(traffic, Report(traffic, documented(routes.join("\n"))), has_routes: true)
 
+  (paths, route_paths) = (requests.map(path_of), routes.map(path_of))
   templates = section(output, "Route templates")
   undocumented = section(output, "Undocumented routes").filter(words => words.size == 2)
-  never_called = section(output, "Documented routes that nobody called").map(words => words[0])
+  never_called =
+    section(output, "Documented routes that nobody called").map(words => words.join(" "))
 
   expect output.starts_with(
     "Requests: {paths.size + bad_lines} ({paths.size} in templates, {bad_lines} rejected)"
@@ -96,28 +117,32 @@ fn check_report(lines: [Line], routes: [Text]) {
   }
 
   // The undocumented templates have exactly the requests that fit no route.
-  unknown = paths.filter(path => not routes.any(route => fits(route, path)))
+  unknown = paths.filter(path => not route_paths.any(route => fits(route, path)))
   expect total(undocumented) == unknown.size
   for path in unknown { expect undocumented.any(words => fits(words[1], path)) }
 
   for path in Set.of(paths) {
-    expect templates.any(words => fits(words[1], path) and keeps_words(words[1], path, routes))
+    expect templates.any(words => fits(words[1], path) and keeps_words(words[1], path, route_paths))
+  }
 
-    // Deleting the routes that nobody called would break no request.
-    fitting = routes.filter(route => fits(route, path))
+  // Deleting the routes that nobody called would break no request, whatever its method.
+  possible = model.with_every_method(requests)
+  for listed in never_called { expect routes.has(listed) }
+  for request in possible {
+    fitting = routes.filter(route => takes(route, request))
     expect fitting.is_empty() or fitting.any(route => not never_called.has(route))
   }
 
   for route in routes {
-    if not paths.any(path => fits(route, path)) { expect never_called.has(route) }
+    if not possible.any(request => takes(route, request)) { expect never_called.has(route) }
   }
 
-  expected = model.sections(paths, routes, width: "{paths.size + bad_lines}".size)
+  expected = model.sections(requests, routes, width: "{paths.size + bad_lines}".size)
   expect "\n" + (output.cut_text("\n\n").1 else "").cut_text("\nRejected lines").0 == expected
 }
 
-test "the printed report keeps every rule" (lines: List<Line>, route_pieces: List<Pieces>) {
-  check_report(lines, route_pieces.map(pieces => route_text(pieces)))
+test "the printed report keeps every rule" (lines: List<Line>, routes: List<(Verb, Pieces)>) {
+  check_report(lines, routes.map(((verb, pieces)) => verb.prefix + route_text(pieces)))
 }
 
 // Generated routes seldom come close enough to each other, and to a stray word, to interfere.
@@ -137,15 +162,15 @@ const close_routes: List<Text> = [
 
 test "so does the report for any three routes that are close together" {
   lines: List<Line> = [
-    :numbered([:users, :me]),
-    :numbered([:users, :one, :me]),
-    :numbered([:me, :users]),
-    :request([:users, :json]),
-    :request([:users, :one_slash]),
-    :request([:users, :me, :me]),
-    :request([:users, :two, :me]),
-    :request([:users, :empty]),
-    :request([:me, :hash]),
+    :numbered(:get, [:users, :me]),
+    :numbered(:get, [:users, :one, :me]),
+    :numbered(:get, [:me, :users]),
+    :request(:get, [:users, :json]),
+    :request(:get, [:users, :one_slash]),
+    :request(:get, [:users, :me, :me]),
+    :request(:get, [:users, :two, :me]),
+    :request(:get, [:users, :empty]),
+    :request(:get, [:me, :hash]),
   ]
   for third in 0..close_routes.size {
     for second in 0..=third {
@@ -154,4 +179,15 @@ test "so does the report for any three routes that are close together" {
       }
     }
   }
+}
+
+test "so does the report for any methods on a request and on three routes that it fits" {
+  paths = each(
+    [`/users/{id}`, "/users/me", "/users/me"],
+    [`/users/{id}`, `/users/{id}`, "/users/me"],
+    [`/{id}/{id}`, `/users/{id}`, "/users/me"],
+    [`/{id}/me`, `/users/{id}`, "/users/me"],
+  )
+  routes = paths.map(path => each(Verb.all).prefix + path)
+  for verb in Verb.all { check_report([:request(verb, [:users, :me])], routes) }
 }
