@@ -1,25 +1,34 @@
-// Finds the request's address in one line of a log.
+// Finds the request in one line of a log.
+
+pub type Method = Text where is_method(it)
+
+// An address alone has no method.
+pub data Request { method: Method?, address: List<u8> }
 
 // Reads an address alone, a request such as `GET /a HTTP/1.1`, or an access log's line that has
 // such a request in quotes. Returns none for anything else.
-pub fn address_in(line: [u8]) -> List<u8>? {
-  if line.words_n(2) is [address] { return address }
-  if address_in_request(line) is some(address) { return address }
+pub fn request_in(line: [u8]) -> Request? {
+  if line.words_n(2) is [address] { return Request { method: none, address } }
+  if parse_request(line) is some(request) { return request }
 
   // The words are found first, since an escaped tab or line break is part of its word.
-  unescaped(try address_in_request(try quoted_request(line)))
+  request = try parse_request(try quoted_request(line))
+  Request { ..request, address: unescaped(request.address) }
 }
 
 pub fn is_method(word: [u8]) -> Bool {
   word.first() is some('A'..='Z') and word.all(byte => byte is 'A'..='Z' | '-' | '_')
 }
 
-fn address_in_request(request: [u8]) -> [u8]? {
-  match request.words_n(4) {
-    [method, address] if is_method(method) => address
-    [method, address, version] if is_method(method) and version.starts_with("HTTP/") => address
-    else => none
+fn parse_request(text: [u8]) -> Request? {
+  (word, address) = match text.words_n(4) {
+    [word, address] => (word, address)
+    [word, address, version] if version.starts_with("HTTP/") => (word, address)
+    else => return none
   }
+
+  method = try Method.of(try word.utf8())
+  Request { method, address }
 }
 
 // Returns the quoted field that follows the time in brackets, or else the first quoted field. The

@@ -2,6 +2,8 @@ fn logged(request: Str) -> Text {
   `192.0.2.1 - - [06/Jan/2027:10:00:00 +0000] "` + request + `" 200 5 "http://a.example/b" "GET /c"`
 }
 
+fn address_in(line: [u8]) -> List<u8>? { (try request_in(line)).address }
+
 test "an address is found alone, in a request or in an access log's line" {
   line = each(
     " /a?b ",
@@ -13,6 +15,13 @@ test "an address is found alone, in a request or in an access log's line" {
     `192.0.2.1 - "" [06/Jan/2027:10:00:00 +0000] "GET /a?b HTTP/1.1" 401 0`,
   )
   expect address_in(line) == "/a?b".bytes
+}
+
+test "a request's method is found with it, and an address alone has none" {
+  request = each("DELETE /a", "DELETE /a HTTP/1.1")
+  expect request_in(each(request, logged(request)))
+    == Request { method: "DELETE", address: "/a".bytes }
+  expect request_in("/a") == Request { method: none, address: "/a".bytes }
 }
 
 test "a server's escapes are undone, but only inside quotes" {

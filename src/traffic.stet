@@ -1,6 +1,6 @@
-// Counts the requests in logs, by path, or else by the reason that a line was rejected.
+// Counts the requests in logs, by path and method, or else by the reason that a line was rejected.
 import ./address { RequestPath, as_written }
-import ./log_line
+import ./log_line { Method, Request, request_in }
 
 pub table Reason | description: Str {
   no_request     | "no request in the line"
@@ -15,14 +15,20 @@ pub type Traffic {
   pub readonly requests: Int = 0,
   pub readonly by_path: Map<RequestPath, Int> = Map(),
   pub readonly rejected: Map<Reason, Rejected> = Map(),
+
+  // The accepted requests again, by method and then by their path's position in `by_path`. Paths
+  // take most of a run's memory, so each is stored once, however many methods it has.
+  pub readonly by_method: Map<Method?, Map<Int, Int>> = Map(),
 }
   // **No request is lost.** Each is under one path, or rejected for one reason.
   claim @requests == @by_path.values().sum() + @rejected.values().sum(each => each.lines)
 
 pub fn Traffic.new() -> Traffic { Traffic {} }
 
-fn Traffic.accept(edit self, take path: RequestPath) {
-  @by_path.get_or_insert(path, 0) += 1
+fn Traffic.accept(edit self, method: Method?, take path: RequestPath) {
+  position = @by_path.position_or_insert(path, 0)
+  @by_path.value_at(position) += 1
+  @by_method.get_or_insert(method, Map()).increment(position)
   @requests += 1
 }
 
@@ -32,13 +38,13 @@ fn Traffic.reject(edit self, reason: Reason, log: Str, line_number: Int) {
   @requests += 1
 }
 
-spec fn leads_to(found: [u8], path: RequestPath) -> Bool {
-  as_written(found) is some(written) and written.decodes_to(path)
+spec fn leads_to(found: Request, path: RequestPath) -> Bool {
+  as_written(found.address) is some(written) and written.decodes_to(path)
 }
 
 // If the address is a good one, its decoded path is among those that were counted.
-spec fn Traffic.has_seen(self, found: [u8]) -> Bool {
-  if as_written(found) is some(written)
+spec fn Traffic.has_seen(self, found: Request) -> Bool {
+  if as_written(found.address) is some(written)
       and written.has_plain_host()
       and not written.has_broken_escape() {
     any path, _ in @by_path { written.decodes_to(path) }
@@ -49,16 +55,16 @@ spec fn Traffic.has_seen(self, found: [u8]) -> Bool {
 
 // Whether the line is a request for this path.
 spec fn asks_for(line: [u8], path: RequestPath) -> Bool {
-  not line.trim().is_empty() and log_line.address_in(line) is some(found) and leads_to(found, path)
+  not line.trim().is_empty() and request_in(line) is some(found) and leads_to(found, path)
 }
 
 // Python can't reject such an address for its host.
-spec fn is_plain(found: [u8]) -> Bool {
-  as_written(found) is some(written) and written.has_plain_host()
+spec fn is_plain(found: Request) -> Bool {
+  as_written(found.address) is some(written) and written.has_plain_host()
 }
 
 spec fn plainly_asks_for(line: [u8], path: RequestPath) -> Bool {
-  asks_for(line, path) and log_line.address_in(line) is some(found) and is_plain(found)
+  asks_for(line, path) and request_in(line) is some(found) and is_plain(found)
 }
 
 // Counts a run of consecutive lines from the log with this name.
@@ -71,17 +77,14 @@ pub fn Traffic.add_lines(edit self, log: Str, first_line_number: Int, lines: [Li
   // **The path of every good request is seen,** and no path is forgotten or made up.
   claim if succeeds {
     every line in lines {
-      if not line.trim().is_empty() and log_line.address_in(line) is some(found) {
-        @has_seen(found)
-      }
+      if not line.trim().is_empty() and request_in(line) is some(found) { @has_seen(found) }
     }
   }
 
   claim every path, _ in old @by_path { @by_path.has(path) }
   claim every path, _ in @by_path {
-    (old @by_path).has(path) or any line in lines {
-      log_line.address_in(line) is some(found) and leads_to(found, path)
-    }
+    (old @by_path).has(path)
+      or any line in lines { request_in(line) is some(found) and leads_to(found, path) }
   }
 
   // **A path is counted once for each request for it,** but for any whose odd host Python rejects.
@@ -93,36 +96,34 @@ pub fn Traffic.add_lines(edit self, log: Str, first_line_number: Int, lines: [Li
     }
   }
 
-  var addresses = List<List<u8>>(), line_numbers = List<Int>()
+  var requests = List<Request>(), line_numbers = List<Int>()
   for at, line in lines {
-    invariant @requests + addresses.size
+    invariant @requests + requests.size
       == old @requests + lines[..at].count(each => not each.trim().is_empty())
 
     invariant every done in lines[..at] {
-      if not done.trim().is_empty() and log_line.address_in(done) is some(found) {
-        addresses.has(found)
-      }
+      if not done.trim().is_empty() and request_in(done) is some(found) { requests.has(found) }
     }
 
-    invariant every found in addresses {
-      any done in lines { log_line.address_in(done) == found }
+    invariant every found in requests {
+      any done in lines { request_in(done) == found }
     }
 
     invariant every path: RequestPath {
-      addresses.count(found => leads_to(found, path))
+      requests.count(found => leads_to(found, path))
         == lines[..at].count(done => asks_for(done, path))
     }
 
     invariant every path: RequestPath {
-      addresses.count(found => leads_to(found, path) and is_plain(found))
+      requests.count(found => leads_to(found, path) and is_plain(found))
         == lines[..at].count(done => plainly_asks_for(done, path))
     }
 
     invariant identical(@by_path, old @by_path)
 
     if line.trim().is_empty() { continue }
-    if log_line.address_in(line) is some(found) {
-      addresses.push(found)
+    if request_in(line) is some(found) {
+      requests.push(found)
       line_numbers.push(first_line_number + at)
     } else {
       @reject(:no_request, log, first_line_number + at)
@@ -130,17 +131,17 @@ pub fn Traffic.add_lines(edit self, log: Str, first_line_number: Int, lines: [Li
   }
 
   spec counted_before = @requests
-  for at, split in take address.split_all(addresses) {
+  for at, split in take address.split_all(requests.map(request => copy request.address)) {
     invariant @requests == counted_before + at
-    invariant every i in 0..at { @has_seen(addresses[i]) }
+    invariant every i in 0..at { @has_seen(requests[i]) }
     invariant every path: RequestPath {
-      addresses[..at].count(found => leads_to(found, path) and is_plain(found))
+      requests[..at].count(found => leads_to(found, path) and is_plain(found))
         <= (@by_path.get(path) else 0) - ((old @by_path).get(path) else 0)
-        <= addresses[..at].count(found => leads_to(found, path))
+        <= requests[..at].count(found => leads_to(found, path))
     }
 
     match take split {
-      :segments(path) => @accept(path)
+      :segments(path) => @accept(requests[at].method, path)
       :not_an_address => @reject(:not_an_address, log, line_numbers[at])
       :broken_escape => @reject(:broken_escape, log, line_numbers[at])
     }
