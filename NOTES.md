@@ -1,7 +1,6 @@
 # Notes
 
 ## Open questions
-- **Do methods matter?** SPEC.md speaks only of addresses, so they're ignored. A documented `DELETE /users/{id}` counts as called if someone sent `GET /users/7`. It can go the harmful way too: beside a documented `GET /users/me`, a `DELETE /users/me` is credited to that route, and `DELETE /users/{id}` may be listed as never called. The alternative is to count and compare by method and path.
 - **Should a rejected line keep a route off the never-called list?** It doesn't. So a compressed log, or one in another format, lists every route as never called, with exit code 0, and only the count of rejected lines warns of it. The alternative is to give no report when every line is rejected.
 - **Is `/v:version` or `/users/$id` a parameter?** They look just like `/jobs:cancel` and `/$metadata`, so they're words, and are listed as never called. The first is refused if the file has a `:name` parameter elsewhere. The alternative is to refuse them all, and have a literal `:` or `$` encoded.
 - **Does a request that the server refused count?** It does, since status codes aren't read. So a scanner's 404s are listed as undocumented, unless they're filtered out of the log first.
@@ -31,7 +30,11 @@
 - Under a documented parameter, plain words are stray if there are at least three shaped values for each. A stray word is listed as undocumented with a warning, and still counts as calling the route. Past the first segment, twenty or more stray words are judged as any other plain words are, and may be names.
 - A file's extension is kept after a value that has a shape, and values with different endings are judged apart.
 - An identifier is labeled with its values' shape, with `id` if they have several, or with `name` if any is a plain word.
-- A request that fits two routes, neither of which is narrower, calls both.
+- A route is its method, if it has one, and its path, and is printed so. The same path with two methods is two routes.
+- A request fits a route when its path fits, and the route has no method or the request's method. A `HEAD` request also fits a `GET` route, but not the other way round.
+- A request calls each route that it fits, unless it also fits one with a narrower path. Methods don't make a route narrower.
+- An address alone could have had any method. It calls every route that it would call with some method.
+- "Route templates" and "Undocumented routes" go by paths alone, and a documented word is fixed whatever its route's method.
 - A route with a wildcard, a query, `<name>`, a pattern or a parameter in the middle of a segment is refused, and there's no report.
 - A route's segment is a pattern if it has any of `\ [ ] ^ |`, has `(.`, `.:` or `.+`, begins with `(`, or ends with `(`, `$` or `...`. So is `:name+`. Other punctuation belongs to the word, as in `/Products(1)` and `/$metadata`.
 - A colon and a name in the middle of a segment are a parameter if they follow punctuation, as in `/@:user`, or if the file has a `:name` parameter anywhere. Otherwise they belong to the word, as in `/jobs/all:cancel`. `%3A` always does, and so does the colon in `{id}:cancel`.

@@ -16,7 +16,7 @@ pub fn request_in(line: [u8]) -> Request? {
   Request { ..request, address: unescaped(request.address) }
 }
 
-pub fn is_method(word: [u8]) -> Bool {
+fn is_method(word: [u8]) -> Bool {
   word.first() is some('A'..='Z') and word.all(byte => byte is 'A'..='Z' | '-' | '_')
 }
 

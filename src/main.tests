@@ -220,3 +220,28 @@ test "a request isn't credited to a narrower route that has another method" with
       == CommandResult { stdout: expected }
   })
 }
+
+test "an address alone calls every route that it would call with some method" with scenarios {
+  with_tool(() => {
+    write_file(
+      "routes",
+      "GET /users/me\nGET /users/\{id}\nDELETE /users/\{id}\n/users/\{name}\nPOST /users\n",
+    )
+    expected = """
+      Requests: 1 (1 in templates, 0 rejected)
+
+      Route templates
+        1  /users/me
+
+      Undocumented routes
+        (none)
+
+      Documented routes that nobody called
+        GET /users/\{id}
+        POST /users
+
+      """
+    expect run_command("--routes routes", input: "/users/me\n")
+      == CommandResult { stdout: expected }
+  })
+}

@@ -58,7 +58,7 @@ pub fn PathTree.new(requests_by_path: Map<RequestPath, Int>, routes: Routes) -> 
     if not path.is_empty() { visits.push(Visit { path, requests }) }
   }
 
-  all_routes = routes.all.filter(route => not route.parts.is_empty())
+  all_routes = routes.paths.filter(route => not route.parts.is_empty())
   var pending: List<Branch> = [
     Branch { node: tree.add_node(), depth: 0, visits, routes: all_routes },
   ]

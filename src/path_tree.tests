@@ -37,6 +37,11 @@ test "a documented word stays out of the identifier beside it, whatever its shap
   expect templates(["/e/1", "/e/2", "/e/3", "/e/404"], "/e/404") == [`/e/{number}`, "/e/404"]
 }
 
+test "a documented word is fixed whatever its route's method" {
+  expect templates(["/e/1", "/e/2", "/e/3", "/e/404"], "GET /e/:id\nDELETE /e/404")
+    == [`/e/{number}`, "/e/404"]
+}
+
 test "a word is fixed after a parameter too, but not in other routes" {
   paths: List<Text> = ["/a/1/1", "/a/2/2", "/a/3/3", "/a/4/0", "/b/1", "/b/2", "/b/0"]
   expect templates(paths, "/a/:id/0") == [`/a/{number}/{number}`, `/a/{number}/0`, `/b/{number}`]

@@ -1,7 +1,7 @@
 // Works out what the report says.
 import ./address { RequestPath }
 import ./path_tree { PathTree }
-import ./routes { Routes, covers_just_what_matches, matching_path_is_sent }
+import ./routes { Call, Route, Routes, covers_just_what_matches, fitting_request_is_sent }
 import ./template { Template }
 import ./traffic { Traffic }
 
@@ -15,7 +15,7 @@ pub data Row { template: Template, requests: Int, standing: Standing }
 
 pub data Report {
   rows: List<Row>,  // one for each template, with the busiest first
-  never_called: List<Template>,
+  never_called: List<Route>,
 }
 
 fn standing_of(template: Template, routes: Routes) -> Standing {
@@ -25,7 +25,7 @@ fn standing_of(template: Template, routes: Routes) -> Standing {
 
 // Says which standing a path's template should have, from the routes that the path itself fits.
 spec fn standing_for(path: RequestPath, template: Template, routes: Routes) -> Standing {
-  if not any route in routes.all { route.matches(path) } { return :undocumented }
+  if not any route in routes.paths { route.matches(path) } { return :undocumented }
   has_stray_word = any depth in 0..path.size { routes.is_stray_word(template, path, depth) }
   if has_stray_word { :doubtful } else { :documented }
 }
@@ -85,6 +85,20 @@ fn count_by_template(traffic: Traffic, tree: PathTree, routes: Routes) -> Map<Te
   counts
 }
 
+// Leaves out the requests whose paths fit no route.
+fn count_by_call(traffic: Traffic, tree: PathTree, routes: Routes) -> Map<Call, Int> {
+  var counts = Map<Call, Int>()
+  for method, by_position in traffic.by_method {
+    for position, requests in by_position {
+      template = tree.template_of(traffic.by_path.key_at(position), routes)
+      counts.get_or_insert(Call { method, template }, 0) += requests
+    }
+  }
+
+  counts.retain((call, _) => routes.cover(call.template))
+  counts
+}
+
 fn sorted_rows(counts: Map<Template, Int>, routes: Routes) -> List<Row> {
   claim result.sum(row => row.requests) == counts.values().sum()
   claim every template, _ in counts {
@@ -129,7 +143,7 @@ pub fn Report.new(traffic: Traffic, routes: Routes) -> Report {
   claim every path, _ in traffic.by_path {
     any row in result.rows {
       row.template.matches(path)
-        and (row.standing is :undocumented) == not any route in routes.all { route.matches(path) }
+        and (row.standing is :undocumented) == not any route in routes.paths { route.matches(path) }
     }
   }
 
@@ -144,38 +158,46 @@ pub fn Report.new(traffic: Traffic, routes: Routes) -> Report {
     standing_follows_path(routes, row.template, path)
   }
 
-  // **A route is listed as never called just when no request went to it.**
+  // **A route is listed as never called just when no request can have gone to it.**
   claim every route in routes.all {
-    result.never_called.has(route)
-      == not any path, _ in traffic.by_path { routes.send_to(route, path) }
+    result.never_called.has(route) == not any path, _ in traffic.by_path {
+      any method: Text {
+        traffic.may_have(method, path) and routes.send_to(route, method, path)
+      }
+    }
   }
 
   claim every route in result.never_called { routes.all.has(route) }
 
   // **Deleting every route that's listed as never called breaks no logged request.**
   claim every path, _ in traffic.by_path {
-    if any route in routes.all { route.matches(path) } {
-      any route in routes.all { route.matches(path) and not result.never_called.has(route) }
+    every method: Text {
+      if traffic.may_have(method, path) and any route in routes.all { route.fits(method, path) } {
+        any route in routes.all {
+          route.fits(method, path) and not result.never_called.has(route)
+        }
+      }
     }
   } by {
-    matching_path_is_sent(routes, path)
+    fitting_request_is_sent(routes, method, path)
   }
 
-  counts = count_by_template(traffic, PathTree(traffic.by_path, routes), routes)
+  tree = PathTree(traffic.by_path, routes)
+  counts = count_by_template(traffic, tree, routes)
 
   // A template keeps all that's fixed, so a route covers it just when the route matches its paths.
   // There are usually far fewer templates than paths.
   prove every template, _ in counts {
     every path, _ in traffic.by_path {
       if routes.are_kept_by(template, path) {
-        every route in routes.all { route.covers(template) == route.matches(path) }
+        every route in routes.paths { route.covers(template) == route.matches(path) }
       }
     }
   } by {
     covers_just_what_matches(routes, template, path)
   }
 
-  called = counts.keys()
-  never_called = routes.all.filter(route => not routes.is_called(route, called))
+  calls = count_by_call(traffic, tree, routes).keys()
+  never_called = routes.all.filter(route => not routes.is_called(route, calls))
   Report { rows: sorted_rows(counts, routes), never_called }
 }

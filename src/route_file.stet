@@ -1,5 +1,6 @@
 // Reads the documented routes: one on each line, such as `/users/{id}` or `GET /users/:id`.
-import ./log_line
+import ./log_line { Method }
+import ./routes { Route }
 import ./template { Identifier, Part, Template }
 
 pub table Problem | message: LogLine {
@@ -14,11 +15,11 @@ pub table Problem | message: LogLine {
 pub data BadLine { line_number: Int, problem: Problem }
 
 // Returns each different route once, in the file's order.
-pub fn parse(text: Str) -> List<Template> {
+pub fn parse(text: Str) -> List<Route> {
   lines = text.trim_prefix("\u{feff}").lines().map(line => words_before_comment(line))
   uses_colons = lines.any(words => words.any(word => word.contains("/:")))
 
-  var routes = Set<Template>()
+  var routes = Set<Route>()
   for at, words in lines {
     if words.is_empty() { continue }
     route = parse_line(words, uses_colons) catch problem {
@@ -38,14 +39,19 @@ fn words_before_comment(line: Str) -> List<Str> {
 }
 
 // `uses_colons` says whether the file spells any parameter as :name.
-fn parse_line(words: [Str], uses_colons: Bool) -> Template {
-  route = match words {
-    [route] => route
-    [method, route] if log_line.is_method(method) => route
+fn parse_line(words: [Str], uses_colons: Bool) -> Route {
+  match words {
+    [path] => Route { method: none, path: parse_path(path, uses_colons) }
+    [word, path] if Method.of(word) is some(method) => Route {
+      method,
+      path: parse_path(path, uses_colons),
+    }
     else => fail Problem.not_a_route
   }
+}
 
-  segments = route.strip_prefix("/") else fail Problem.not_a_route
+fn parse_path(text: Str, uses_colons: Bool) -> Template {
+  segments = text.strip_prefix("/") else fail Problem.not_a_route
   Template { parts: segments.split('/').map(segment => parse_part(segment, uses_colons)) }
 }
 

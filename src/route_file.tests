@@ -2,13 +2,14 @@ import ./helpers { path }
 
 fn texts(file: Str) -> List<Text> { parse(file).map(route => route.text()) }
 
-test "methods, comments, blank lines and repeats are skipped" {
+test "comments, blank lines and repeats are skipped, and another method makes another route" {
   file = "\u{feff}# Users\r\n\r\nGET /users/:id  # one user\r\n DELETE\t/users/\{id}\n/\n/users/"
-  expect texts(file) == [`/users/{id}`, "/", "/users/"]
+  expect texts(file + "\nGET /users/\{id}\n/")
+    == [`GET /users/{id}`, `DELETE /users/{id}`, "/", "/users/"]
 }
 
 test "a word is decoded after the route is split" {
-  expect parse("/a%2Fb/%7Bid%7D")[0].parts == [Part.word("a/b".bytes), Part.word(`{id}`.bytes)]
+  expect parse("/a%2Fb/%7Bid%7D")[0].path.parts == [Part.word("a/b".bytes), Part.word(`{id}`.bytes)]
 }
 
 test "a line that can't be understood is refused, and not taken for words" {
@@ -100,7 +101,7 @@ const others: List<Text> = [
 
 fn is_refused_or_called(file: Str, request: Str) -> Bool {
   routes = parse(file) catch _ { return true }
-  routes[0].matches(path(request))
+  routes[0].path.matches(path(request))
 }
 
 test "a route is either refused, or fits a request that its own router would send to it" {
@@ -138,6 +139,7 @@ test "a colon in a word has to be encoded only if the file has :name parameters"
 
 test "a printed word is read back as that word, or else refused" {
   (before, after) = each(("", "id"), ("a", "id"), ("a", ""))
-  printed = Template { parts: [:word(concat([before, [u8(each(0..256))], after]))] }
+  word = concat([before, [u8(each(0..256))], after])
+  printed = Route { method: none, path: Template { parts: [:word(word)] } }
   expect (parse(printed.text()) catch _ { [printed] }) == [printed]
 }

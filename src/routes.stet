@@ -1,15 +1,38 @@
 // The documented routes, and what they say about the paths that were logged.
 import ./address { RequestPath, Segment }
+import ./log_line { Method }
 import ./template { Identifier, Part, Template, has_ending }
 
+pub data Route { method: Method?, path: Template }
+
+pub fn Route.takes(self, method: Str) -> Bool {
+  own = @method else return true
+  method == own or (method == "HEAD" and own == "GET")
+}
+
+pub spec fn Route.fits(self, method: Str, path: RequestPath) -> Bool {
+  @takes(method) and @path.matches(path)
+}
+
+pub fn Route.text(self) -> Text {
+  if @method is some(method) { "{method} {@path.text()}" } else { @path.text() }
+}
+
 pub type Routes {
-  pub readonly all: List<Template>,
+  pub readonly all: List<Route>,
+
+  // Their different paths, which are all that matters to templates.
+  pub readonly paths: List<Template>,
 
   // All that the routes have, so that most segments need no search of them.
   words: Set<Segment>,
   endings: Set<List<u8>>,
 }
-  claim every route in @all {
+  claim every route in @all { @paths.has(route.path) }
+  claim every path in @paths {
+    any route in @all { route.path == path }
+  }
+  claim every route in @paths {
     every part in route.parts { is_listed(part, @words, @endings) }
   }
 
@@ -27,17 +50,18 @@ pub spec fn Routes.are_kept_by(self, template: Template, path: RequestPath) -> B
 }
 
 pub spec fn Routes.are_kept_at(self, part: Part, path: RequestPath, depth: Size) -> Bool {
-  every route in @all {
+  every route in @paths {
     if route.matches_through(path, depth) { route.parts[depth].covers(part) }
   }
 }
 
-pub fn Routes.new(take all: List<Template>) -> Routes {
+pub fn Routes.new(take all: List<Route>) -> Routes {
   // The report's claims are about `all`, so they'd say nothing of a route that was dropped here.
   claim result.all == old all
 
+  paths = Set.of(all.map(route => copy route.path)).keys()
   var words = Set<Segment>(), endings = Set<List<u8>>()
-  for route in all {
+  for route in paths {
     for part in route.parts {
       match part {
         :word(word) => words.add(word)
@@ -46,7 +70,7 @@ pub fn Routes.new(take all: List<Template>) -> Routes {
     }
   }
 
-  Routes { all, words, endings }
+  Routes { all, paths, words, endings }
 }
 
 // Whether the identifier matches the path's segment at `depth`, and absorbs no word or ending
@@ -65,13 +89,13 @@ pub fn Routes.allow(self, identifier: Identifier, path: RequestPath, depth: Size
   if not @words.has(segment) and not absorbs_ending { return true }
 
   part = Part.identifier(identifier)
-  @all.all(route => not route.matches_through(path, depth) or route.parts[depth].covers(part))
+  @paths.all(route => not route.matches_through(path, depth) or route.parts[depth].covers(part))
 }
 
 // This is what keeping a word comes to.
 pub proof fn fixed_word_stays(routes: Routes, template: Template, path: RequestPath, depth: Size) {
   require routes.are_kept_by(template, path)
-  claim every route in routes.all {
+  claim every route in routes.paths {
     if route.matches_through(path, depth) and route.parts[depth] is :word(word) {
       template.parts[depth] == :word(word)
     }
@@ -81,11 +105,13 @@ pub proof fn fixed_word_stays(routes: Routes, template: Template, path: RequestP
 // So a template can stand in for its paths when it's compared with the routes.
 pub proof fn covers_just_what_matches(routes: Routes, template: Template, path: RequestPath) {
   require routes.are_kept_by(template, path)
-  claim every route in routes.all { route.covers(template) == route.matches(path) }
+  claim every route in routes.paths { route.covers(template) == route.matches(path) }
 }
 
 // Whether some route matches every path that the template does.
-pub fn Routes.cover(self, template: Template) -> Bool { @all.any(route => route.covers(template)) }
+pub fn Routes.cover(self, template: Template) -> Bool {
+  @paths.any(route => route.covers(template))
+}
 
 // Whether the route leads to this place in the template, and has the same part there.
 fn shares_part(route: Template, template: Template, depth: Size) -> Bool {
@@ -98,68 +124,76 @@ fn shares_part(route: Template, template: Template, depth: Size) -> Bool {
 // Whether each of the template's words is one that some route has at that place.
 pub fn Routes.know_words_of(self, template: Template) -> Bool {
   every depth, part in template.parts {
-    part is :identifier(_) or @all.any(route => shares_part(route, template, depth))
+    part is :identifier(_) or @paths.any(route => shares_part(route, template, depth))
   }
 }
 
 // The template keeps the path's segment as a word, though no route that the path follows that far
 // has a word there.
 pub spec fn Routes.is_stray_word(self, template: Template, path: RequestPath, depth: Size) -> Bool {
-  template.parts.get(depth) is some(:word(_)) and every route in @all {
+  template.parts.get(depth) is some(:word(_)) and every route in @paths {
     not (route.matches_through(path, depth) and route.parts[depth] is :word(_))
   }
 }
 
+// Methods don't make a route narrower.
+fn Route.is_narrower_than(self, other: Route) -> Bool {
+  other.path.covers(@path) and not @path.covers(other.path)
+}
+
 // A request for /users/me calls that route, and not /users/{id} too. But where neither of two
 // routes is narrower, servers differ in which they choose, so a request that fits both calls both.
-pub spec fn Routes.send_to(self, route: Template, path: RequestPath) -> Bool {
-  route.matches(path) and every other in @all {
-    not (other.matches(path) and route.covers(other) and not other.covers(route))
+pub spec fn Routes.send_to(self, route: Route, method: Str, path: RequestPath) -> Bool {
+  route.fits(method, path) and every other in @all {
+    not (other.fits(method, path) and other.is_narrower_than(route))
   }
 }
 
-// Returns a route that matches the path, and that no other such route is narrower than.
-spec fn narrowest(all: [Template], path: RequestPath) -> Template? {
+// Returns a route that the request fits, and that no other such route is narrower than.
+spec fn narrowest(all: [Route], method: Str, path: RequestPath) -> Route? {
   last = all.last() else return none
-  best = narrowest(all[..all.size - 1], path)
-  if not last.matches(path) { return best }
-  if best is some(so_far) and not (so_far.covers(last) and not last.covers(so_far)) {
-    best
-  } else {
-    last
-  }
+  best = narrowest(all[..all.size - 1], method, path)
+  if not last.fits(method, path) { return best }
+  if best is some(so_far) and not last.is_narrower_than(so_far) { best } else { last }
 }
 
-proof fn narrowest_is_found(all: [Template], path: RequestPath) {
-  claim if narrowest(all, path) is some(route) {
-    all.has(route) and route.matches(path) and every other in all {
-      not (other.matches(path) and route.covers(other) and not other.covers(route))
+proof fn narrowest_is_found(all: [Route], method: Str, path: RequestPath) {
+  claim if narrowest(all, method, path) is some(route) {
+    all.has(route) and route.fits(method, path) and every other in all {
+      not (other.fits(method, path) and other.is_narrower_than(route))
     }
   } else {
-    every route in all { not route.matches(path) }
+    every route in all { not route.fits(method, path) }
   }
 
-  if all.last() is some(last) { narrowest_is_found(all[..all.size - 1], path) }
+  if all.last() is some(last) { narrowest_is_found(all[..all.size - 1], method, path) }
 }
 
-pub proof fn matching_path_is_sent(routes: Routes, path: RequestPath) {
-  claim if any route in routes.all { route.matches(path) } {
-    any route in routes.all { routes.send_to(route, path) }
+pub proof fn fitting_request_is_sent(routes: Routes, method: Str, path: RequestPath) {
+  claim if any route in routes.all { route.fits(method, path) } {
+    any route in routes.all { routes.send_to(route, method, path) }
   }
 
-  narrowest_is_found(routes.all, path)
+  narrowest_is_found(routes.all, method, path)
 }
 
-// Takes the templates of the logged paths.
-pub fn Routes.is_called(self, route: Template, called: [Template]) -> Bool {
-  claim result == any template in called {
-    route.covers(template) and every other in @all {
-      not (other.covers(template) and route.covers(other) and not other.covers(route))
-    }
-  }
+// Stands for the logged requests that have this method and this template.
+pub data Call { method: Method?, template: Template }
 
-  narrower = @all.filter(other => route.covers(other) and not other.covers(route))
-  called.any(
-    template => route.covers(template) and not narrower.any(other => other.covers(template))
-  )
+// No route has this method, so only those that have none take it.
+const unnamed_method = ""
+
+// Whether the route takes every request that has this method and this template.
+fn Route.covers(self, method: Str, template: Template) -> Bool {
+  @takes(method) and @path.covers(template)
+}
+
+pub fn Routes.is_called(self, route: Route, calls: [Call]) -> Bool {
+  narrower = @all.filter(other => other.is_narrower_than(route))
+  calls.any(call => {
+    // An address alone could have had any method, so try the one that the fewest others take.
+    method: Str = call.method else route.method else unnamed_method
+    route.covers(method, call.template)
+      and not narrower.any(other => other.covers(method, call.template))
+  })
 }

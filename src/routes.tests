@@ -1,9 +1,10 @@
 import ./helpers { documented, path }
 
-fn called(file: Str, paths: [Text]) -> List<Text> {
+fn called(file: Str, requests: [Text]) -> List<Text> {
   routes = documented(file)
-  templates = documented(paths.join("\n")).all
-  routes.all.filter(route => routes.is_called(route, templates)).map(route => route.text())
+  calls = documented(requests.join("\n")).all
+    .map(line => Call { method: line.method, template: line.path })
+  routes.all.filter(route => routes.is_called(route, calls)).map(route => route.text())
 }
 
 test "a request calls the narrowest route that it fits" {
@@ -27,6 +28,23 @@ test "a parameter takes exactly one segment, which isn't empty" {
 test "a parameter with an ending is narrower than one without" {
   expect called("/a/:id\n/a/:id.json", ["/a/7.json"]) == [`/a/{id}.json`]
   expect called("/a/:id\n/a/:id.json", ["/a/.json", "/a/7.xml"]) == [`/a/{id}`]
+}
+
+test "a request calls only routes that have its method, or none" {
+  expect called("GET /a\nPUT /a\n/a", ["PUT /a"]) == ["PUT /a", "/a"]
+}
+
+test "HEAD calls a GET route too, but GET doesn't call a HEAD route" {
+  expect called("GET /a\nHEAD /a\nPUT /a", ["HEAD /a"]) == ["GET /a", "HEAD /a"]
+  expect called("GET /a\nHEAD /a", ["GET /a"]) == ["GET /a"]
+  expect called("GET /a/b\nHEAD /a/:x", ["HEAD /a/b"]) == ["GET /a/b"]
+}
+
+test "an address alone calls every route that it would call with some method" {
+  expect called("GET /a/b\nGET /a/:x\nHEAD /a/:x\nPUT /a/:x\n/a/:x", ["/a/b"])
+    == ["GET /a/b", `PUT /a/{x}`, `/a/{x}`]
+  expect called("HEAD /a/b\nGET /a/:x", ["/a/b"]) == ["HEAD /a/b", `GET /a/{x}`]
+  expect called("/a/b\nGET /a/:x\n/a/:x", ["/a/b"]) == ["/a/b"]
 }
 
 test "an identifier may not absorb a word or an ending that's fixed at its place" {

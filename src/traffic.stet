@@ -25,6 +25,18 @@ pub type Traffic {
 
 pub fn Traffic.new() -> Traffic { Traffic {} }
 
+// Whether a request for this path was accepted with this method, or with none as an address alone.
+pub spec fn Traffic.has(self, method: Method?, path: RequestPath) -> Bool {
+  @by_method.get(method) is some(positions)
+    and @by_path.position(path) is some(position)
+    and positions.has(position)
+}
+
+// An address alone could have had any method.
+pub spec fn Traffic.may_have(self, method: Str, path: RequestPath) -> Bool {
+  any logged, _ in @by_method { @has(logged, path) and (logged is none or logged == method) }
+}
+
 fn Traffic.accept(edit self, method: Method?, take path: RequestPath) {
   position = @by_path.position_or_insert(path, 0)
   @by_path.value_at(position) += 1
