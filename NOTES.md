@@ -14,7 +14,7 @@
 3. A word that's fixed in a documented route is never absorbed into a neighboring identifier.
 4. A request is only counted under a template that it fits.
 5. I'm never told that nobody called a route when somebody did, as far as the paths of the accepted lines show.
-6. A request that fits no documented route always shows up among the undocumented routes.
+6. Every accepted request that fits no documented route shows up under "Undocumented routes" or "Undocumented methods".
 
 ## Other rules
 - An address is rejected unless it begins with `/`, or is an `http` or `https` URL with a host. So are `OPTIONS *`, a `CONNECT`, and an address with a space or a control character.
@@ -34,9 +34,10 @@
 - A request fits a route when its path fits, and the route has no method or the request's method. A `HEAD` request also fits a `GET` route, but not the other way round.
 - A request calls each route that it fits, unless it also fits one with a narrower path. Methods don't make a route narrower.
 - An address alone could have had any method. It calls every route that it would call with some method.
+- A request whose path fits some route, but whose method fits none of those routes, is counted under "Undocumented methods", by method and template. An address alone never is. The list is left out when it's empty.
 - "Route templates" and "Undocumented routes" go by paths alone, and a documented word is fixed whatever its route's method.
 - A route with a wildcard, a query, `<name>`, a pattern or a parameter in the middle of a segment is refused, and there's no report.
 - A route's segment is a pattern if it has any of `\ [ ] ^ |`, has `(.`, `.:` or `.+`, begins with `(`, or ends with `(`, `$` or `...`. So is `:name+`. Other punctuation belongs to the word, as in `/Products(1)` and `/$metadata`.
 - A colon and a name in the middle of a segment are a parameter if they follow punctuation, as in `/@:user`, or if the file has a `:name` parameter anywhere. Otherwise they belong to the word, as in `/jobs/all:cancel`. `%3A` always does, and so does the colon in `{id}:cancel`.
-- Templates are listed busiest first, and then by their text. Routes that nobody called are in their file's order.
+- Templates and undocumented methods are listed busiest first, and then by their text. Routes that nobody called are in their file's order.
 - Rejected lines are counted by reason, with the place of the first.

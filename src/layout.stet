@@ -18,6 +18,11 @@ pub fn text(traffic: Traffic, report: Report, has_routes: Bool) -> Text {
   if has_routes {
     undocumented = report.rows.filter(row => row.standing is not :documented)
     out += section("Undocumented routes", undocumented.map(row => undocumented_line(row, width)))
+    if not report.undocumented_methods.is_empty() {
+      lines = report.undocumented_methods.map(row => counted_line(row.requests, width, row.text()))
+      out += section("Undocumented methods", lines)
+    }
+
     out += section(
       "Documented routes that nobody called",
       report.never_called.map(route => route.text()),

@@ -4,6 +4,11 @@ import ./urllib_split { UrllibSplit }
 
 fn with_tool(scene: fn()) { scenarios.run(main, autostart: false, scene) }
 
+fn access_log(requests: [Str]) -> Text {
+  start = "192.0.2.1 - - [06/Jan/2027:10:00:00 +0000]"
+  requests.map(request => "{start} \"{request} HTTP/1.1\" 200 5 \"-\" \"curl\"\n").join("")
+}
+
 test "requests are counted across logs, and each kind of rejected line is located" with scenarios {
   with_tool(() => {
     write_file("old.log", "/b\r\n\r\nGET /a?x=1\n/a%zz\nserver started\n")
@@ -242,6 +247,75 @@ test "an address alone calls every route that it would call with some method" wi
 
       """
     expect run_command("--routes routes", input: "/users/me\n")
+      == CommandResult { stdout: expected }
+  })
+}
+
+test "a method that no route of its path has is listed, busiest first" with scenarios {
+  with_tool(() => {
+    write_file(
+      "routes",
+      "GET /orders/\{id}\nPUT /orders/\{id}\nGET /orders/\{id}\nPOST /orders\n/ping\n/old\n",
+    )
+    write_file("a.log", access_log([
+      "GET /orders/1",
+      "DELETE /orders/2",
+      "DELETE /orders/3",
+      "OPTIONS /orders/1",
+      "GET /orders",
+      "PATCH /ping",
+      "POST /admin",
+      "GET /admin",
+    ]))
+    expected = """
+      Requests: 8 (8 in templates, 0 rejected)
+
+      Route templates
+        4  /orders/\{number}
+        2  /admin
+        1  /orders
+        1  /ping
+
+      Undocumented routes
+        2  /admin
+
+      Undocumented methods
+        2  DELETE /orders/\{number}
+        1  GET /orders
+        1  OPTIONS /orders/\{number}
+
+      Documented routes that nobody called
+        PUT /orders/\{id}
+        POST /orders
+        /old
+
+      """
+    expect run_command("--routes routes a.log") == CommandResult { stdout: expected }
+  })
+}
+
+test "HEAD is documented by a GET route, but GET isn't by a HEAD route" with scenarios {
+  with_tool(() => {
+    write_file("routes", "GET /health\nHEAD /health\nGET /status\nHEAD /files/\{name}\n")
+    expected = """
+      Requests: 3 (3 in templates, 0 rejected)
+
+      Route templates
+        1  /files/\{name}
+        1  /health
+        1  /status
+
+      Undocumented routes
+        (none)
+
+      Undocumented methods
+        1  GET /files/\{name}
+
+      Documented routes that nobody called
+        HEAD /files/\{name}
+
+      """
+    expect run_command("--routes routes", input: "HEAD /health\nHEAD /status\nGET /files/a\n")
       == CommandResult { stdout: expected }
   })
 }

@@ -100,7 +100,7 @@ fn judge(values: [Text], documented: [Text], is_first: Bool) -> Map<Text, Text> 
   replacements
 }
 
-data Request { path: Text, template: Text = "", has_stray_word: Bool = false }
+data Request { method: Text, path: Text, template: Text = "", has_stray_word: Bool = false }
 
 // Adds a segment to the templates of requests that have had the same template so far.
 fn advance(take group: List<Request>, routes: [Text], place: Size) -> List<Request> {
@@ -116,9 +116,9 @@ fn advance(take group: List<Request>, routes: [Text], place: Size) -> List<Reque
   group
 }
 
-fn templated(paths: [Text], routes: [Text]) -> List<Request> {
-  var requests = paths.map(path => Request { path })
-  for place in 1..=(paths.map(path => path.count("/")).max() else 0) {
+fn templated(lines: [Text], routes: [Text]) -> List<Request> {
+  var requests = lines.map(line => Request { method: method_of(line), path: path_of(line) })
+  for place in 1..=(lines.map(line => line.count("/")).max() else 0) {
     groups = requests.group_by(request => copy request.template).values()
     requests = groups.flat_map(group => advance(group, routes, place))
   }
@@ -143,10 +143,26 @@ fn section(title: Str, lines: [Text]) -> Text {
   "\n{title}\n  " + (if lines.is_empty() { "(none)" } else { lines.join("\n  ") }) + "\n"
 }
 
+fn methods_section(requests: [Request], routes: [Text], width: Size) -> Text {
+  texts = requests
+    .filter(request => request.method != "")
+    .filter(request => routes.any(route => fits(path_of(route), request.path)))
+    .filter(request => not routes.any(route => takes(route, "{request.method} {request.path}")))
+    .map(request => "{request.method} {request.template}")
+  if texts.is_empty() { return "" }
+
+  rows = Set.of(texts).map(text => (-texts.count(other => other == text), copy text)).sorted()
+  section(
+    "Undocumented methods",
+    rows.map(((count, text)) => "{-count}".pad_start(width) + "  {text}"),
+  )
+}
+
 // Returns the report from its first title up to the rejected lines. Counts are `width` wide.
 pub fn sections(requests: [Text], routes: [Text], width: Size) -> Text {
-  (paths, route_paths) = (requests.map(path_of), routes.map(path_of))
-  var groups = templated(paths, route_paths).group_by(request => copy request.template).values()
+  route_paths = routes.map(path_of)
+  all = templated(requests, route_paths)
+  var groups = all.group_by(request => copy request.template).values()
   groups.sort_by(group => (-group.size, group[0].template[..]))
 
   var templates = List<Text>(), undocumented = List<Text>()
@@ -164,5 +180,6 @@ pub fn sections(requests: [Text], routes: [Text], width: Size) -> Text {
   never_called = Set.of(routes).keys().filter(route => not is_called(route, possible, routes))
   section("Route templates", templates)
     + section("Undocumented routes", undocumented)
+    + methods_section(all, routes, width)
     + section("Documented routes that nobody called", never_called)
 }

@@ -1,5 +1,6 @@
 // Works out what the report says.
 import ./address { RequestPath }
+import ./log_line { Method }
 import ./path_tree { PathTree }
 import ./routes { Call, Route, Routes, covers_just_what_matches, fitting_request_is_sent }
 import ./template { Template }
@@ -13,8 +14,13 @@ pub type Standing =
 
 pub data Row { template: Template, requests: Int, standing: Standing }
 
+pub data MethodRow { method: Method, template: Template, requests: Int }
+
+pub fn MethodRow.text(self) -> Text { "{@method} {@template.text()}" }
+
 pub data Report {
   rows: List<Row>,  // one for each template, with the busiest first
+  undocumented_methods: List<MethodRow>,
   never_called: List<Route>,
 }
 
@@ -119,6 +125,18 @@ fn sorted_rows(counts: Map<Template, Int>, routes: Routes) -> List<Row> {
   rows
 }
 
+// Takes the counts of the requests whose paths fit some route.
+fn undocumented_methods(counts: Map<Call, Int>, routes: Routes) -> List<MethodRow> {
+  var rows = counts.filter_map((call, requests) => {
+    method = try call.method
+    if routes.cover_with(method, call.template) { return none }
+    MethodRow { method, template: call.template, requests }
+  })
+
+  rows.sort_by(row => (-row.requests, row.text()))
+  rows
+}
+
 pub fn Report.new(traffic: Traffic, routes: Routes) -> Report {
   // **Template counts plus rejected lines add up to the number of requests.**
   claim result.rows.sum(row => row.requests) + traffic.rejected.values().sum(each => each.lines)
@@ -197,7 +215,11 @@ pub fn Report.new(traffic: Traffic, routes: Routes) -> Report {
     covers_just_what_matches(routes, template, path)
   }
 
-  calls = count_by_call(traffic, tree, routes).keys()
-  never_called = routes.all.filter(route => not routes.is_called(route, calls))
-  Report { rows: sorted_rows(counts, routes), never_called }
+  call_counts = count_by_call(traffic, tree, routes)
+  calls = call_counts.keys()
+  Report {
+    rows: sorted_rows(counts, routes),
+    undocumented_methods: undocumented_methods(call_counts, routes),
+    never_called: routes.all.filter(route => not routes.is_called(route, calls)),
+  }
 }

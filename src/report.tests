@@ -121,6 +121,21 @@ fn check_report(lines: [Line], routes: [Text]) {
   expect total(undocumented) == unknown.size
   for path in unknown { expect undocumented.any(words => fits(words[1], path)) }
 
+  // And every other request that fits no route is among the undocumented methods.
+  methods = section(output, "Undocumented methods")
+  misfits = requests.filter(request => {
+    request.has(' ')
+      and not unknown.has(path_of(request))
+      and not routes.any(route => takes(route, request))
+  })
+
+  expect total(methods) == misfits.size
+  for request in misfits {
+    expect methods.any(
+      words => request.starts_with("{words[1]} ") and fits(words[2], path_of(request))
+    )
+  }
+
   for path in Set.of(paths) {
     expect templates.any(words => fits(words[1], path) and keeps_words(words[1], path, route_paths))
   }

@@ -188,6 +188,11 @@ fn Route.covers(self, method: Str, template: Template) -> Bool {
   @takes(method) and @path.covers(template)
 }
 
+// Whether some route does.
+pub fn Routes.cover_with(self, method: Str, template: Template) -> Bool {
+  @all.any(route => route.covers(method, template))
+}
+
 pub fn Routes.is_called(self, route: Route, calls: [Call]) -> Bool {
   narrower = @all.filter(other => other.is_narrower_than(route))
   calls.any(call => {
