@@ -319,3 +319,31 @@ test "HEAD is documented by a GET route, but GET isn't by a HEAD route" with sce
       == CommandResult { stdout: expected }
   })
 }
+
+test "no route is listed as never called if most of a log was rejected" with scenarios {
+  with_tool(() => {
+    json_line = `{"time": "x", "request": "GET /b HTTP/1.1"}` + "\n"
+    write_file("routes", "GET /a\nGET /b\n")
+    write_file("new.log", access_log(["GET /a"]).repeat(6))
+    write_file("old.json", json_line.repeat(2) + "\n\n/a\n")
+    write_file("older.json", json_line)
+    expected = """
+      Requests: 10 (7 in templates, 3 rejected)
+
+      Route templates
+         7  /a
+
+      Undocumented routes
+        (none)
+
+      Documented routes that nobody called
+        (unknown: most of old.json was rejected)
+
+      Rejected lines
+         3  no request in the line, first at old.json:1
+
+      """
+    expect run_command("--routes routes new.log old.json older.json")
+      == CommandResult { stdout: expected }
+  })
+}
