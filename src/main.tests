@@ -347,3 +347,79 @@ test "no route is listed as never called if most of a log was rejected" with sce
       == CommandResult { stdout: expected }
   })
 }
+
+table Line       | text: Str       | is_rejected: Bool {
+  request        | "GET /a"        | false
+  address        | "/a"            | false
+  blank          | " "             | false
+  junk           | "\x1f\x08 \x00" | true
+  not_an_address | "OPTIONS *"     | true
+  broken_escape  | "GET /a%"       | true
+}
+
+type Logs = List<List<Line>> where 1 <= it.size <= 4
+
+fn check_never_called(logs: [List<Line>]) {
+  is_called = logs.any(lines => lines.any(line => line is :request | :address))
+  unread = logs.find_where(lines => {
+    lines.count(line => line.is_rejected) > lines.count(line => line is :request | :address)
+  })
+
+  expected: Text = if unread is some(at) {
+    "(unknown: most of log{at} was rejected)"
+  } else if is_called {
+    "(none)"
+  } else {
+    "GET /a"
+  }
+
+  with_tool(() => {
+    write_file("routes", "GET /a")
+    var command = "--routes routes"
+    for at, lines in logs {
+      write_file("log{at}", lines.map(line => "{line.text}\n").join(""))
+      command += " log{at}"
+    }
+
+    outcome = run_command(command)
+    list = outcome.stdout.cut_text("nobody called\n").1 else ""
+    expect outcome.exit_code == 0 and list.cut_text("\nRejected").0 == "  {expected}\n"
+  })
+}
+
+test "the never-called list is unknown just when one log has more rejected lines than accepted ones" (
+  logs: Logs,
+) with scenarios {
+  check_never_called(logs)
+}
+
+test "a log is judged as a whole, and not batch by batch" with scenarios {
+  (first, rest) = each((Line.junk, Line.request), (Line.request, Line.broken_escape))
+  more = batch_lines + each(-1, 0, 1)
+  check_never_called([[:request], List.filled(batch_lines, first) + List.filled(more, rest)])
+}
+
+test "exactly half isn't enough, and nor is a log with no requests" with scenarios {
+  with_tool(() => {
+    write_file("routes", "GET /a\nGET /b\n")
+    write_file("empty.log", "")
+    expected = """
+      Requests: 2 (1 in templates, 1 rejected)
+
+      Route templates
+        1  /a
+
+      Undocumented routes
+        (none)
+
+      Documented routes that nobody called
+        GET /b
+
+      Rejected lines
+        1  broken percent escape, first at -:2
+
+      """
+    expect run_command("--routes routes empty.log -", input: "GET /a\nGET /a%zz\n")
+      == CommandResult { stdout: expected }
+  })
+}
