@@ -1,7 +1,6 @@
 # Notes
 
 ## Open questions
-- **Should a rejected line keep a route off the never-called list?** It doesn't. So a compressed log, or one in another format, lists every route as never called, with exit code 0, and only the count of rejected lines warns of it. The alternative is to give no report when every line is rejected.
 - **Is `/v:version` or `/users/$id` a parameter?** They look just like `/jobs:cancel` and `/$metadata`, so they're words, and are listed as never called. The first is refused if the file has a `:name` parameter elsewhere. The alternative is to refuse them all, and have a literal `:` or `$` encoded.
 - **Does a request that the server refused count?** It does, since status codes aren't read. So a scanner's 404s are listed as undocumented, unless they're filtered out of the log first.
 - **Where is a documented word fixed?** Only at its own place in its route. `/users/me` protects the `me` in `/users/me/settings`, and `/api/2/status` doesn't protect the `2` in `/orders/2`.
@@ -13,7 +12,7 @@
 2. An encoded slash never splits a segment, either when an address is read or when a template is printed.
 3. A word that's fixed in a documented route is never absorbed into a neighboring identifier.
 4. A request is only counted under a template that it fits.
-5. I'm never told that nobody called a route when somebody did, as far as the paths of the accepted lines show.
+5. I'm never told that nobody called a route when an accepted request did, whatever its method, or when most of a log was rejected.
 6. Every accepted request that fits no documented route shows up under "Undocumented routes" or "Undocumented methods".
 
 ## Other rules

@@ -1,6 +1,6 @@
 // Lays the report out as text.
 import printf
-import ./report { Report, Row }
+import ./report { NeverCalled, Report, Row }
 import ./traffic { Reason, Traffic }
 
 fn section(title: Str, lines: [Text]) -> Text {
@@ -23,10 +23,7 @@ pub fn text(traffic: Traffic, report: Report, has_routes: Bool) -> Text {
       out += section("Undocumented methods", lines)
     }
 
-    out += section(
-      "Documented routes that nobody called",
-      report.never_called.map(route => route.text()),
-    )
+    out += section("Documented routes that nobody called", never_called_lines(report.never_called))
   }
 
   if rejected > 0 {
@@ -50,6 +47,13 @@ fn undocumented_line(row: Row, width: Size) -> Text {
     "{line}  (or an odd value of a documented parameter)"
   } else {
     line
+  }
+}
+
+fn never_called_lines(never_called: NeverCalled) -> List<Text> {
+  match never_called {
+    :routes(routes) => routes.map(route => route.text())
+    :unknown(log) => ["(unknown: most of {printf.replace_control_chars(log)} was rejected)"]
   }
 }
 

@@ -24,17 +24,18 @@ const batch_lines = 4096
 data Failure { exit_code: u8, message: LogLine }
 
 fn read_log(path: Path?, name: Str, edit traffic: Traffic) {
+  traffic.start_log(name)
   var batch = List<List<u8>>(), first_line_number = 1
   io.reader_or_stdin(path).each_line(f: line => {
     batch.push(line)
     if batch.size == batch_lines {
-      traffic.add_lines(name, first_line_number, batch)
+      traffic.add_lines(first_line_number, batch)
       first_line_number += batch.size
       batch.clear()
     }
   })
 
-  traffic.add_lines(name, first_line_number, batch)
+  traffic.add_lines(first_line_number, batch)
 }
 
 fn read_logs(logs: [cli.FileOrDash]) -> Traffic {

@@ -172,6 +172,11 @@ test "a log's name can't put control characters in the report" with scenarios {
     write_file("a\x1bb", "/%")
     output = run_command("a\x1bb").stdout
     expect output.contains("broken percent escape, first at a") and not output.has('\x1b')
+
+    write_file("routes", "/a")
+    name = (output.cut_text("first at ").1 else "").trim_suffix(":1\n")
+    expect run_command("--routes routes a\x1bb").stdout
+      .contains("(unknown: most of {name} was rejected)")
   })
 }
 

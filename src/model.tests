@@ -158,8 +158,9 @@ fn methods_section(requests: [Request], routes: [Text], width: Size) -> Text {
   )
 }
 
-// Returns the report from its first title up to the rejected lines. Counts are `width` wide.
-pub fn sections(requests: [Text], routes: [Text], width: Size) -> Text {
+// Returns the report from its first title up to the rejected lines. The one log is named log.
+pub fn sections(requests: [Text], routes: [Text], rejected: Int) -> Text {
+  width = "{requests.size + rejected}".size
   route_paths = routes.map(path_of)
   all = templated(requests, route_paths)
   var groups = all.group_by(request => copy request.template).values()
@@ -177,7 +178,12 @@ pub fn sections(requests: [Text], routes: [Text], width: Size) -> Text {
   }
 
   possible = with_every_method(requests)
-  never_called = Set.of(routes).keys().filter(route => not is_called(route, possible, routes))
+  never_called: List<Text> = if rejected > requests.size {
+    ["(unknown: most of log was rejected)"]
+  } else {
+    Set.of(routes).keys().filter(route => not is_called(route, possible, routes))
+  }
+
   section("Route templates", templates)
     + section("Undocumented routes", undocumented)
     + methods_section(all, routes, width)

@@ -4,7 +4,7 @@ import ./log_line { Method }
 import ./path_tree { PathTree }
 import ./routes { Call, Route, Routes, covers_just_what_matches, fitting_request_is_sent }
 import ./template { Template }
-import ./traffic { Traffic }
+import ./traffic { Log, Traffic }
 
 pub type Standing =
   | documented
@@ -18,10 +18,15 @@ pub data MethodRow { method: Method, template: Template, requests: Int }
 
 pub fn MethodRow.text(self) -> Text { "{@method} {@template.text()}" }
 
+pub type NeverCalled =
+  | routes(List<Route>)
+  // Most of this log was rejected, so it may have called any route.
+  | unknown(log: Text)
+
 pub data Report {
   rows: List<Row>,  // one for each template, with the busiest first
   undocumented_methods: List<MethodRow>,
-  never_called: List<Route>,
+  never_called: NeverCalled,
 }
 
 fn standing_of(template: Template, routes: Routes) -> Standing {
@@ -137,6 +142,14 @@ fn undocumented_methods(counts: Map<Call, Int>, routes: Routes) -> List<MethodRo
   rows
 }
 
+fn never_called(logs: [Log], calls: [Call], routes: Routes) -> NeverCalled {
+  if logs.first_where(log => log.rejected > log.requests / 2) is some(log) {
+    return :unknown(log.name)
+  }
+
+  :routes(routes.all.filter(route => not routes.is_called(route, calls)))
+}
+
 pub fn Report.new(traffic: Traffic, routes: Routes) -> Report {
   // **Template counts plus rejected lines add up to the number of requests.**
   claim result.rows.sum(row => row.requests) + traffic.rejected.values().sum(each => each.lines)
@@ -176,24 +189,38 @@ pub fn Report.new(traffic: Traffic, routes: Routes) -> Report {
     standing_follows_path(routes, row.template, path)
   }
 
-  // **A route is listed as never called just when no request can have gone to it.**
-  claim every route in routes.all {
-    result.never_called.has(route) == not any path, _ in traffic.by_path {
-      any method: Text {
-        traffic.may_have(method, path) and routes.send_to(route, method, path)
+  // **No route is listed as never called if most of a log was rejected,** and the first is named.
+  claim match result.never_called {
+    :routes(_) => every log in traffic.logs { 2 * log.rejected <= log.requests }
+    :unknown(name) => any at, log in traffic.logs {
+      log.name == name
+        and 2 * log.rejected > log.requests
+        and every earlier in traffic.logs[..at] { 2 * earlier.rejected <= earlier.requests }
+    }
+  }
+
+  // **Otherwise a route is listed just when no request can have gone to it.**
+  claim if result.never_called is :routes(listed) {
+    every route in routes.all {
+      listed.has(route) == not any path, _ in traffic.by_path {
+        any method: Text {
+          traffic.may_have(method, path) and routes.send_to(route, method, path)
+        }
       }
     }
   }
 
-  claim every route in result.never_called { routes.all.has(route) }
+  claim if result.never_called is :routes(listed) {
+    every route in listed { routes.all.has(route) }
+  }
 
   // **Deleting every route that's listed as never called breaks no logged request.**
   claim every path, _ in traffic.by_path {
     every method: Text {
-      if traffic.may_have(method, path) and any route in routes.all { route.fits(method, path) } {
-        any route in routes.all {
-          route.fits(method, path) and not result.never_called.has(route)
-        }
+      if result.never_called is :routes(listed)
+          and traffic.may_have(method, path)
+          and any route in routes.all { route.fits(method, path) } {
+        any route in routes.all { route.fits(method, path) and not listed.has(route) }
       }
     }
   } by {
@@ -216,10 +243,9 @@ pub fn Report.new(traffic: Traffic, routes: Routes) -> Report {
   }
 
   call_counts = count_by_call(traffic, tree, routes)
-  calls = call_counts.keys()
   Report {
     rows: sorted_rows(counts, routes),
     undocumented_methods: undocumented_methods(call_counts, routes),
-    never_called: routes.all.filter(route => not routes.is_called(route, calls)),
+    never_called: never_called(traffic.logs, call_counts.keys(), routes),
   }
 }

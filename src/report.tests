@@ -76,6 +76,20 @@ fn section(output: Str, title: Str) -> List<List<Text>> {
 
 fn total(lines: [List<Text>]) -> Int { lines.sum(words => words[0].to_int() else panic("a count")) }
 
+fn check_never_called(never_called: [Text], requests: [Text], routes: [Text]) {
+  // Deleting the routes that nobody called would break no request, whatever its method.
+  possible = model.with_every_method(requests)
+  for listed in never_called { expect routes.has(listed) }
+  for request in possible {
+    fitting = routes.filter(route => takes(route, request))
+    expect fitting.is_empty() or fitting.any(route => not never_called.has(route))
+  }
+
+  for route in routes {
+    if not possible.any(request => takes(route, request)) { expect never_called.has(route) }
+  }
+}
+
 fn check_report(lines: [Line], routes: [Text]) {
   var log = List<Text>(), requests = List<Text>(), bad_lines = 0
   for line in lines {
@@ -99,7 +113,8 @@ fn check_report(lines: [Line], routes: [Text]) {
   }
 
   var traffic = Traffic.new()
-  traffic.add_lines("log", 1, log.map(line => copy line.bytes))
+  traffic.start_log("log")
+  traffic.add_lines(1, log.map(line => copy line.bytes))
   output = layout.text(traffic, Report(traffic, documented(routes.join("\n"))), has_routes: true)
 
   (paths, route_paths) = (requests.map(path_of), routes.map(path_of))
@@ -140,19 +155,13 @@ fn check_report(lines: [Line], routes: [Text]) {
     expect templates.any(words => fits(words[1], path) and keeps_words(words[1], path, route_paths))
   }
 
-  // Deleting the routes that nobody called would break no request, whatever its method.
-  possible = model.with_every_method(requests)
-  for listed in never_called { expect routes.has(listed) }
-  for request in possible {
-    fitting = routes.filter(route => takes(route, request))
-    expect fitting.is_empty() or fitting.any(route => not never_called.has(route))
+  if bad_lines > requests.size {
+    expect never_called == ["(unknown: most of log was rejected)"]
+  } else {
+    check_never_called(never_called, requests, routes)
   }
 
-  for route in routes {
-    if not possible.any(request => takes(route, request)) { expect never_called.has(route) }
-  }
-
-  expected = model.sections(requests, routes, width: "{paths.size + bad_lines}".size)
+  expected = model.sections(requests, routes, rejected: bad_lines)
   expect "\n" + (output.cut_text("\n\n").1 else "").cut_text("\nRejected lines").0 == expected
 }
 

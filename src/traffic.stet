@@ -11,7 +11,10 @@ pub table Reason | description: Str {
 // The lines that were rejected for one reason, and where to find the first of them.
 pub data Rejected { lines: Int, first_log: Text, first_line_number: Int }
 
+pub data Log { name: Text, requests: Int = 0, rejected: Int = 0 }
+
 pub type Traffic {
+  pub readonly logs: List<Log> = [],
   pub readonly requests: Int = 0,
   pub readonly by_path: Map<RequestPath, Int> = Map(),
   pub readonly rejected: Map<Reason, Rejected> = Map(),
@@ -23,7 +26,14 @@ pub type Traffic {
   // **No request is lost.** Each is under one path, or rejected for one reason.
   claim @requests == @by_path.values().sum() + @rejected.values().sum(each => each.lines)
 
+  // And each is counted for one log.
+  claim @logs.sum(log => log.requests) == @requests
+  claim @logs.sum(log => log.rejected) == @rejected.values().sum(each => each.lines)
+
 pub fn Traffic.new() -> Traffic { Traffic {} }
+
+// The lines that are added from now on are this log's.
+pub fn Traffic.start_log(edit self, name: Str) { @logs.push(Log { name }) }
 
 // Whether a request for this path was accepted with this method, or with none as an address alone.
 pub spec fn Traffic.has(self, method: Method?, path: RequestPath) -> Bool {
@@ -41,11 +51,16 @@ fn Traffic.accept(edit self, method: Method?, take path: RequestPath) {
   position = @by_path.position_or_insert(path, 0)
   @by_path.value_at(position) += 1
   @by_method.get_or_insert(method, Map()).increment(position)
+  @logs[@logs.size - 1].requests += 1
   @requests += 1
 }
 
-fn Traffic.reject(edit self, reason: Reason, log: Str, line_number: Int) {
-  first = Rejected { lines: 0, first_log: log, first_line_number: line_number }
+fn Traffic.reject(edit self, reason: Reason, line_number: Int) {
+  edit log = @logs[@logs.size - 1]
+  log.requests += 1
+  log.rejected += 1
+
+  first = Rejected { lines: 0, first_log: log.name, first_line_number: line_number }
   @rejected.get_or_insert(reason, first).lines += 1
   @requests += 1
 }
@@ -79,8 +94,10 @@ spec fn plainly_asks_for(line: [u8], path: RequestPath) -> Bool {
   asks_for(line, path) and request_in(line) is some(found) and is_plain(found)
 }
 
-// Counts a run of consecutive lines from the log with this name.
-pub fn Traffic.add_lines(edit self, log: Str, first_line_number: Int, lines: [List<u8>]) {
+// Counts a run of consecutive lines from the log that was started last.
+pub fn Traffic.add_lines(edit self, first_line_number: Int, lines: [List<u8>]) {
+  require not @logs.is_empty()
+
   // Every line that isn't blank is one request.
   claim if succeeds {
     @requests == old @requests + lines.count(line => not line.trim().is_empty())
@@ -138,7 +155,7 @@ pub fn Traffic.add_lines(edit self, log: Str, first_line_number: Int, lines: [Li
       requests.push(found)
       line_numbers.push(first_line_number + at)
     } else {
-      @reject(:no_request, log, first_line_number + at)
+      @reject(:no_request, first_line_number + at)
     }
   }
 
@@ -154,8 +171,8 @@ pub fn Traffic.add_lines(edit self, log: Str, first_line_number: Int, lines: [Li
 
     match take split {
       :segments(path) => @accept(requests[at].method, path)
-      :not_an_address => @reject(:not_an_address, log, line_numbers[at])
-      :broken_escape => @reject(:broken_escape, log, line_numbers[at])
+      :not_an_address => @reject(:not_an_address, line_numbers[at])
+      :broken_escape => @reject(:broken_escape, line_numbers[at])
     }
   }
 }
