@@ -35,6 +35,7 @@
 - An address alone could have had any method. It calls every route that it would call with some method.
 - A request whose path fits some route, but whose method fits none of those routes, is counted under "Undocumented methods", by method and template. An address alone never is. The list is left out when it's empty.
 - "Route templates" and "Undocumented routes" go by paths alone, and a documented word is fixed whatever its route's method.
+- A routes file may begin with a byte order mark, or with two.
 - A route with a wildcard, a query, `<name>`, a pattern or a parameter in the middle of a segment is refused, and there's no report.
 - A route's segment is a pattern if it has any of `\ [ ] ^ |`, has `(.`, `.:` or `.+`, begins with `(`, or ends with `(`, `$` or `...`. So is `:name+`. Other punctuation belongs to the word, as in `/Products(1)` and `/$metadata`.
 - A colon and a name in the middle of a segment are a parameter if they follow punctuation, as in `/@:user`, or if the file has a `:name` parameter anywhere. Otherwise they belong to the word, as in `/jobs/all:cancel`. `%3A` always does, and so does the colon in `{id}:cancel`.

@@ -428,3 +428,23 @@ test "exactly half isn't enough, and nor is a log with no requests" with scenari
       == CommandResult { stdout: expected }
   })
 }
+
+test "a routes file may begin with a byte order mark" with scenarios {
+  with_tool(() => {
+    write_file("routes", "\u{feff}GET /a\nPOST /a\n")
+    expected = """
+      Requests: 1 (1 in templates, 0 rejected)
+
+      Route templates
+        1  /a
+
+      Undocumented routes
+        (none)
+
+      Documented routes that nobody called
+        POST /a
+
+      """
+    expect run_command("--routes routes", input: "GET /a\n") == CommandResult { stdout: expected }
+  })
+}

@@ -8,6 +8,11 @@ test "comments, blank lines and repeats are skipped, and another method makes an
     == [`GET /users/{id}`, `DELETE /users/{id}`, "/", "/users/"]
 }
 
+// `lines` drops one mark by itself, so only a second shows whether `parse` drops one too.
+test "a byte order mark is skipped, even if a tool added one to a file that had one" {
+  expect texts("\u{feff}".repeat(each(1, 2)) + "GET /a\nPOST /a") == ["GET /a", "POST /a"]
+}
+
 test "a word is decoded after the route is split" {
   expect parse("/a%2Fb/%7Bid%7D")[0].path.parts == [Part.word("a/b".bytes), Part.word(`{id}`.bytes)]
 }
