@@ -3,6 +3,7 @@
 
 An argument sets the number of lines.
 """
+import gzip
 import os
 import random
 import string
@@ -35,33 +36,50 @@ FORGOTTEN = {
         lambda: f"/api/v1/users/{number()}/bills/2026-{rng.randrange(1, 13):02}-01.pdf",
     "/people/{name}": lambda: f"http://shop.example/people/{word()}",
 }
-CALLED_ROUTES = ["/api/v2/users/{id}", "/api/v2/users/me", "/api/v2/orders/:id", "/files/{path}/raw"]
-UNUSED_ROUTES = [f"/api/v2/{word()}/{{id}}" for _ in range(500)]
+METHODS = ["GET", "HEAD", "DELETE"]
+CALLED_ROUTES = [
+    "GET /api/v2/users/{id}",
+    "DELETE /api/v2/users/{id}",
+    "GET /api/v2/users/me",
+    "/api/v2/orders/:id",
+    "GET /files/{path}/raw",
+]
+UNUSED_ROUTES = ["PUT /api/v2/users/{id}"] + [f"/api/v2/{word()}/{{id}}" for _ in range(500)]
+UNDOCUMENTED_METHODS = ["DELETE /files/{name}/raw"]
 
 makers = {**DOCUMENTED, **FORGOTTEN, "rejected": lambda: f"/files/{word()}%/raw"}
 counts = Counter()
 with open("access.log", "w") as log:
     for template in rng.choices(list(makers), k=LINES):
-        counts[template] += 1
-        log.write(f'192.0.2.1 - - [06/Jan/2027:10:00:00 +0000] "GET {makers[template]()} HTTP/1.1" 200 5 "-" "curl"\n')
+        method = rng.choice(METHODS)
+        counts.update([template, f"{method} {template}"])
+        log.write(f'192.0.2.1 - - [06/Jan/2027:10:00:00 +0000] "{method} {makers[template]()} HTTP/1.1" 200 5 "-" "curl"\n')
 with open("routes.txt", "w") as routes:
     routes.write("\n".join(CALLED_ROUTES + UNUSED_ROUTES))
 
-command = [os.environ["PROGRAM"], "--routes", "routes.txt", "access.log"]
-output = subprocess.run(command, check=True, stdout=subprocess.PIPE, text=True).stdout
-summary, templates, undocumented, never_called, _ = output.split("\n\n")
+
+def sections(log):
+    command = [os.environ["PROGRAM"], "--routes", "routes.txt", log]
+    return subprocess.run(command, check=True, stdout=subprocess.PIPE, text=True).stdout.split("\n\n")
 
 
 def rows(section):
-    return [line.split() for line in section.splitlines()[1:]]
+    return [line.strip().split("  ") for line in section.splitlines()[1:]]
 
 
 def expected_rows(names):
     return [[str(counts[name]), name] for name in sorted(names, key=lambda name: (-counts[name], name))]
 
 
+summary, templates, undocumented, methods, never_called, _ = sections("access.log")
 rejected = counts["rejected"]
 assert summary == f"Requests: {LINES} ({LINES - rejected} in templates, {rejected} rejected)", summary
 assert rows(templates) == expected_rows([*DOCUMENTED, *FORGOTTEN]), templates[:2000]
 assert rows(undocumented) == expected_rows(FORGOTTEN), undocumented[:2000]
+assert rows(methods) == expected_rows(UNDOCUMENTED_METHODS), methods[:2000]
 assert rows(never_called) == [[route] for route in UNUSED_ROUTES], never_called[:2000]
+
+with open("access.log", "rb") as log, open("access.log.gz", "wb") as compressed:
+    compressed.write(gzip.compress(log.read(), mtime=0))
+*_, never_called, _ = sections("access.log.gz")
+assert rows(never_called) == [["(unknown: most of access.log.gz was rejected)"]], never_called[:2000]
