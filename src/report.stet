@@ -227,7 +227,9 @@ pub fn Report.new(traffic: Traffic, routes: Routes) -> Report {
     fitting_request_is_sent(routes, method, path)
   }
 
+  // Calls come first, so that a scanner's many templates aren't in both maps at once.
   tree = PathTree(traffic.by_path, routes)
+  call_counts = count_by_call(traffic, tree, routes)
   counts = count_by_template(traffic, tree, routes)
 
   // A template keeps all that's fixed, so a route covers it just when the route matches its paths.
@@ -242,7 +244,6 @@ pub fn Report.new(traffic: Traffic, routes: Routes) -> Report {
     covers_just_what_matches(routes, template, path)
   }
 
-  call_counts = count_by_call(traffic, tree, routes)
   Report {
     rows: sorted_rows(counts, routes),
     undocumented_methods: undocumented_methods(call_counts, routes),
