@@ -193,11 +193,42 @@ pub fn Routes.cover_with(self, method: Str, template: Template) -> Bool {
   @all.any(route => route.covers(method, template))
 }
 
+// An address alone could have had any method, so it's tried with one that the route takes, and that
+// as few others do as can be.
+fn Call.method_for(self, route: Route) -> Str { @method else route.method else unnamed_method }
+
+pub spec fn Routes.send_call_to(self, route: Route, call: Call) -> Bool {
+  opaque
+  route.covers(call.method_for(route), call.template) and every other in @all {
+    not (other.covers(call.method_for(route), call.template) and other.is_narrower_than(route))
+  }
+}
+
+// So a call can stand in for its requests, and one method for all that an address could have had.
+pub proof fn call_goes_with_request(routes: Routes, route: Route, call: Call, path: RequestPath) {
+  require routes.all.has(route) and routes.are_kept_by(call.template, path)
+  claim routes.send_call_to(route, call) == any method: Text {
+    (call.method is none or call.method == method) and routes.send_to(route, method, path)
+  }
+
+  covers_just_what_matches(routes, call.template, path)
+  prove every other in routes.all { other.path.covers(call.template) == other.path.matches(path) }
+  prove routes.send_call_to(route, call) == routes.send_to(route, call.method_for(route), path)
+  prove every method: Text {
+    if call.method is none and route.takes(method) {
+      every other in routes.all {
+        if other.takes(call.method_for(route)) { other.takes(method) }
+      }
+    }
+  }
+}
+
 pub fn Routes.is_called(self, route: Route, calls: [Call]) -> Bool {
+  claim result == any call in calls { @send_call_to(route, call) }
+
   narrower = @all.filter(other => other.is_narrower_than(route))
   calls.any(call => {
-    // An address alone could have had any method, so try the one that the fewest others take.
-    method: Str = call.method else route.method else unnamed_method
+    method = call.method_for(route)
     route.covers(method, call.template)
       and not narrower.any(other => other.covers(method, call.template))
   })

@@ -30,16 +30,30 @@ pub type Traffic {
   claim @logs.sum(log => log.requests) == @requests
   claim @logs.sum(log => log.rejected) == @rejected.values().sum(each => each.lines)
 
+  claim every _, by_position in @by_method {
+    every position, requests in by_position { 0 <= position < @by_path.size and requests > 0 }
+  }
+
+  // So what's claimed of each method's requests leaves out no path.
+  claim every path, _ in @by_path {
+    any method, _ in @by_method { @has(method, path) }
+  }
+
 pub fn Traffic.new() -> Traffic { Traffic {} }
 
 // The lines that are added from now on are this log's.
 pub fn Traffic.start_log(edit self, name: Str) { @logs.push(Log { name }) }
 
-// Whether a request for this path was accepted with this method, or with none as an address alone.
+// The accepted requests for this path that had this method, or none if they were addresses alone.
+pub spec fn Traffic.requests_for(self, method: Method?, path: RequestPath) -> Int {
+  opaque
+  by_position = @by_method.get(method) else return 0
+  position = @by_path.position(path) else return 0
+  by_position.get(position) else 0
+}
+
 pub spec fn Traffic.has(self, method: Method?, path: RequestPath) -> Bool {
-  @by_method.get(method) is some(positions)
-    and @by_path.position(path) is some(position)
-    and positions.has(position)
+  @requests_for(method, path) > 0
 }
 
 // An address alone could have had any method.
@@ -48,14 +62,45 @@ pub spec fn Traffic.may_have(self, method: Str, path: RequestPath) -> Bool {
 }
 
 fn Traffic.accept(edit self, method: Method?, take path: RequestPath) {
+  require not @logs.is_empty()
+  claim every other: RequestPath {
+    (@by_path.get(other) else 0) - ((old @by_path).get(other) else 0)
+      == if other == old path { 1 } else { 0 }
+  }
+
+  claim every other_method: Method? {
+    every other_path: RequestPath {
+      @requests_for(other_method, other_path) - (old self).requests_for(other_method, other_path)
+        == if other_method == method and other_path == old path { 1 } else { 0 }
+    }
+  }
+
   position = @by_path.position_or_insert(path, 0)
   @by_path.value_at(position) += 1
-  @by_method.get_or_insert(method, Map()).increment(position)
+  @by_method.get_or_insert(method, Map()).get_or_insert(position, 0) += 1
   @logs[@logs.size - 1].requests += 1
   @requests += 1
+
+  prove every other_method: Method? {
+    every other_path: RequestPath {
+      @requests_for(other_method, other_path) - (old self).requests_for(other_method, other_path)
+        == if other_method == method and other_path == old path { 1 } else { 0 }
+    }
+  }
+
+  prove (old self).requests_for(method, old path) >= 0
+  prove @has(method, old path) and @by_method.has(method)
+  prove every other, _ in old @by_method { @by_method.has(other) }
 }
 
 fn Traffic.reject(edit self, reason: Reason, line_number: Int) {
+  require not @logs.is_empty()
+  claim every method: Method? {
+    every path: RequestPath {
+      @requests_for(method, path) == (old self).requests_for(method, path)
+    }
+  }
+
   edit log = @logs[@logs.size - 1]
   log.requests += 1
   log.rejected += 1
@@ -94,6 +139,17 @@ spec fn plainly_asks_for(line: [u8], path: RequestPath) -> Bool {
   asks_for(line, path) and request_in(line) is some(found) and is_plain(found)
 }
 
+spec fn has_method(line: [u8], method: Method?) -> Bool {
+  request_in(line) is some(found) and found.method == method
+}
+
+// Nothing has changed in `logs` but the last one's counts.
+spec fn Traffic.is_in_same_log_as(self, earlier: Traffic) -> Bool {
+  @logs.size == earlier.logs.size and every at, log in @logs {
+    if at == @logs.size - 1 { log.name == earlier.logs[at].name } else { log == earlier.logs[at] }
+  }
+}
+
 // Counts a run of consecutive lines from the log that was started last.
 pub fn Traffic.add_lines(edit self, first_line_number: Int, lines: [List<u8>]) {
   require not @logs.is_empty()
@@ -125,6 +181,20 @@ pub fn Traffic.add_lines(edit self, first_line_number: Int, lines: [List<u8>]) {
     }
   }
 
+  // **And each of those requests is counted under its own method.**
+  claim if succeeds {
+    every method: Method? {
+      every path: RequestPath {
+        lines.count(line => has_method(line, method) and plainly_asks_for(line, path))
+          <= @requests_for(method, path) - (old self).requests_for(method, path)
+          <= lines.count(line => has_method(line, method) and asks_for(line, path))
+      }
+    }
+  }
+
+  // The earlier logs are left alone, so the last one gets all these requests and rejected lines.
+  claim @is_in_same_log_as(old self)
+
   var requests = List<Request>(), line_numbers = List<Int>()
   for at, line in lines {
     invariant @requests + requests.size
@@ -148,7 +218,28 @@ pub fn Traffic.add_lines(edit self, first_line_number: Int, lines: [List<u8>]) {
         == lines[..at].count(done => plainly_asks_for(done, path))
     }
 
+    invariant every method: Method? {
+      every path: RequestPath {
+        requests.count(found => found.method == method and leads_to(found, path))
+          == lines[..at].count(done => has_method(done, method) and asks_for(done, path))
+      }
+    }
+
+    invariant every method: Method? {
+      every path: RequestPath {
+        requests.count(
+          found => found.method == method and leads_to(found, path) and is_plain(found)
+        ) == lines[..at].count(done => has_method(done, method) and plainly_asks_for(done, path))
+      }
+    }
+
+    invariant @is_in_same_log_as(old self)
     invariant identical(@by_path, old @by_path)
+    invariant every method: Method? {
+      every path: RequestPath {
+        @requests_for(method, path) == (old self).requests_for(method, path)
+      }
+    }
 
     if line.trim().is_empty() { continue }
     if request_in(line) is some(found) {
@@ -159,14 +250,64 @@ pub fn Traffic.add_lines(edit self, first_line_number: Int, lines: [List<u8>]) {
     }
   }
 
-  spec counted_before = @requests
-  for at, split in take address.split_all(requests.map(request => copy request.address)) {
-    invariant @requests == counted_before + at
+  @add_requests(requests, line_numbers)
+}
+
+// Has the addresses split, and accepts or rejects each request. Its claims are those of
+// `add_lines`.
+fn Traffic.add_requests(edit self, requests: [Request], line_numbers: [Int]) {
+  require not @logs.is_empty()
+  claim if succeeds { @requests == old @requests + requests.size }
+  claim if succeeds {
+    every found in requests { @has_seen(found) }
+  }
+
+  claim every path, _ in old @by_path { @by_path.has(path) }
+  claim every path, _ in @by_path {
+    (old @by_path).has(path) or any found in requests { leads_to(found, path) }
+  }
+
+  claim if succeeds {
+    every path: RequestPath {
+      requests.count(found => leads_to(found, path) and is_plain(found))
+        <= (@by_path.get(path) else 0) - ((old @by_path).get(path) else 0)
+        <= requests.count(found => leads_to(found, path))
+    }
+  }
+
+  claim if succeeds {
+    every method: Method? {
+      every path: RequestPath {
+        requests.count(
+          found => found.method == method and leads_to(found, path) and is_plain(found)
+        )
+          <= @requests_for(method, path) - (old self).requests_for(method, path)
+          <= requests.count(found => found.method == method and leads_to(found, path))
+      }
+    }
+  }
+
+  claim @is_in_same_log_as(old self)
+
+  splits = address.split_all(requests.map(request => copy request.address))
+  prove every i in 0..requests.size { address.is_answer(requests[i].address, splits[i]) }
+  for at, split in take splits {
+    invariant @requests == old @requests + at
     invariant every i in 0..at { @has_seen(requests[i]) }
     invariant every path: RequestPath {
       requests[..at].count(found => leads_to(found, path) and is_plain(found))
         <= (@by_path.get(path) else 0) - ((old @by_path).get(path) else 0)
         <= requests[..at].count(found => leads_to(found, path))
+    }
+
+    invariant every method: Method? {
+      every path: RequestPath {
+        requests[..at].count(
+          found => found.method == method and leads_to(found, path) and is_plain(found)
+        )
+          <= @requests_for(method, path) - (old self).requests_for(method, path)
+          <= requests[..at].count(found => found.method == method and leads_to(found, path))
+      }
     }
 
     match take split {
