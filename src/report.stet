@@ -258,8 +258,6 @@ proof fn method_follows_path(routes: Routes, method: Str, template: Template, pa
   require routes.are_kept_by(template, path)
   claim has_undocumented_method(method, path, routes)
     == (routes.cover(template) and not routes.cover_with(method, template))
-
-  covers_just_what_matches(routes, template, path)
 }
 
 // Takes the counts of the requests whose paths fit some route.

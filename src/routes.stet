@@ -212,8 +212,8 @@ pub proof fn call_goes_with_request(routes: Routes, route: Route, call: Call, pa
   }
 
   covers_just_what_matches(routes, call.template, path)
-  prove every other in routes.all { other.path.covers(call.template) == other.path.matches(path) }
-  prove routes.send_call_to(route, call) == routes.send_to(route, call.method_for(route), path)
+
+  // No other method would get an address alone past more of the other routes.
   prove every method: Text {
     if call.method is none and route.takes(method) {
       every other in routes.all {

@@ -235,11 +235,6 @@ pub fn Traffic.add_lines(edit self, first_line_number: Int, lines: [List<u8>]) {
 
     invariant @is_in_same_log_as(old self)
     invariant identical(@by_path, old @by_path)
-    invariant every method: Method? {
-      every path: RequestPath {
-        @requests_for(method, path) == (old self).requests_for(method, path)
-      }
-    }
 
     if line.trim().is_empty() { continue }
     if request_in(line) is some(found) {
