@@ -1,6 +1,7 @@
 // Lays the report out as text.
 import printf
-import ./report { NeverCalled, Report, Row }
+import ./calls { NeverCalled }
+import ./report { Report, Row }
 import ./traffic { Reason, Traffic }
 
 fn section(title: Str, lines: [Text]) -> Text {

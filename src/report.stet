@@ -1,12 +1,14 @@
 // Works out what the report says.
 import ./address { RequestPath }
+import ./calls {
+  MethodRow, NeverCalled, calls_follow_requests, count_by_call, has_call, has_undocumented_method,
+  method_follows_path, never_called, requests_of, undocumented_methods, was_called, was_made,
+}
 import ./log_line { Method }
 import ./path_tree { PathTree }
-import ./routes {
-  Call, Route, Routes, call_goes_with_request, covers_just_what_matches, fitting_request_is_sent,
-}
+import ./routes { Call, Routes, covers_just_what_matches, fitting_request_is_sent }
 import ./template { Template }
-import ./traffic { Log, Traffic }
+import ./traffic { Traffic }
 
 pub type Standing =
   | documented
@@ -15,15 +17,6 @@ pub type Standing =
   | undocumented
 
 pub data Row { template: Template, requests: Int, standing: Standing }
-
-pub data MethodRow { method: Method, template: Template, requests: Int }
-
-pub fn MethodRow.text(self) -> Text { "{@method} {@template.text()}" }
-
-pub type NeverCalled =
-  | routes(List<Route>)
-  // Most of this log was rejected, so it may have called any route.
-  | unknown(log: Text)
 
 pub data Report {
   rows: List<Row>,  // one for each template, with the busiest first
@@ -98,136 +91,6 @@ fn count_by_template(traffic: Traffic, tree: PathTree, routes: Routes) -> Map<Te
   counts
 }
 
-// Some accepted request has the call's method and its template.
-spec fn was_made(call: Call, traffic: Traffic, routes: Routes) -> Bool {
-  any path, _ in traffic.by_path {
-    traffic.has(call.method, path) and routes.are_kept_by(call.template, path)
-  }
-}
-
-spec fn has_call(
-  calls: Map<Call, Int>,
-  method: Method?,
-  path: RequestPath,
-  routes: Routes,
-) -> Bool {
-  any call, _ in calls {
-    call.method == method and routes.are_kept_by(call.template, path)
-  }
-}
-
-// Takes some of a method's entries in `by_method`.
-spec fn requests_at(
-  template: Template,
-  entries: [MapEntry<Int, Int>],
-  traffic: Traffic,
-  tree: PathTree,
-  routes: Routes,
-) -> Int {
-  entries.sum(entry => {
-    is_under = 0 <= entry.key < traffic.by_path.size
-      and tree.template_of(traffic.by_path.key_at(entry.key), routes) == template
-    if is_under { entry.value } else { 0 }
-  })
-}
-
-spec fn requests_of(call: Call, traffic: Traffic, tree: PathTree, routes: Routes) -> Int {
-  by_position = traffic.by_method.get(call.method) else return 0
-  requests_at(call.template, by_position.entry_list(), traffic, tree, routes)
-}
-
-fn count_calls(
-  edit counts: Map<Call, Int>,
-  method: Method?,
-  traffic: Traffic,
-  tree: PathTree,
-  routes: Routes,
-) {
-  require traffic.by_method.has(method)
-  claim every call, _ in old counts { counts.has(call) }
-  claim every call, _ in counts { (old counts).has(call) or was_made(call, traffic, routes) }
-  claim every path, _ in traffic.by_path {
-    if traffic.has(method, path) { has_call(counts, method, path, routes) }
-  }
-
-  claim every call: Call {
-    (counts.get(call) else 0) - ((old counts).get(call) else 0)
-      == if call.method == method { requests_of(call, traffic, tree, routes) } else { 0 }
-  }
-
-  by_position = traffic.by_method[method]
-  for position, requests in by_position {
-    invariant every call: Call {
-      (counts.get(call) else 0) - ((old counts).get(call) else 0)
-        == if call.method == method {
-          requests_of(call, traffic, tree, routes)
-            - requests_at(call.template, _rest.entry_list(), traffic, tree, routes)
-        } else {
-          0
-        }
-    }
-
-    invariant every call, _ in old counts { counts.has(call) }
-    invariant every call, _ in counts { (old counts).has(call) or was_made(call, traffic, routes) }
-    invariant every done, _ in by_position {
-      _rest.has(done) or has_call(counts, method, traffic.by_path.key_at(done), routes)
-    }
-
-    path = traffic.by_path.key_at(position)
-    prove traffic.by_path.has(path) and traffic.has(method, path)
-    counts.get_or_insert(Call { method, template: tree.template_of(path, routes) }, 0) += requests
-  }
-}
-
-// The calls stand for just the accepted requests whose paths fit some route.
-spec fn stand_for(calls: Map<Call, Int>, traffic: Traffic, routes: Routes) -> Bool {
-  (every call, _ in calls {
-    routes.cover(call.template) and was_made(call, traffic, routes)
-  })
-    and every method, _ in traffic.by_method {
-      every path, _ in traffic.by_path {
-        if traffic.has(method, path) and any route in routes.paths { route.matches(path) } {
-          has_call(calls, method, path, routes)
-        }
-      }
-    }
-}
-
-fn count_by_call(traffic: Traffic, tree: PathTree, routes: Routes) -> Map<Call, Int> {
-  claim stand_for(result, traffic, routes)
-  claim every call, requests in result { requests == requests_of(call, traffic, tree, routes) }
-
-  var counts = Map<Call, Int>()
-  for method, _ in traffic.by_method {
-    invariant every call: Call {
-      (counts.get(call) else 0)
-        == if _rest.has(call.method) { 0 } else { requests_of(call, traffic, tree, routes) }
-    }
-
-    invariant every call, _ in counts { was_made(call, traffic, routes) }
-    invariant every done, _ in traffic.by_method {
-      _rest.has(done) or every path, _ in traffic.by_path {
-        if traffic.has(done, path) { has_call(counts, done, path, routes) }
-      }
-    }
-
-    count_calls(edit counts, method, traffic, tree, routes)
-  }
-
-  prove every call, _ in counts {
-    every path, _ in traffic.by_path {
-      if routes.are_kept_by(call.template, path) {
-        routes.cover(call.template) == any route in routes.paths { route.matches(path) }
-      }
-    }
-  } by {
-    covers_just_what_matches(routes, call.template, path)
-  }
-
-  counts.retain((call, _) => routes.cover(call.template))
-  counts
-}
-
 fn sorted_rows(counts: Map<Template, Int>, routes: Routes) -> List<Row> {
   claim result.sum(row => row.requests) == counts.values().sum()
   claim every template, _ in counts {
@@ -246,81 +109,6 @@ fn sorted_rows(counts: Map<Template, Int>, routes: Routes) -> List<Row> {
 
   rows.sort_by(row => (-row.requests, row.template.text()))
   rows
-}
-
-// The request's path fits some route, but its method fits none of those.
-spec fn has_undocumented_method(method: Str, path: RequestPath, routes: Routes) -> Bool {
-  (any route in routes.all { route.path.matches(path) })
-    and not any route in routes.all { route.fits(method, path) }
-}
-
-proof fn method_follows_path(routes: Routes, method: Str, template: Template, path: RequestPath) {
-  require routes.are_kept_by(template, path)
-  claim has_undocumented_method(method, path, routes)
-    == (routes.cover(template) and not routes.cover_with(method, template))
-}
-
-// Takes the counts of the requests whose paths fit some route.
-fn undocumented_methods(counts: Map<Call, Int>, routes: Routes) -> List<MethodRow> {
-  claim every call, _ in counts {
-    if call.method is some(method) and not routes.cover_with(method, call.template) {
-      any row in result { row.method == method and row.template == call.template }
-    }
-  }
-
-  claim every row in result {
-    counts.get(Call { method: row.method, template: row.template }) == row.requests
-      and not routes.cover_with(row.method, row.template)
-  }
-
-  var rows = counts.filter_map((call, requests) => {
-    method = try call.method
-    if routes.cover_with(method, call.template) { return none }
-    MethodRow { method, template: call.template, requests }
-  })
-
-  rows.sort_by(row => (-row.requests, row.text()))
-  rows
-}
-
-// Some accepted request went to the route, or is an address alone that could have.
-spec fn was_called(route: Route, traffic: Traffic, routes: Routes) -> Bool {
-  any path, _ in traffic.by_path {
-    any method: Text {
-      traffic.may_have(method, path) and routes.send_to(route, method, path)
-    }
-  }
-}
-
-proof fn calls_follow_requests(
-  route: Route,
-  calls: Map<Call, Int>,
-  traffic: Traffic,
-  routes: Routes,
-) {
-  require routes.all.has(route) and stand_for(calls, traffic, routes)
-  claim was_called(route, traffic, routes)
-    == any call, _ in calls { routes.send_call_to(route, call) }
-
-  prove every call, _ in calls {
-    every path, _ in traffic.by_path {
-      if routes.are_kept_by(call.template, path) {
-        routes.send_call_to(route, call) == any method: Text {
-          (call.method is none or call.method == method) and routes.send_to(route, method, path)
-        }
-      }
-    }
-  } by {
-    call_goes_with_request(routes, route, call, path)
-  }
-}
-
-fn never_called(logs: [Log], calls: [Call], routes: Routes) -> NeverCalled {
-  if logs.first_where(log => 2 * log.rejected > log.requests) is some(log) {
-    return :unknown(log.name)
-  }
-
-  :routes(routes.all.filter(route => not routes.is_called(route, calls)))
 }
 
 pub fn Report.new(traffic: Traffic, routes: Routes) -> Report {
