@@ -1,11 +1,7 @@
 # Notes
 
 ## Open questions
-- **Is `/v:version` or `/users/$id` a parameter?** They look just like `/jobs:cancel` and `/$metadata`, so they're words, and are listed as never called. The first is refused if the file has a `:name` parameter elsewhere. The alternative is to refuse them all, and have a literal `:` or `$` encoded.
-- **Does a request that the server refused count?** It does, since status codes aren't read. So a scanner's 404s are listed as undocumented, unless they're filtered out of the log first.
-- **Where is a documented word fixed?** Only at its own place in its route. `/users/me` protects the `me` in `/users/me/settings`, and `/api/2/status` doesn't protect the `2` in `/orders/2`.
-- **Should a path's depth be limited?** It isn't, and each segment of a new path can cost 250 bytes. So 500 requests of 8,000 slashes each take 1 GB. The alternative is to reject a path past some depth.
-- **Is `/users/` the same route as `/users`?** Servers differ, so paths are compared exactly. A trailing slash, a doubled slash, `.`, `..` and letter case all count.
+- **Does `ANY /a` or `ALL /a` mean any method?** Some routers print routes that way, but here any word in capitals is one method. So such a route is listed as never called, while its requests are under "Undocumented methods". Leave the word out to take every method. The alternative is to refuse those two words, or to read them as no method.
 
 ## Rules that must always hold
 1. No request is lost or counted twice: the template counts plus the rejected lines add up to the number of requests.
@@ -16,6 +12,10 @@
 6. Every accepted request that fits no documented route shows up under "Undocumented routes" or "Undocumented methods".
 
 ## Other rules
+- A request that the server refused counts, since status codes aren't read. So a scanner's 404s are listed as undocumented, unless they're filtered out of the log first.
+- Paths are compared exactly. A trailing slash, a doubled slash, `.`, `..` and letter case all count.
+- A path's depth has no limit, though each segment of a new path can cost 250 bytes.
+- A documented word is fixed only at its own place in its route. `/users/me` protects the `me` in `/users/me/settings`, and `/api/2/status` doesn't protect the `2` in `/orders/2`.
 - An address is rejected unless it begins with `/`, or is an `http` or `https` URL with a host. So are `OPTIONS *`, a `CONNECT`, and an address with a space or a control character.
 - A `%` in the path without two hex digits after it rejects the line. One in the query doesn't.
 - A segment is decoded once, needn't be UTF-8, and is printed percent-encoded. A word that begins with a colon has its colons encoded too. `+` isn't a space.
@@ -37,7 +37,8 @@
 - "Route templates" and "Undocumented routes" go by paths alone, and a documented word is fixed whatever its route's method.
 - A routes file may begin with a byte order mark, or with two.
 - A route with a wildcard, a query, `<name>`, a pattern or a parameter in the middle of a segment is refused, and there's no report.
-- A route's segment is a pattern if it has any of `\ [ ] ^ |`, has `(.`, `.:` or `.+`, begins with `(`, or ends with `(`, `$` or `...`. So is `:name+`. Other punctuation belongs to the word, as in `/Products(1)` and `/$metadata`.
-- A colon and a name in the middle of a segment are a parameter if they follow punctuation, as in `/@:user`, or if the file has a `:name` parameter anywhere. Otherwise they belong to the word, as in `/jobs/all:cancel`. `%3A` always does, and so does the colon in `{id}:cancel`.
+- A route's segment is a pattern if it has any of `\ [ ] ^ |`, has `(.`, `.:` or `.+`, begins with `(`, or ends with `(`, `$` or `...`. So is `:name+`. Other punctuation belongs to the word, as in `/Products(1)`, `/$metadata` and `/users/$id`.
+- A colon and a name in the middle of a segment are a parameter if they follow punctuation, as in `/@:user`, or if the file has a `:name` parameter anywhere. Otherwise they belong to the word, as in `/jobs/all:cancel` and `/v:version`. `%3A` always does, and so does the colon in `{id}:cancel`.
 - Templates and undocumented methods are listed busiest first, and then by their text. Routes that nobody called are in their file's order.
+- The never-called list is unknown after a log that was mostly rejected, even if it would have been empty. Exactly half isn't enough, nor is a log with no requests, and the rest of the report and the exit code don't change.
 - Rejected lines are counted by reason, with the place of the first.

@@ -392,9 +392,8 @@ fn check_never_called(logs: [List<Line>]) {
   })
 }
 
-test "the never-called list is unknown just when one log has more rejected lines than accepted ones" (
-  logs: Logs,
-) with scenarios {
+test "the never-called list is unknown just when most of one log was rejected" (logs: Logs)
+    with scenarios {
   check_never_called(logs)
 }
 
