@@ -5,13 +5,14 @@ import ./template { Identifier, Part, Template, has_ending }
 
 pub data Route { method: Method?, path: Template }
 
-pub fn Route.takes(self, method: Str) -> Bool {
+fn Route.takes(self, method: Str) -> Bool {
   own = @method else return true
   method == own or (method == "HEAD" and own == "GET")
 }
 
 pub spec fn Route.fits(self, method: Str, path: RequestPath) -> Bool {
-  @takes(method) and @path.matches(path)
+  @path.matches(path)
+    and (@method is none or @method == method or (@method == "GET" and method == "HEAD"))
 }
 
 pub fn Route.text(self) -> Text {
@@ -145,7 +146,9 @@ fn Route.is_narrower_than(self, other: Route) -> Bool {
 // routes is narrower, servers differ in which they choose, so a request that fits both calls both.
 pub spec fn Routes.send_to(self, route: Route, method: Str, path: RequestPath) -> Bool {
   route.fits(method, path) and every other in @all {
-    not (other.fits(method, path) and other.is_narrower_than(route))
+    not (other.fits(method, path)
+      and route.path.covers(other.path)
+      and not other.path.covers(route.path))
   }
 }
 
@@ -212,6 +215,9 @@ pub proof fn call_goes_with_request(routes: Routes, route: Route, call: Call, pa
   }
 
   covers_just_what_matches(routes, call.template, path)
+
+  // The method that's tried is the one that the claim says exists.
+  prove routes.send_call_to(route, call) == routes.send_to(route, call.method_for(route), path)
 
   // No other method would get an address alone past more of the other routes.
   prove every method: Text {
