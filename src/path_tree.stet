@@ -90,6 +90,8 @@ pub fn PathTree.template_of(self, path: RequestPath, routes: Routes) -> Template
   var parts = List<Part>(), at: read Node? = @nodes.first()
   for depth, segment in path {
     invariant parts.size == depth
+
+    // Each part so far fits its segment, and absorbs nothing that's fixed there.
     invariant every i in 0..depth {
       parts[i].matches(path[i]) and routes.are_kept_at(parts[i], path, i)
     }

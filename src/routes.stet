@@ -214,6 +214,7 @@ pub proof fn call_goes_with_request(routes: Routes, route: Route, call: Call, pa
     (call.method is none or call.method == method) and routes.send_to(route, method, path)
   }
 
+  // Each route covers the template just when it matches the path.
   covers_just_what_matches(routes, call.template, path)
 
   // The method that's tried is the one that the claim says exists.

@@ -234,6 +234,8 @@ pub fn Traffic.add_lines(edit self, first_line_number: Int, lines: [List<u8>]) {
     }
 
     invariant @is_in_same_log_as(old self)
+
+    // This loop only rejects lines. None is accepted until Python has split its address.
     invariant identical(@by_path, old @by_path)
 
     if line.trim().is_empty() { continue }
