@@ -1,18 +1,26 @@
 # Notes
 
 ## Open questions
-- **Does `ANY /a` or `ALL /a` mean any method?** Some routers print routes that way, but here any word in capitals is one method. So such a route is listed as never called, while its requests are under "Undocumented methods". Leave the word out to take every method. The alternative is to refuse those two words, or to read them as no method.
+None.
 
 ## Rules that must always hold
-1. No request is lost or counted twice: the template counts plus the rejected lines add up to the number of requests.
+1. No request is lost or counted twice: each is counted exactly once among "Route templates", the misses and the rejected lines.
 2. An encoded slash never splits a segment, either when an address is read or when a template is printed.
 3. A word that's fixed in a documented route is never absorbed into a neighboring identifier.
 4. A request is only counted under a template that it fits.
 5. I'm never told that nobody called a route when an accepted request did, whatever its method, or when most of a log was rejected.
-6. Every accepted request that fits no documented route shows up under "Undocumented routes" or "Undocumented methods".
+6. Every accepted request that fits no documented route shows up under "Undocumented routes" or "Undocumented methods", or among the misses.
+7. Adding misses to a log never changes a row of "Route templates" or of either undocumented list, apart from the padding of its count.
+8. I'm never told that a route or a row only failed when one of its requests didn't.
 
 ## Other rules
-- A request that the server refused counts, since status codes aren't read. So a scanner's 404s are listed as undocumented, unless they're filtered out of the log first.
+- A quoted request's status is the first word after its closing quote, if that's three digits from 100 to 599. Any other request has no status, and isn't rejected for that.
+- A request failed if its status is 400 or more. One with no status didn't fail.
+- An accepted request is a miss if its status is 404, 405 or 410, and it fits no documented route, by method and path. Without `--routes`, none fits one. Each request is judged alone, so a path may have both misses and other requests.
+- Misses have no say in which of the other requests' segments are identifiers. They get templates of their own, by the same rules and routes, as if the logs held nothing else.
+- The list of misses goes by method and template, comes last, and is left out when it's empty. Misses count as "in templates" in the first line, and as accepted when deciding whether most of a log was rejected.
+- An undocumented row whose requests all failed ends with their different statuses, lowest first, after any warning about an odd value. Misses aren't among its requests. "Route templates" and the misses get no such notes.
+- "Documented routes that only failed" has each route that was called, but only by requests that failed, with their number and statuses. A request that calls two routes counts for both. The list follows the never-called one, in the routes file's order, and is left out when it's empty or that one is unknown.
 - Paths are compared exactly. A trailing slash, a doubled slash, `.`, `..` and letter case all count.
 - A path's depth has no limit, though each segment of a new path can cost 250 bytes.
 - A documented word is fixed only at its own place in its route. `/users/me` protects the `me` in `/users/me/settings`, and `/api/2/status` doesn't protect the `2` in `/orders/2`.
@@ -30,6 +38,7 @@
 - A file's extension is kept after a value that has a shape, and values with different endings are judged apart.
 - An identifier is labeled with its values' shape, with `id` if they have several, or with `name` if any is a plain word.
 - A route is its method, if it has one, and its path, and is printed so. The same path with two methods is two routes.
+- In the routes file, `ANY` and `ALL` mean no method, so `ANY /a`, `ALL /a` and `/a` are one route, printed `/a`. In a log they're ordinary methods.
 - A request fits a route when its path fits, and the route has no method or the request's method. A `HEAD` request also fits a `GET` route, but not the other way round.
 - A request calls each route that it fits, unless it also fits one with a narrower path. Methods don't make a route narrower.
 - An address alone could have had any method. It calls every route that it would call with some method.
@@ -39,6 +48,6 @@
 - A route with a wildcard, a query, `<name>`, a pattern or a parameter in the middle of a segment is refused, and there's no report.
 - A route's segment is a pattern if it has any of `\ [ ] ^ |`, has `(.`, `.:` or `.+`, begins with `(`, or ends with `(`, `$` or `...`. So is `:name+`. Other punctuation belongs to the word, as in `/Products(1)`, `/$metadata` and `/users/$id`.
 - A colon and a name in the middle of a segment are a parameter if they follow punctuation, as in `/@:user`, or if the file has a `:name` parameter anywhere. Otherwise they belong to the word, as in `/jobs/all:cancel` and `/v:version`. `%3A` always does, and so does the colon in `{id}:cancel`.
-- Templates and undocumented methods are listed busiest first, and then by their text. Routes that nobody called are in their file's order.
+- Templates, undocumented methods and misses are listed busiest first, and then by their text. Routes that nobody called are in their file's order.
 - The never-called list is unknown after a log that was mostly rejected, even if it would have been empty. Exactly half isn't enough, nor is a log with no requests, and the rest of the report and the exit code don't change.
 - Rejected lines are counted by reason, with the place of the first.
