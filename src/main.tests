@@ -4,9 +4,14 @@ import ./urllib_split { UrllibSplit }
 
 fn with_tool(scene: fn()) { scenarios.run(main, autostart: false, scene) }
 
-fn access_log(requests: [Str]) -> Text {
+// Takes each request with what follows it in its line.
+fn answered_log(requests: [(Str, Str)]) -> Text {
   start = "192.0.2.1 - - [06/Jan/2027:10:00:00 +0000]"
-  requests.map(request => "{start} \"{request} HTTP/1.1\" 200 5 \"-\" \"curl\"\n").join("")
+  requests.map(((request, answer)) => "{start} \"{request} HTTP/1.1\" {answer}\n").join("")
+}
+
+fn access_log(requests: [Str]) -> Text {
+  answered_log(requests.map(request => (request, `200 5 "-" "curl"`)))
 }
 
 test "requests are counted across logs, and each kind of rejected line is located" with scenarios {
@@ -445,5 +450,13 @@ test "a routes file may begin with a byte order mark" with scenarios {
 
       """
     expect run_command("--routes routes", input: "GET /a\n") == CommandResult { stdout: expected }
+  })
+}
+
+test "ANY is an ordinary method in a log" with scenarios {
+  with_tool(() => {
+    write_file("routes", "ANY /a\nGET /c\n")
+    expect run_command("--routes routes", input: access_log(["POST /a", "ANY /c"])).stdout
+      .ends_with("methods\n  1  ANY /c\n\nDocumented routes that nobody called\n  GET /c\n")
   })
 }

@@ -41,7 +41,7 @@ fn words_before_comment(line: Str) -> List<Str> {
 // `uses_colons` says whether the file spells any parameter as :name.
 fn parse_line(words: [Str], uses_colons: Bool) -> Route {
   match words {
-    [path] => Route { method: none, path: parse_path(path, uses_colons) }
+    [path] | ["ANY" | "ALL", path] => Route { method: none, path: parse_path(path, uses_colons) }
     [word, path] if Method.of(word) is some(method) => Route {
       method,
       path: parse_path(path, uses_colons),
