@@ -2,8 +2,10 @@
 
 pub type Method = Text where is_method(it)
 
-// An address alone has no method.
-pub data Request { method: Method?, address: List<u8> }
+pub type Status = u16 where 100 <= it <= 599
+
+// An address alone has no method, and only a request in quotes can have a status.
+pub data Request { method: Method?, address: List<u8>, status: Status? = none }
 
 // Reads an address alone, a request such as `GET /a HTTP/1.1`, or an access log's line that has
 // such a request in quotes. Returns none for anything else.
@@ -11,9 +13,16 @@ pub fn request_in(line: [u8]) -> Request? {
   if line.words_n(2) is [address] { return Request { method: none, address } }
   if parse_request(line) is some(request) { return request }
 
+  (quoted, after) = try quoted_request(line)
+
   // The words are found first, since an escaped tab or line break is part of its word.
-  request = try parse_request(try quoted_request(line))
-  Request { ..request, address: unescaped(request.address) }
+  request = try parse_request(quoted)
+  Request { ..request, address: unescaped(request.address), status: leading_status(after) }
+}
+
+fn leading_status(text: [u8]) -> Status? {
+  word = try text.words().first()
+  if word.size == 3 { Status.of(try word.parse_digits(10)) } else { none }
 }
 
 fn is_method(word: [u8]) -> Bool {
@@ -31,14 +40,15 @@ fn parse_request(text: [u8]) -> Request? {
   Request { method, address }
 }
 
-// Returns the quoted field that follows the time in brackets, or else the first quoted field. The
-// time matters because a user's name comes before it, and may have quotes in it.
-fn quoted_request(line: [u8]) -> [u8]? {
+// Returns the quoted field that follows the time in brackets, or else the first quoted field, and
+// the rest of the line. The time matters because a user's name comes before it, and may have quotes
+// in it.
+fn quoted_request(line: [u8]) -> ([u8], [u8])? {
   rest = try (line.cut_bytes(`] "`).1 else line.cut('"').1)
   var end = 0
   loop {
     end += try rest[end..].find_in(quote_or_backslash)
-    if rest[end] == '"' { return rest[..end] }
+    if rest[end] == '"' { return (rest[..end], rest[end + 1..]) }
     end += unescape(rest[end..]).1
   }
 }

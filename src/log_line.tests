@@ -19,8 +19,9 @@ test "an address is found alone, in a request or in an access log's line" {
 
 test "a request's method is found with it, and an address alone has none" {
   request = each("DELETE /a", "DELETE /a HTTP/1.1")
-  expect request_in(each(request, logged(request)))
-    == Request { method: "DELETE", address: "/a".bytes }
+  expected = Request { method: "DELETE", address: "/a".bytes }
+  expect request_in(request) == expected
+  expect request_in(logged(request)) == Request { ..expected, status: 200 }
   expect request_in("/a") == Request { method: none, address: "/a".bytes }
 }
 
@@ -84,4 +85,33 @@ test "an escaped control character stays in the address" {
     (`GET /a\tb HTTP/1.1`, "/a\tb"),
   )
   expect address_in(logged(request)) == address.bytes
+}
+
+fn status_in(line: Str) -> Int? {
+  request = request_in(line) else panic("the line was rejected")
+  Int(try request.status)
+}
+
+test "a status is three digits from 100 to 599" {
+  for number in 0..=1100 {
+    expected: Int? = if 100 <= number <= 599 { number } else { none }
+    expect status_in(`[now] "GET /a HTTP/1.1" ` + number.zero_pad(3) + " 404") == expected
+  }
+}
+
+test "the status is the first word after the request's closing quote" {
+  line = each(
+    `"GET /a" 404`,
+    `"GET /a"404 200`,
+    "\"GET /a\" \t404\t200",
+    `balancer 200 "GET /a HTTP/1.1" 404 "b" 200`,
+    `- "" 200 [now] "GET /a\"200 HTTP/1.1" 404`,
+  )
+  expect status_in(line) == 404
+}
+
+test "a request with anything else there has no status, and is still accepted" {
+  after = each("", " ", " - 404", " 0404", " +404", " +40", " 404,", " 4o4", ` "404"`)
+  expect status_in(`404 [now] "GET /a HTTP/1.1"` + after) is none
+  expect status_in(each("GET /404 HTTP/1.1", `GET /"a"404`, `/"a"404`)) is none
 }
