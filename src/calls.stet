@@ -4,7 +4,7 @@ import ./log_line { Method }
 import ./path_tree { PathTree }
 import ./routes { Call, Route, Routes, call_goes_with_request, covers_just_what_matches }
 import ./template { Template }
-import ./traffic { Log, Traffic }
+import ./traffic { Group, Log }
 
 pub data MethodRow { method: Method, template: Template, requests: Int }
 
@@ -15,133 +15,59 @@ pub type NeverCalled =
   // Most of this log was rejected, so it may have called any route.
   | unknown(log: Text)
 
-// Some accepted request has the call's method and its template.
-pub spec fn was_made(call: Call, traffic: Traffic, routes: Routes) -> Bool {
-  any path, _ in traffic.by_path {
-    traffic.has(call.method, path) and routes.are_kept_by(call.template, path)
-  }
+pub spec fn stands_for(call: Call, group: Group, routes: Routes) -> Bool {
+  call.method == group.kind.method and routes.are_kept_by(call.template, group.path)
 }
 
-pub spec fn has_call(
-  calls: Map<Call, Int>,
-  method: Method?,
-  path: RequestPath,
-  routes: Routes,
-) -> Bool {
-  any call, _ in calls {
-    call.method == method and routes.are_kept_by(call.template, path)
-  }
+// Each call stands for some group, and each group has a call.
+pub spec fn stand_for(calls: Map<Call, Int>, groups: [Group], routes: Routes) -> Bool {
+  (every call, _ in calls {
+    any group in groups { stands_for(call, group, routes) }
+  })
+    and every group in groups {
+      any call, _ in calls { stands_for(call, group, routes) }
+    }
 }
 
-// Takes some of a method's entries in `by_method`.
-spec fn requests_at(
+pub spec fn requests_under(
   template: Template,
-  entries: [MapEntry<Int, Int>],
-  traffic: Traffic,
+  groups: [Group],
   tree: PathTree,
   routes: Routes,
 ) -> Int {
-  entries.sum(entry => {
-    is_under = 0 <= entry.key < traffic.by_path.size
-      and tree.template_of(traffic.by_path.key_at(entry.key), routes) == template
-    if is_under { entry.value } else { 0 }
+  groups.sum(group => if tree.template_of(group.path, routes) == template {
+    group.requests
+  } else {
+    0
   })
 }
 
-pub spec fn requests_of(call: Call, traffic: Traffic, tree: PathTree, routes: Routes) -> Int {
-  by_position = traffic.by_method.get(call.method) else return 0
-  requests_at(call.template, by_position.entry_list(), traffic, tree, routes)
+pub spec fn requests_of(call: Call, groups: [Group], tree: PathTree, routes: Routes) -> Int {
+  requests_under(
+    call.template,
+    groups.filter(group => group.kind.method == call.method),
+    tree,
+    routes,
+  )
 }
 
-fn count_calls(
-  edit counts: Map<Call, Int>,
-  method: Method?,
-  traffic: Traffic,
-  tree: PathTree,
-  routes: Routes,
-) {
-  require traffic.by_method.has(method)
-  claim every call, _ in old counts { counts.has(call) }
-  claim every call, _ in counts { (old counts).has(call) or was_made(call, traffic, routes) }
-  claim every path, _ in traffic.by_path {
-    if traffic.has(method, path) { has_call(counts, method, path, routes) }
+// Finds the templates of these requests, as if there were no others.
+pub fn count_by_call(groups: [Group], routes: Routes) -> Map<Call, Int> {
+  claim stand_for(result, groups, routes)
+  claim result.values().sum() == groups.sum(group => group.requests)
+
+  // **A request is only counted under its own template,** which `template_of` claims that it fits.
+  claim every call, requests in result {
+    requests == requests_of(call, groups, PathTree(groups, routes), routes)
   }
 
-  claim every call: Call {
-    (counts.get(call) else 0) - ((old counts).get(call) else 0)
-      == if call.method == method { requests_of(call, traffic, tree, routes) } else { 0 }
-  }
-
-  by_position = traffic.by_method[method]
-  for position, requests in by_position {
-    invariant every call: Call {
-      (counts.get(call) else 0) - ((old counts).get(call) else 0)
-        == if call.method == method {
-          requests_of(call, traffic, tree, routes)
-            - requests_at(call.template, _rest.entry_list(), traffic, tree, routes)
-        } else {
-          0
-        }
-    }
-
-    invariant every call, _ in old counts { counts.has(call) }
-    invariant every call, _ in counts { (old counts).has(call) or was_made(call, traffic, routes) }
-    invariant every done, _ in by_position {
-      _rest.has(done) or has_call(counts, method, traffic.by_path.key_at(done), routes)
-    }
-
-    path = traffic.by_path.key_at(position)
-    prove traffic.by_path.has(path) and traffic.has(method, path)
-    counts.get_or_insert(Call { method, template: tree.template_of(path, routes) }, 0) += requests
-  }
-}
-
-// The calls stand for just the accepted requests whose paths fit some route.
-spec fn stand_for(calls: Map<Call, Int>, traffic: Traffic, routes: Routes) -> Bool {
-  (every call, _ in calls {
-    routes.cover(call.template) and was_made(call, traffic, routes)
-  })
-    and every method, _ in traffic.by_method {
-      every path, _ in traffic.by_path {
-        if traffic.has(method, path) and any route in routes.paths { route.matches(path) } {
-          has_call(calls, method, path, routes)
-        }
-      }
-    }
-}
-
-pub fn count_by_call(traffic: Traffic, tree: PathTree, routes: Routes) -> Map<Call, Int> {
-  claim stand_for(result, traffic, routes)
-  claim every call, requests in result { requests == requests_of(call, traffic, tree, routes) }
-
+  tree = PathTree(groups, routes)
   var counts = Map<Call, Int>()
-  for method, _ in traffic.by_method {
-    invariant every call: Call {
-      (counts.get(call) else 0)
-        == if _rest.has(call.method) { 0 } else { requests_of(call, traffic, tree, routes) }
-    }
-
-    invariant every call, _ in counts { was_made(call, traffic, routes) }
-    invariant every done, _ in traffic.by_method {
-      _rest.has(done) or every path, _ in traffic.by_path {
-        if traffic.has(done, path) { has_call(counts, done, path, routes) }
-      }
-    }
-
-    count_calls(edit counts, method, traffic, tree, routes)
+  for group in groups {
+    call = Call { method: group.kind.method, template: tree.template_of(group.path, routes) }
+    counts.get_or_insert(call, 0) += group.requests
   }
 
-  prove every call, _ in counts {
-    every path, _ in traffic.by_path {
-      if routes.are_kept_by(call.template, path) {
-        routes.cover(call.template) == any route in routes.paths { route.matches(path) }
-      }
-    }
-  } by {
-    covers_just_what_matches(routes, call.template, path)
-  }
-
-  counts.retain((call, _) => routes.cover(call.template))
   counts
 }
 
@@ -158,26 +84,28 @@ pub proof fn method_follows_path(
   path: RequestPath,
 ) {
   require routes.are_kept_by(template, path)
-  claim has_undocumented_method(method, path, routes)
-    == (routes.cover(template) and not routes.cover_with(method, template))
+  claim has_undocumented_method(method, path, routes) == is_undocumented(method, template, routes)
 }
 
-// Takes the counts of the requests whose paths fit some route.
+fn is_undocumented(method: Str, template: Template, routes: Routes) -> Bool {
+  routes.cover(template) and not routes.cover_with(method, template)
+}
+
 pub fn undocumented_methods(counts: Map<Call, Int>, routes: Routes) -> List<MethodRow> {
   claim every call, _ in counts {
-    if call.method is some(method) and not routes.cover_with(method, call.template) {
+    if call.method is some(method) and is_undocumented(method, call.template, routes) {
       any row in result { row.method == method and row.template == call.template }
     }
   }
 
   claim every row in result {
     counts.get(Call { method: row.method, template: row.template }) == row.requests
-      and not routes.cover_with(row.method, row.template)
+      and is_undocumented(row.method, row.template, routes)
   }
 
   var rows = counts.filter_map((call, requests) => {
     method = try call.method
-    if routes.cover_with(method, call.template) { return none }
+    if not is_undocumented(method, call.template, routes) { return none }
     MethodRow { method, template: call.template, requests }
   })
 
@@ -185,42 +113,26 @@ pub fn undocumented_methods(counts: Map<Call, Int>, routes: Routes) -> List<Meth
   rows
 }
 
-// Some accepted request went to the route, or is an address alone that could have.
-pub spec fn was_called(route: Route, traffic: Traffic, routes: Routes) -> Bool {
-  any path, _ in traffic.by_path {
-    any method: Text {
-      traffic.may_have(method, path) and routes.send_to(route, method, path)
-    }
+// The requests went to the route, or are addresses alone that could have.
+pub spec fn went_to(route: Route, group: Group, routes: Routes) -> Bool {
+  any method: Text {
+    (group.kind.method is none or group.kind.method == method)
+      and routes.send_to(route, method, group.path)
   }
 }
 
-pub proof fn calls_follow_requests(
-  route: Route,
-  calls: Map<Call, Int>,
-  traffic: Traffic,
-  routes: Routes,
-) {
-  require routes.all.has(route) and stand_for(calls, traffic, routes)
-  claim was_called(route, traffic, routes)
-    == any call, _ in calls { routes.send_call_to(route, call) }
+pub proof fn call_follows_group(routes: Routes, route: Route, call: Call, group: Group) {
+  require routes.all.has(route) and stands_for(call, group, routes)
+  claim routes.send_call_to(route, call) == went_to(route, group, routes)
 
-  prove every call, _ in calls {
-    every path, _ in traffic.by_path {
-      if routes.are_kept_by(call.template, path) {
-        routes.send_call_to(route, call) == any method: Text {
-          (call.method is none or call.method == method) and routes.send_to(route, method, path)
-        }
-      }
-    }
-  } by {
-    call_goes_with_request(routes, route, call, path)
-  }
+  call_goes_with_request(routes, route, call, group.path)
 }
 
-pub fn never_called(logs: [Log], calls: [Call], routes: Routes) -> NeverCalled {
+pub fn never_called(logs: [Log], counts: Map<Call, Int>, routes: Routes) -> NeverCalled {
   if logs.first_where(log => 2 * log.rejected > log.requests) is some(log) {
     return :unknown(log.name)
   }
 
+  calls = counts.filter((call, _) => routes.cover(call.template)).keys()
   :routes(routes.all.filter(route => not routes.is_called(route, calls)))
 }

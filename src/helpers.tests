@@ -10,10 +10,4 @@ pub fn names(count: Size) -> List<Text> {
   List.filled_by(count, n => "name-{Char(u8(n / 26) + 'a')}{Char(u8(n % 26) + 'a')}")
 }
 
-pub fn traffic_by_path(paths: [Text]) -> Map<RequestPath, Int> {
-  var requests = Map<RequestPath, Int>()
-  for text in paths { requests.increment(path(text)) }
-  requests
-}
-
 pub fn documented(file: Str) -> Routes { Routes(route_file.parse(file)) }

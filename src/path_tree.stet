@@ -4,6 +4,7 @@ import ./address { RequestPath, Segment }
 import ./identifiers { Place }
 import ./routes { Routes }
 import ./template { Identifier, Part, Template }
+import ./traffic { Group }
 
 type NodeId = index of PathTree.nodes
 
@@ -52,10 +53,12 @@ fn PathTree.add_node(edit self) -> NodeId {
   NodeId.at(@nodes, @nodes.size - 1)
 }
 
-pub fn PathTree.new(requests_by_path: Map<RequestPath, Int>, routes: Routes) -> PathTree {
+pub fn PathTree.new(groups: [Group], routes: Routes) -> PathTree {
   var tree = PathTree { nodes: [] }, visits = List<Visit>()
-  for path, requests in requests_by_path {
-    if not path.is_empty() { visits.push(Visit { path, requests }) }
+  for group in groups {
+    if not group.path.is_empty() {
+      visits.push(Visit { path: group.path, requests: group.requests })
+    }
   }
 
   all_routes = routes.paths.filter(route => not route.parts.is_empty())

@@ -1,9 +1,11 @@
-import ./helpers { documented, names, path, traffic_by_path }
+import ./helpers { documented, names, path }
+import ./traffic { Kind }
 
 // Returns the different templates of these paths, in order.
 fn templates(texts: [Text], route_file: Str = "") -> List<Text> {
   routes = documented(route_file)
-  tree = PathTree(traffic_by_path(texts), routes)
+  (kind, paths) = (Kind { method: none, status: none }, texts.map(text => path(text)))
+  tree = PathTree(paths.map(each => Group { kind, path: each, requests: 1 }), routes)
   Set.of(texts.map(text => tree.template_of(path(text), routes).text())).keys()
 }
 

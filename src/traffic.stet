@@ -1,6 +1,6 @@
-// Counts the requests in logs, by path and method, or else by the reason that a line was rejected.
+// Counts the requests in logs, by path, method and status, or else by why a line was rejected.
 import ./address { RequestPath, as_written }
-import ./log_line { Method, Request, request_in }
+import ./log_line { Method, Request, Status, request_in }
 
 pub table Reason | description: Str {
   no_request     | "no request in the line"
@@ -13,30 +13,37 @@ pub data Rejected { lines: Int, first_log: Text, first_line_number: Int }
 
 pub data Log { name: Text, requests: Int = 0, rejected: Int = 0 }
 
+// What tells requests for the same path apart.
+pub data Kind { method: Method?, status: Status? }
+
+// The accepted requests that have one kind and one path.
+pub data Group { kind: read Kind, path: read RequestPath, requests: Int }
+
+// A Set lends a list only as a slice, but a list in a record as itself.
+data Stored { path: RequestPath }
+
+// Positions in `kinds` and `paths`.
+data GroupKey { kind: Int, path: Int }
+
 pub type Traffic {
   pub readonly logs: List<Log> = [],
   pub readonly requests: Int = 0,
-  pub readonly by_path: Map<RequestPath, Int> = Map(),
   pub readonly rejected: Map<Reason, Rejected> = Map(),
 
-  // The accepted requests again, by method and then by their path's position in `by_path`. Paths
-  // take most of a run's memory, so each is stored once, however many methods it has.
-  pub readonly by_method: Map<Method?, Map<Int, Int>> = Map(),
+  // Paths take most of a run's memory, so each is stored once, however many kinds it has.
+  kinds: Set<Kind> = Set(),
+  paths: Set<Stored> = Set(),
+  accepted: Map<GroupKey, Int> = Map(),
 }
-  // **No request is lost.** Each is under one path, or rejected for one reason.
-  claim @requests == @by_path.values().sum() + @rejected.values().sum(each => each.lines)
+  // **No request is lost.** Each is in one group, or rejected for one reason.
+  claim @requests == @accepted.values().sum() + @rejected.values().sum(each => each.lines)
 
   // And each is counted for one log.
   claim @logs.sum(log => log.requests) == @requests
   claim @logs.sum(log => log.rejected) == @rejected.values().sum(each => each.lines)
 
-  claim every _, by_position in @by_method {
-    every position, requests in by_position { 0 <= position < @by_path.size and requests > 0 }
-  }
-
-  // So what's claimed of each method's requests leaves out no path.
-  claim every path, _ in @by_path {
-    any method, _ in @by_method { @has(method, path) }
+  claim every key, requests in @accepted {
+    0 <= key.kind < @kinds.size and 0 <= key.path < @paths.size and requests > 0
   }
 
 pub fn Traffic.new() -> Traffic { Traffic {} }
@@ -44,60 +51,69 @@ pub fn Traffic.new() -> Traffic { Traffic {} }
 // The lines that are added from now on are this log's.
 pub fn Traffic.start_log(edit self, name: Str) { @logs.push(Log { name }) }
 
-// The accepted requests for this path that had this method, or none if they were addresses alone.
-pub spec fn Traffic.requests_for(self, method: Method?, path: RequestPath) -> Int {
+pub spec fn Traffic.requests_for(self, kind: Kind, path: RequestPath) -> Int {
   opaque
-  by_position = @by_method.get(method) else return 0
-  position = @by_path.position(path) else return 0
-  by_position.get(position) else 0
+  kind_at = @kinds.position(kind) else return 0
+  path_at = @paths.position(Stored { path }) else return 0
+  @accepted.get(GroupKey { kind: kind_at, path: path_at }) else 0
 }
 
-pub spec fn Traffic.has(self, method: Method?, path: RequestPath) -> Bool {
-  @requests_for(method, path) > 0
-}
+pub fn Traffic.groups(self) -> List<Group> {
+  // **Each accepted request is in the group for its kind and its path,** and in no other.
+  claim result.sum(group => group.requests) + @rejected.values().sum(each => each.lines)
+    == @requests
 
-// An address alone could have had any method.
-pub spec fn Traffic.may_have(self, method: Str, path: RequestPath) -> Bool {
-  any logged, _ in @by_method { @has(logged, path) and (logged is none or logged == method) }
-}
-
-fn Traffic.accept(edit self, method: Method?, take path: RequestPath) {
-  require not @logs.is_empty()
-  claim every other: RequestPath {
-    (@by_path.get(other) else 0) - ((old @by_path).get(other) else 0)
-      == if other == old path { 1 } else { 0 }
+  claim every group in result {
+    group.requests > 0 and group.requests == @requests_for(group.kind, group.path)
   }
 
-  claim every other_method: Method? {
-    every other_path: RequestPath {
-      @requests_for(other_method, other_path) - (old self).requests_for(other_method, other_path)
-        == if other_method == method and other_path == old path { 1 } else { 0 }
+  claim every kind: Kind {
+    every path: RequestPath {
+      if @requests_for(kind, path) > 0 {
+        any group in result { group.kind == kind and group.path == path }
+      }
     }
   }
 
-  position = @by_path.position_or_insert(path, 0)
-  @by_path.value_at(position) += 1
-  @by_method.get_or_insert(method, Map()).get_or_insert(position, 0) += 1
+  @accepted.map((key, requests) => Group {
+    kind: @kinds.key_at(key.kind),
+    path: @paths.key_at(key.path).path,
+    requests,
+  })
+}
+
+fn position_or_add<K: Key + Copy>(edit set: Set<K>, key: K) -> Int {
+  from key
+
+  if set.position(key) is some(position) { return position }
+  set.add(key)
+  set.size - 1
+}
+
+fn Traffic.accept(edit self, kind: Kind, take path: RequestPath) {
+  require not @logs.is_empty()
+  claim every other_kind: Kind {
+    every other_path: RequestPath {
+      @requests_for(other_kind, other_path) - (old self).requests_for(other_kind, other_path)
+        == if other_kind == kind and other_path == old path { 1 } else { 0 }
+    }
+  }
+
+  key = GroupKey {
+    kind: position_or_add(edit @kinds, kind),
+    path: position_or_add(edit @paths, Stored { path }),
+  }
+
+  @accepted.get_or_insert(key, 0) += 1
   @logs[@logs.size - 1].requests += 1
   @requests += 1
-
-  prove every other_method: Method? {
-    every other_path: RequestPath {
-      @requests_for(other_method, other_path) - (old self).requests_for(other_method, other_path)
-        == if other_method == method and other_path == old path { 1 } else { 0 }
-    }
-  }
-
-  prove (old self).requests_for(method, old path) >= 0
-  prove @has(method, old path) and @by_method.has(method)
-  prove every other, _ in old @by_method { @by_method.has(other) }
 }
 
 fn Traffic.reject(edit self, reason: Reason, line_number: Int) {
   require not @logs.is_empty()
-  claim every method: Method? {
+  claim every kind: Kind {
     every path: RequestPath {
-      @requests_for(method, path) == (old self).requests_for(method, path)
+      @requests_for(kind, path) == (old self).requests_for(kind, path)
     }
   }
 
@@ -114,17 +130,6 @@ spec fn leads_to(found: Request, path: RequestPath) -> Bool {
   as_written(found.address) is some(written) and written.decodes_to(path)
 }
 
-// If the address is a good one, its decoded path is among those that were counted.
-spec fn Traffic.has_seen(self, found: Request) -> Bool {
-  if as_written(found.address) is some(written)
-      and written.has_plain_host()
-      and not written.has_broken_escape() {
-    any path, _ in @by_path { written.decodes_to(path) }
-  } else {
-    true
-  }
-}
-
 // Whether the line is a request for this path.
 spec fn asks_for(line: [u8], path: RequestPath) -> Bool {
   not line.trim().is_empty() and request_in(line) is some(found) and leads_to(found, path)
@@ -139,8 +144,12 @@ spec fn plainly_asks_for(line: [u8], path: RequestPath) -> Bool {
   asks_for(line, path) and request_in(line) is some(found) and is_plain(found)
 }
 
-spec fn has_method(line: [u8], method: Method?) -> Bool {
-  request_in(line) is some(found) and found.method == method
+spec fn Kind.is_that_of(self, found: Request) -> Bool {
+  @method == found.method and @status == found.status
+}
+
+spec fn has_kind(line: [u8], kind: Kind) -> Bool {
+  request_in(line) is some(found) and kind.is_that_of(found)
 }
 
 // Nothing has changed in `logs` but the last one's counts.
@@ -159,35 +168,22 @@ pub fn Traffic.add_lines(edit self, first_line_number: Int, lines: [List<u8>]) {
     @requests == old @requests + lines.count(line => not line.trim().is_empty())
   }
 
-  // **The path of every good request is seen,** and no path is forgotten or made up.
+  // **Each request is counted once, under its own path, method and status,** but for any whose odd
+  // host Python rejects. So no path is forgotten or made up.
   claim if succeeds {
-    every line in lines {
-      if not line.trim().is_empty() and request_in(line) is some(found) { @has_seen(found) }
-    }
-  }
-
-  claim every path, _ in old @by_path { @by_path.has(path) }
-  claim every path, _ in @by_path {
-    (old @by_path).has(path)
-      or any line in lines { request_in(line) is some(found) and leads_to(found, path) }
-  }
-
-  // **A path is counted once for each request for it,** but for any whose odd host Python rejects.
-  claim if succeeds {
-    every path: RequestPath {
-      lines.count(line => plainly_asks_for(line, path))
-        <= (@by_path.get(path) else 0) - ((old @by_path).get(path) else 0)
-        <= lines.count(line => asks_for(line, path))
-    }
-  }
-
-  // **And each of those requests is counted under its own method.**
-  claim if succeeds {
-    every method: Method? {
+    every kind: Kind {
       every path: RequestPath {
-        lines.count(line => has_method(line, method) and plainly_asks_for(line, path))
-          <= @requests_for(method, path) - (old self).requests_for(method, path)
-          <= lines.count(line => has_method(line, method) and asks_for(line, path))
+        lines.count(line => has_kind(line, kind) and plainly_asks_for(line, path))
+          <= @requests_for(kind, path) - (old self).requests_for(kind, path)
+          <= lines.count(line => has_kind(line, kind) and asks_for(line, path))
+      }
+    }
+  }
+
+  claim if fails {
+    every kind: Kind {
+      every path: RequestPath {
+        @requests_for(kind, path) == (old self).requests_for(kind, path)
       }
     }
   }
@@ -200,43 +196,25 @@ pub fn Traffic.add_lines(edit self, first_line_number: Int, lines: [List<u8>]) {
     invariant @requests + requests.size
       == old @requests + lines[..at].count(each => not each.trim().is_empty())
 
-    invariant every done in lines[..at] {
-      if not done.trim().is_empty() and request_in(done) is some(found) { requests.has(found) }
-    }
-
-    invariant every found in requests {
-      any done in lines { request_in(done) == found }
-    }
-
-    invariant every path: RequestPath {
-      requests.count(found => leads_to(found, path))
-        == lines[..at].count(done => asks_for(done, path))
-    }
-
-    invariant every path: RequestPath {
-      requests.count(found => leads_to(found, path) and is_plain(found))
-        == lines[..at].count(done => plainly_asks_for(done, path))
-    }
-
-    invariant every method: Method? {
+    invariant every kind: Kind {
       every path: RequestPath {
-        requests.count(found => found.method == method and leads_to(found, path))
-          == lines[..at].count(done => has_method(done, method) and asks_for(done, path))
+        requests.count(found => kind.is_that_of(found) and leads_to(found, path))
+          == lines[..at].count(done => has_kind(done, kind) and asks_for(done, path))
       }
     }
 
-    invariant every method: Method? {
+    invariant every kind: Kind {
       every path: RequestPath {
         requests.count(
-          found => found.method == method and leads_to(found, path) and is_plain(found)
-        ) == lines[..at].count(done => has_method(done, method) and plainly_asks_for(done, path))
+          found => kind.is_that_of(found) and leads_to(found, path) and is_plain(found)
+        ) == lines[..at].count(done => has_kind(done, kind) and plainly_asks_for(done, path))
       }
     }
 
     invariant @is_in_same_log_as(old self)
 
     // This loop only rejects lines. None is accepted until Python has split its address.
-    invariant identical(@by_path, old @by_path)
+    invariant identical(@accepted, old @accepted)
 
     if line.trim().is_empty() { continue }
     if request_in(line) is some(found) {
@@ -256,30 +234,13 @@ fn Traffic.add_requests(edit self, requests: [Request], line_numbers: [Int]) {
   require not @logs.is_empty()
   claim if succeeds { @requests == old @requests + requests.size }
   claim if succeeds {
-    every found in requests { @has_seen(found) }
-  }
-
-  claim every path, _ in old @by_path { @by_path.has(path) }
-  claim every path, _ in @by_path {
-    (old @by_path).has(path) or any found in requests { leads_to(found, path) }
-  }
-
-  claim if succeeds {
-    every path: RequestPath {
-      requests.count(found => leads_to(found, path) and is_plain(found))
-        <= (@by_path.get(path) else 0) - ((old @by_path).get(path) else 0)
-        <= requests.count(found => leads_to(found, path))
-    }
-  }
-
-  claim if succeeds {
-    every method: Method? {
+    every kind: Kind {
       every path: RequestPath {
         requests.count(
-          found => found.method == method and leads_to(found, path) and is_plain(found)
+          found => kind.is_that_of(found) and leads_to(found, path) and is_plain(found)
         )
-          <= @requests_for(method, path) - (old self).requests_for(method, path)
-          <= requests.count(found => found.method == method and leads_to(found, path))
+          <= @requests_for(kind, path) - (old self).requests_for(kind, path)
+          <= requests.count(found => kind.is_that_of(found) and leads_to(found, path))
       }
     }
   }
@@ -290,25 +251,19 @@ fn Traffic.add_requests(edit self, requests: [Request], line_numbers: [Int]) {
   prove every i in 0..requests.size { address.is_answer(requests[i].address, splits[i]) }
   for at, split in take splits {
     invariant @requests == old @requests + at
-    invariant every i in 0..at { @has_seen(requests[i]) }
-    invariant every path: RequestPath {
-      requests[..at].count(found => leads_to(found, path) and is_plain(found))
-        <= (@by_path.get(path) else 0) - ((old @by_path).get(path) else 0)
-        <= requests[..at].count(found => leads_to(found, path))
-    }
-
-    invariant every method: Method? {
+    invariant every kind: Kind {
       every path: RequestPath {
         requests[..at].count(
-          found => found.method == method and leads_to(found, path) and is_plain(found)
+          found => kind.is_that_of(found) and leads_to(found, path) and is_plain(found)
         )
-          <= @requests_for(method, path) - (old self).requests_for(method, path)
-          <= requests[..at].count(found => found.method == method and leads_to(found, path))
+          <= @requests_for(kind, path) - (old self).requests_for(kind, path)
+          <= requests[..at].count(found => kind.is_that_of(found) and leads_to(found, path))
       }
     }
 
     match take split {
-      :segments(path) => @accept(requests[at].method, path)
+      :segments(path) =>
+        @accept(Kind { method: requests[at].method, status: requests[at].status }, path)
       :not_an_address => @reject(:not_an_address, line_numbers[at])
       :broken_escape => @reject(:broken_escape, line_numbers[at])
     }

@@ -1,12 +1,13 @@
 import ./helpers { path }
 
-test "a path is stored once, and its requests are counted by method" {
+test "a path is stored once, and its requests are counted by method and status" {
   var traffic = Traffic.new()
-  lines = ["GET /a", "PUT /b", "GET /%", "/b", "junk here", "GET /b", "GET /%61"]
+  lines = ["GET /a", "PUT /b", "GET /%", "/b", "junk here", "GET /b", "GET /%61", `"GET /b" 404`]
   traffic.start_log("log")
   traffic.add_lines(1, lines.map(line => copy line.bytes))
 
-  expect traffic.by_path.into_list() == [(path("/a"), 2), (path("/b"), 3)]
-  expect traffic.by_method.map((method, paths) => (method else "none", paths.into_list()))
-    == [("GET", [(0, 2), (1, 1)]), ("PUT", [(1, 1)]), ("none", [(1, 1)])]
+  expect traffic.paths.map(stored => copy stored.path) == [path("/a"), path("/b")]
+  expect traffic.groups().map(group => {
+    "{group.requests} {group.kind.method else "-"} {group.path[0].utf8_lossy()} {group.kind.status else 0}"
+  }) == ["2 GET a 0", "1 PUT b 0", "1 - b 0", "1 GET b 0", "1 GET b 404"]
 }
