@@ -1,4 +1,4 @@
-// The two lists that go by methods as well as paths: undocumented methods, and never-called routes.
+// Counts requests by method and template, and makes the lists that go by both.
 import ./address { RequestPath }
 import ./log_line { Method }
 import ./path_tree { PathTree }
@@ -103,11 +103,18 @@ pub fn undocumented_methods(counts: Map<Call, Int>, routes: Routes) -> List<Meth
       and is_undocumented(row.method, row.template, routes)
   }
 
-  var rows = counts.filter_map((call, requests) => {
-    method = try call.method
-    if not is_undocumented(method, call.template, routes) { return none }
-    MethodRow { method, template: call.template, requests }
-  })
+  method_rows(counts.filter((call, _) => {
+    call.method is some(method) and is_undocumented(method, call.template, routes)
+  }))
+}
+
+// Returns a row for each call that has a method, with the busiest first.
+pub fn method_rows(take counts: Map<Call, Int>) -> List<MethodRow> {
+  var rows = List<MethodRow>()
+  for (call, requests) in take counts.into_list() {
+    Call { method, template } = take call
+    if take method is some(sent) { rows.push(MethodRow { method: sent, template, requests }) }
+  }
 
   rows.sort_by(row => (-row.requests, row.text()))
   rows

@@ -11,7 +11,7 @@ fn section(title: Str, lines: [Text]) -> Text {
 
 pub fn text(traffic: Traffic, report: Report, has_routes: Bool) -> Text {
   width = "{traffic.requests}".size
-  counted = report.rows.sum(row => row.requests)
+  counted = report.rows.sum(row => row.requests) + report.misses.sum(row => row.requests)
   rejected = traffic.rejected.values().sum(each => each.lines)
 
   var out = "Requests: {traffic.requests} ({counted} in templates, {rejected} rejected)\n"
@@ -29,6 +29,11 @@ pub fn text(traffic: Traffic, report: Report, has_routes: Bool) -> Text {
 
   if rejected > 0 {
     out += section("Rejected lines", rejected_lines(traffic, width))
+  }
+
+  if not report.misses.is_empty() {
+    lines = report.misses.map(row => counted_line(row.requests, width, row.text()))
+    out += section("Misses (404, 405 or 410)", lines)
   }
 
   out

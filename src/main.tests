@@ -460,3 +460,70 @@ test "ANY is an ordinary method in a log" with scenarios {
       .ends_with("methods\n  1  ANY /c\n\nDocumented routes that nobody called\n  GET /c\n")
   })
 }
+
+test "misses have no say in other requests' templates, and get their own" with scenarios {
+  with_tool(() => {
+    log = answered_log([
+      ("POST /admin/reindex", "200 5"),
+      ("GET /admin/about", "404 5"),
+      ("GET /admin/backup", "404 5"),
+      ("GET /admin/config", "404 5"),
+      ("GET /admin/console", "404 5"),
+      ("GET /admin/cron", "404 5"),
+      ("GET /admin/db", "404 5"),
+      ("GET /admin/debug", "404 5"),
+      ("GET /admin/dump", "404 5"),
+      ("GET /admin/edit", "404 5"),
+      ("GET /admin/files", "404 5"),
+      ("GET /admin/help", "404 5"),
+      ("GET /admin/info", "404 5"),
+      ("GET /admin/install", "404 5"),
+      ("GET /admin/login", "404 5"),
+      ("GET /admin/mail", "404 5"),
+      ("GET /admin/panel", "404 5"),
+      ("GET /admin/setup", "404 5"),
+      ("GET /admin/shell", "404 5"),
+      ("GET /admin/sql", "404 5"),
+      ("GET /admin/test", "404 5"),
+      ("GET /v/1", "200 5"),
+      ("GET /v/2", "500 5"),
+      ("GET /v/3", "404 5"),
+    ])
+    expected = """
+      Requests: 24 (24 in templates, 0 rejected)
+
+      Route templates
+         1  /admin/reindex
+         1  /v/1
+         1  /v/2
+
+      Misses (404, 405 or 410)
+        20  GET /admin/\{name}
+         1  GET /v/3
+
+      """
+    expect run_command("", input: log) == CommandResult { stdout: expected }
+  })
+}
+
+test "a log may have nothing but misses, and their encoded slashes stay encoded" with scenarios {
+  with_tool(() => {
+    log = answered_log([
+      ("GET /a%2Fb/1", "404 5"),
+      ("HEAD /a%2Fb/2", "410 5"),
+      ("GET /a%2fb/3", "404 5"),
+    ])
+    expected = """
+      Requests: 3 (3 in templates, 0 rejected)
+
+      Route templates
+        (none)
+
+      Misses (404, 405 or 410)
+        2  GET /a%2Fb/\{number}
+        1  HEAD /a%2Fb/\{number}
+
+      """
+    expect run_command("", input: log) == CommandResult { stdout: expected }
+  })
+}

@@ -6,6 +6,9 @@
 
 pub const hash = "0123456789abcdef"
 
+// A request, and the status that it was answered with.
+pub data Logged { request: Text, status: Int? }
+
 fn segment_fits(pattern: Str, segment: Str) -> Bool {
   (_, some(ending)) = pattern.cut('}') else return pattern == segment
   segment.strip_suffix(ending) is some(stem) and stem != ""
@@ -24,6 +27,11 @@ pub fn takes(route: Str, request: Str) -> Bool {
   (documented, sent) = (method_of(route), method_of(request))
   (documented == "" or documented == sent or (documented, sent) == ("GET", "HEAD"))
     and fits(path_of(route), path_of(request))
+}
+
+pub fn is_miss(logged: Logged, routes: [Text]) -> Bool {
+  [404, 405, 410].any(status => logged.status == status)
+    and not routes.any(route => takes(route, logged.request))
 }
 
 // Puts a request with each method in place of an address alone. No route in the tests has TRACE.
@@ -116,9 +124,10 @@ fn advance(take group: List<Request>, routes: [Text], place: Size) -> List<Reque
   group
 }
 
-fn templated(lines: [Text], routes: [Text]) -> List<Request> {
-  var requests = lines.map(line => Request { method: method_of(line), path: path_of(line) })
-  for place in 1..=(lines.map(line => line.count("/")).max() else 0) {
+fn templated(lines: [Logged], routes: [Text]) -> List<Request> {
+  var requests =
+    lines.map(line => Request { method: method_of(line.request), path: path_of(line.request) })
+  for place in 1..=(lines.map(line => line.request.count("/")).max() else 0) {
     groups = requests.group_by(request => copy request.template).values()
     requests = groups.flat_map(group => advance(group, routes, place))
   }
@@ -143,27 +152,21 @@ fn section(title: Str, lines: [Text]) -> Text {
   "\n{title}\n  " + (if lines.is_empty() { "(none)" } else { lines.join("\n  ") }) + "\n"
 }
 
-fn methods_section(requests: [Request], routes: [Text], width: Size) -> Text {
-  texts = requests
-    .filter(request => request.method != "")
-    .filter(request => routes.any(route => fits(path_of(route), request.path)))
-    .filter(request => not routes.any(route => takes(route, "{request.method} {request.path}")))
-    .map(request => "{request.method} {request.template}")
+fn methods_section(title: Str, requests: [Request], width: Size) -> Text {
+  texts = requests.map(request => "{request.method} {request.template}")
   if texts.is_empty() { return "" }
 
   rows = Set.of(texts).map(text => (-texts.count(other => other == text), copy text)).sorted()
-  section(
-    "Undocumented methods",
-    rows.map(((count, text)) => "{-count}".pad_start(width) + "  {text}"),
-  )
+  section(title, rows.map(((count, text)) => "{-count}".pad_start(width) + "  {text}"))
 }
 
-// Returns the report from its first title up to the rejected lines. The one log is named log.
-pub fn sections(requests: [Text], routes: [Text], rejected: Int) -> Text {
+// Returns the report from its first title on, without the rejected lines. The one log is named log.
+pub fn sections(requests: [Logged], routes: [Text], rejected: Int) -> Text {
   width = "{requests.size + rejected}".size
   route_paths = routes.map(path_of)
-  all = templated(requests, route_paths)
-  var groups = all.group_by(request => copy request.template).values()
+  misses = templated(requests.filter(logged => is_miss(logged, routes)), route_paths)
+  others = templated(requests.filter(logged => not is_miss(logged, routes)), route_paths)
+  var groups = others.group_by(request => copy request.template).values()
   groups.sort_by(group => (-group.size, group[0].template[..]))
 
   var templates = List<Text>(), undocumented = List<Text>()
@@ -177,7 +180,12 @@ pub fn sections(requests: [Text], routes: [Text], rejected: Int) -> Text {
     }
   }
 
-  possible = with_every_method(requests)
+  wrong_methods = others
+    .filter(request => request.method != "")
+    .filter(request => routes.any(route => fits(path_of(route), request.path)))
+    .filter(request => not routes.any(route => takes(route, "{request.method} {request.path}")))
+
+  possible = with_every_method(requests.map(logged => copy logged.request))
   never_called: List<Text> = if rejected > requests.size {
     ["(unknown: most of log was rejected)"]
   } else {
@@ -186,6 +194,7 @@ pub fn sections(requests: [Text], routes: [Text], rejected: Int) -> Text {
 
   section("Route templates", templates)
     + section("Undocumented routes", undocumented)
-    + methods_section(all, routes, width)
+    + methods_section("Undocumented methods", wrong_methods, width)
     + section("Documented routes that nobody called", never_called)
+    + methods_section("Misses (404, 405 or 410)", misses, width)
 }

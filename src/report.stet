@@ -2,8 +2,9 @@
 import ./address { RequestPath }
 import ./calls {
   MethodRow, NeverCalled, count_by_call, has_undocumented_method, never_called, requests_of,
-  requests_under, undocumented_methods, went_to,
+  requests_under, method_rows, stands_for, undocumented_methods, went_to,
 }
+import ./misses { all_but_misses, misses_in }
 import ./path_tree { PathTree }
 import ./routes { Call, Routes, fitting_request_is_sent }
 import ./template { Template }
@@ -21,6 +22,7 @@ pub data Report {
   rows: List<Row>,  // one for each template, with the busiest first
   undocumented_methods: List<MethodRow>,
   never_called: NeverCalled,
+  misses: List<MethodRow>,
 }
 
 fn standing_of(template: Template, routes: Routes) -> Standing {
@@ -73,27 +75,32 @@ fn sorted_rows(counts: Map<Template, Int>, routes: Routes) -> List<Row> {
 }
 
 pub fn Report.new(traffic: Traffic, routes: Routes) -> Report {
-  // **Template counts plus rejected lines add up to the number of requests.**
-  claim result.rows.sum(row => row.requests) + traffic.rejected.values().sum(each => each.lines)
+  spec misses = misses_in(traffic, routes)
+  spec others = all_but_misses(traffic, routes)
+
+  // **Template counts, misses and rejected lines add up to the number of requests.**
+  claim result.rows.sum(row => row.requests)
+      + result.misses.sum(row => row.requests)
+      + traffic.rejected.values().sum(each => each.lines)
     == traffic.requests
 
   // **A row counts exactly the requests that have its template,** and no row is made up.
   claim every row in result.rows {
-    tree = PathTree(traffic.groups(), routes)
-    row.requests == requests_under(row.template, traffic.groups(), tree, routes)
+    tree = PathTree(others, routes)
+    row.requests == requests_under(row.template, others, tree, routes)
   }
 
   claim every row in result.rows {
-    any group in traffic.groups() { routes.are_kept_by(row.template, group.path) }
+    any group in others { routes.are_kept_by(row.template, group.path) }
   }
 
   // **A fixed word is never absorbed,** and each path has a template that it fits.
-  claim every group in traffic.groups() {
+  claim every group in others {
     any row in result.rows { routes.are_kept_by(row.template, group.path) }
   }
 
   // **A path that fits no route is listed as undocumented,** and no other path is.
-  claim every group in traffic.groups() {
+  claim every group in others {
     any row in result.rows {
       row.template.matches(group.path)
         and (row.standing is :undocumented)
@@ -103,7 +110,7 @@ pub fn Report.new(traffic: Traffic, routes: Routes) -> Report {
 
   // **A path that fits a route is listed too, with the warning, just when it has a stray word.**
   claim every row in result.rows {
-    every group in traffic.groups() {
+    every group in others {
       if routes.are_kept_by(row.template, group.path) {
         row.standing == standing_for(group.path, row.template, routes)
       }
@@ -112,8 +119,8 @@ pub fn Report.new(traffic: Traffic, routes: Routes) -> Report {
     standing_follows_path(routes, row.template, group.path)
   }
 
-  // **Every request that fits no route is under the undocumented routes or methods.**
-  claim every group in traffic.groups() {
+  // **Every request that fits no route is a miss, or under the undocumented routes or methods.**
+  claim every group in others {
     if group.kind.method is some(method)
         and not any route in routes.all { route.fits(method, group.path) } {
       (any row in result.rows {
@@ -127,7 +134,7 @@ pub fn Report.new(traffic: Traffic, routes: Routes) -> Report {
 
   // **A method is listed only for a request whose path fits a route, and whose method doesn't.**
   claim every row in result.undocumented_methods {
-    any group in traffic.groups() {
+    any group in others {
       group.kind.method == row.method
         and routes.are_kept_by(row.template, group.path)
         and has_undocumented_method(row.method, group.path, routes)
@@ -136,13 +143,22 @@ pub fn Report.new(traffic: Traffic, routes: Routes) -> Report {
 
   // **Its row counts exactly the requests that have that method and that template.**
   claim every row in result.undocumented_methods {
-    tree = PathTree(traffic.groups(), routes)
-    row.requests == requests_of(
-      Call { method: row.method, template: row.template },
-      traffic.groups(),
-      tree,
-      routes,
-    )
+    tree = PathTree(others, routes)
+    row.requests
+      == requests_of(Call { method: row.method, template: row.template }, others, tree, routes)
+  }
+
+  // **Each miss is listed,** under its method and a template that it fits, and nothing else is.
+  claim every group in misses {
+    any row in result.misses {
+      group.kind.method == row.method and routes.are_kept_by(row.template, group.path)
+    }
+  }
+
+  claim every row in result.misses {
+    call = Call { method: row.method, template: row.template }
+    row.requests == requests_of(call, misses, PathTree(misses, routes), routes)
+      and any group in misses { stands_for(call, group, routes) }
   }
 
   // **No route is listed as never called if most of a log was rejected,** and the first is named.
@@ -179,10 +195,11 @@ pub fn Report.new(traffic: Traffic, routes: Routes) -> Report {
     fitting_request_is_sent(routes, method, group.path)
   }
 
-  counts = count_by_call(traffic.groups(), routes)
+  counts = count_by_call(all_but_misses(traffic, routes), routes)
   Report {
     undocumented_methods: undocumented_methods(counts, routes),
     never_called: never_called(traffic.logs, counts, routes),
     rows: sorted_rows(count_by_template(counts), routes),
+    misses: method_rows(count_by_call(misses_in(traffic, routes), routes)),
   }
 }

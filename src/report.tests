@@ -2,7 +2,7 @@
 // is checked by itself, and then the whole text is compared with a model's.
 import ./helpers { documented, names }
 import ./layout
-import ./model { beginning, fits, path_of, takes }
+import ./model { Logged, beginning, fits, path_of, takes }
 
 // With so few choices, paths and routes often meet. Each is spelled as the report would spell it.
 table Value | text: Str {
@@ -26,6 +26,17 @@ table Verb | prefix: Str {
   omitted  | ""
 }
 
+table Answer      | status: Int? {
+  unlogged        | none
+  ok              | 200
+  highest_success | 399
+  bad_request     | 400
+  not_found       | 404
+  wrong_method    | 405
+  gone            | 410
+  broken          | 500
+}
+
 type Piece = value(Value) | parameter | json_parameter | slash_parameter
 type Values = List<Value> where 1 <= it.size <= 3
 type Pieces = List<Piece> where 1 <= it.size <= 3
@@ -33,9 +44,9 @@ type Pieces = List<Piece> where 1 <= it.size <= 3
 // `crowd` is twenty requests, with a different name in place of the last value. `numbered` is
 // the request and six more, with numbers in place of its last value, which may then be stray.
 type Line =
-  | request(Verb, Values)
-  | crowd(Verb, Values)
-  | numbered(Verb, Values)
+  | request(Verb, Values, Answer)
+  | crowd(Verb, Values, Answer)
+  | numbered(Verb, Values, Answer)
   | blank
   | broken
   | junk
@@ -90,32 +101,59 @@ fn check_never_called(never_called: [Text], requests: [Text], routes: [Text]) {
   }
 }
 
-fn check_report(lines: [Line], routes: [Text]) {
-  var log = List<Text>(), requests = List<Text>(), bad_lines = 0
-  for line in lines {
-    called: List<Text> = match line {
-      :request(verb, values) => [request_text(verb, values)]
-      :crowd(verb, values) =>
-        names(20).map(name => "{request_text(verb, values[..values.size - 1])}/{name}")
-      :numbered(verb, values) => [request_text(verb, values)]
-        + List.filled_by(6, n => "{request_text(verb, values[..values.size - 1])}/{n}")
-      else => []
-    }
+// An address alone can't have a status.
+fn requests_in(line: Line) -> List<Logged> {
+  (texts, given) = match line {
+    :request(verb, values, answer) => (List.filled(1, request_text(verb, values)), answer)
+    :crowd(verb, values, answer) => (siblings(verb, values, names(20)), answer)
+    :numbered(verb, values, answer) =>
+      ([request_text(verb, values)] + siblings(verb, values, List.filled_by(6, n => "{n}")), answer)
+    :blank | :broken | :junk => return []
+  }
 
-    requests += called
-    log += called.map(
-      request => "{request}?next=/a" + if request.has(' ') { " HTTP/1.1" } else { "" }
-    )
+  texts.map(request => Logged {
+    request,
+    status: if request.has(' ') { given.status } else { none },
+  })
+}
+
+fn siblings(verb: Verb, values: [Value], last_values: [Text]) -> List<Text> {
+  last_values.map(last => "{request_text(verb, values[..values.size - 1])}/{last}")
+}
+
+fn log_text(logged: Logged) -> Text {
+  text = "{logged.request}?next=/a" + if logged.request.has(' ') { " HTTP/1.1" } else { "" }
+  if logged.status is some(status) { "- [now] \"{text}\" {status} 5" } else { text }
+}
+
+fn printed_report(lines: [Line], routes: [Text]) -> Text {
+  var log = List<Text>()
+  for line in lines {
+    log += requests_in(line).map(log_text)
     if line is :blank { log.push(" ") }
     if line is :broken { log.push("/users/%2") }
     if line is :junk { log.push("server started") }
-    if line is :broken | :junk { bad_lines += 1 }
   }
 
   var traffic = Traffic.new()
   traffic.start_log("log")
   traffic.add_lines(1, log.map(line => copy line.bytes))
-  output = layout.text(traffic, Report(traffic, documented(routes.join("\n"))), has_routes: true)
+  layout.text(traffic, Report(traffic, documented(routes.join("\n"))), has_routes: true)
+}
+
+// Whether a row such as `2  GET /users/{number}` could be the request's.
+fn is_row_for(words: [Text], request: Str, route_paths: [Text]) -> Bool {
+  request.starts_with("{words[1]} ")
+    and fits(words[2], path_of(request))
+    and keeps_words(words[2], path_of(request), route_paths)
+}
+
+fn check_report(lines: [Line], routes: [Text]) {
+  output = printed_report(lines, routes)
+  accepted = lines.flat_map(requests_in)
+  bad_lines = lines.count(line => line is :broken | :junk)
+  misses = accepted.filter(each => model.is_miss(each, routes)).map(each => copy each.request)
+  requests = accepted.filter(each => not model.is_miss(each, routes)).map(each => copy each.request)
 
   (paths, route_paths) = (requests.map(path_of), routes.map(path_of))
   templates = section(output, "Route templates")
@@ -124,14 +162,14 @@ fn check_report(lines: [Line], routes: [Text]) {
     section(output, "Documented routes that nobody called").map(words => words.join(" "))
 
   expect output.starts_with(
-    "Requests: {paths.size + bad_lines} ({paths.size} in templates, {bad_lines} rejected)"
+    "Requests: {accepted.size + bad_lines} ({accepted.size} in templates, {bad_lines} rejected)"
   )
   expect total(templates) == paths.size and total(section(output, "Rejected lines")) == bad_lines
   for words in templates {
     expect total([words]) <= paths.count(path => fits(words[1], path))
   }
 
-  // The undocumented templates have exactly the requests that fit no route.
+  // The undocumented templates have exactly the requests that fit no route, apart from misses.
   unknown = paths.filter(path => not route_paths.any(route => fits(route, path)))
   expect total(undocumented) == unknown.size
   for path in unknown { expect undocumented.any(words => fits(words[1], path)) }
@@ -146,27 +184,45 @@ fn check_report(lines: [Line], routes: [Text]) {
 
   expect total(methods) == misfits.size
   for request in misfits {
-    expect methods.any(
-      words => request.starts_with("{words[1]} ") and fits(words[2], path_of(request))
-    )
+    expect methods.any(words => is_row_for(words, request, route_paths))
+  }
+
+  miss_rows = section(output, "Misses (404, 405 or 410)")
+  expect total(miss_rows) == misses.size
+  for request in misses {
+    expect miss_rows.any(words => is_row_for(words, request, route_paths))
   }
 
   for path in Set.of(paths) {
     expect templates.any(words => fits(words[1], path) and keeps_words(words[1], path, route_paths))
   }
 
-  if bad_lines > requests.size {
+  if bad_lines > accepted.size {
     expect never_called == ["(unknown: most of log was rejected)"]
   } else {
-    check_never_called(never_called, requests, routes)
+    check_never_called(never_called, requests + misses, routes)
   }
 
-  expected = model.sections(requests, routes, rejected: bad_lines)
-  expect "\n" + (output.cut_text("\n\n").1 else "").cut_text("\nRejected lines").0 == expected
+  sections = output.split_text("\n\n").list()[1..].filter(text => not text.starts_with("Rejected"))
+  expect sections.map(text => "\n{text.trim_suffix("\n")}\n").join("")
+    == model.sections(accepted, routes, rejected: bad_lines)
+}
+
+fn route_texts(routes: [(Verb, Pieces)]) -> List<Text> {
+  routes.map(((verb, pieces)) => verb.prefix + route_text(pieces))
 }
 
 test "the printed report keeps every rule" (lines: List<Line>, routes: List<(Verb, Pieces)>) {
-  check_report(lines, routes.map(((verb, pieces)) => verb.prefix + route_text(pieces)))
+  check_report(lines, route_texts(routes))
+}
+
+test "adding misses changes no other row" (lines: List<Line>, routes: List<(Verb, Pieces)>) {
+  texts = route_texts(routes)
+  fewer = lines.filter(line => requests_in(line).any(each => not model.is_miss(each, texts)))
+  (before, after) = (printed_report(fewer, texts), printed_report(lines, texts))
+  for title in ["Route templates", "Undocumented routes", "Undocumented methods"] {
+    expect section(after, title) == section(before, title)
+  }
 }
 
 // Generated routes seldom come close enough to each other, and to a stray word, to interfere.
@@ -186,15 +242,15 @@ const close_routes: List<Text> = [
 
 test "so does the report for any three routes that are close together" {
   lines: List<Line> = [
-    :numbered(:get, [:users, :me]),
-    :numbered(:get, [:users, :one, :me]),
-    :numbered(:get, [:me, :users]),
-    :request(:get, [:users, :json]),
-    :request(:get, [:users, :one_slash]),
-    :request(:get, [:users, :me, :me]),
-    :request(:get, [:users, :two, :me]),
-    :request(:get, [:users, :empty]),
-    :request(:get, [:me, :hash]),
+    :numbered(:get, [:users, :me], :unlogged),
+    :numbered(:get, [:users, :one, :me], :unlogged),
+    :numbered(:get, [:me, :users], :unlogged),
+    :request(:get, [:users, :json], :unlogged),
+    :request(:get, [:users, :one_slash], :unlogged),
+    :request(:get, [:users, :me, :me], :unlogged),
+    :request(:get, [:users, :two, :me], :unlogged),
+    :request(:get, [:users, :empty], :unlogged),
+    :request(:get, [:me, :hash], :unlogged),
   ]
   for third in 0..close_routes.size {
     for second in 0..=third {
@@ -213,5 +269,9 @@ test "so does the report for any methods on a request and on three routes that i
     [`/{id}/me`, `/users/{id}`, "/users/me"],
   )
   routes = paths.map(path => each(Verb.all).prefix + path)
-  for verb in Verb.all { check_report([:request(verb, [:users, :me])], routes) }
+  for verb in Verb.all {
+    for answer in [Answer.unlogged, Answer.not_found] {
+      check_report([:request(verb, [:users, :me], answer)], routes)
+    }
+  }
 }

@@ -74,6 +74,13 @@ pub fn Routes.new(take all: List<Route>) -> Routes {
   Routes { all, paths, words, endings }
 }
 
+// Whether the request fits some route, by method and path.
+pub fn Routes.fit(self, method: Str, path: RequestPath) -> Bool {
+  claim result == any route in @all { route.fits(method, path) }
+
+  @all.any(route => route.takes(method) and route.path.matches(path))
+}
+
 // Whether the identifier matches the path's segment at `depth`, and absorbs no word or ending
 // that's fixed there, in a route that the path has followed so far.
 pub fn Routes.allow(self, identifier: Identifier, path: RequestPath, depth: Size) -> Bool {
