@@ -1,12 +1,13 @@
 // Counts requests by method and template, and makes the lists that go by both.
 import ./address { RequestPath }
-import ./log_line { Method }
+import ./log_line { Method, Status }
 import ./path_tree { PathTree }
 import ./routes { Call, Route, Routes, call_goes_with_request, covers_just_what_matches }
+import ./tally { Tally }
 import ./template { Template }
 import ./traffic { Group, Log }
 
-pub data MethodRow { method: Method, template: Template, requests: Int }
+pub data MethodRow { method: Method, template: Template, tally: Tally }
 
 pub fn MethodRow.text(self) -> Text { "{@method} {@template.text()}" }
 
@@ -20,7 +21,7 @@ pub spec fn stands_for(call: Call, group: Group, routes: Routes) -> Bool {
 }
 
 // Each call stands for some group, and each group has a call.
-pub spec fn stand_for(calls: Map<Call, Int>, groups: [Group], routes: Routes) -> Bool {
+pub spec fn stand_for(calls: Map<Call, Tally>, groups: [Group], routes: Routes) -> Bool {
   (every call, _ in calls {
     any group in groups { stands_for(call, group, routes) }
   })
@@ -29,43 +30,44 @@ pub spec fn stand_for(calls: Map<Call, Int>, groups: [Group], routes: Routes) ->
     }
 }
 
-pub spec fn requests_under(
+// The tally has exactly these groups' requests and statuses.
+pub spec fn is_tally_of(tally: Tally, groups: [Group]) -> Bool {
+  tally.requests == groups.sum(group => group.requests) and every status: Status? {
+    tally.statuses.has(status) == any group in groups { group.kind.status == status }
+  }
+}
+
+pub spec fn groups_under(
   template: Template,
   groups: [Group],
   tree: PathTree,
   routes: Routes,
-) -> Int {
-  groups.sum(group => if tree.template_of(group.path, routes) == template {
-    group.requests
-  } else {
-    0
-  })
+) -> [Group] {
+  groups.filter(group => tree.template_of(group.path, routes) == template)
 }
 
-pub spec fn requests_of(call: Call, groups: [Group], tree: PathTree, routes: Routes) -> Int {
-  requests_under(
-    call.template,
-    groups.filter(group => group.kind.method == call.method),
-    tree,
-    routes,
+pub spec fn groups_of(call: Call, groups: [Group], tree: PathTree, routes: Routes) -> [Group] {
+  groups.filter(
+    group => group.kind.method == call.method
+      and tree.template_of(group.path, routes) == call.template
   )
 }
 
 // Finds the templates of these requests, as if there were no others.
-pub fn count_by_call(groups: [Group], routes: Routes) -> Map<Call, Int> {
+pub fn count_by_call(groups: [Group], routes: Routes) -> Map<Call, Tally> {
   claim stand_for(result, groups, routes)
-  claim result.values().sum() == groups.sum(group => group.requests)
+  claim result.values().sum(tally => tally.requests) == groups.sum(group => group.requests)
 
   // **A request is only counted under its own template,** which `template_of` claims that it fits.
-  claim every call, requests in result {
-    requests == requests_of(call, groups, PathTree(groups, routes), routes)
+  claim every call, tally in result {
+    is_tally_of(tally, groups_of(call, groups, PathTree(groups, routes), routes))
   }
 
   tree = PathTree(groups, routes)
-  var counts = Map<Call, Int>()
+  var counts = Map<Call, Tally>()
   for group in groups {
     call = Call { method: group.kind.method, template: tree.template_of(group.path, routes) }
-    counts.get_or_insert(call, 0) += group.requests
+    counts.get_or_insert(call, Tally {}).add(group.requests, [group.kind.status])
   }
 
   counts
@@ -91,7 +93,7 @@ fn is_undocumented(method: Str, template: Template, routes: Routes) -> Bool {
   routes.cover(template) and not routes.cover_with(method, template)
 }
 
-pub fn undocumented_methods(counts: Map<Call, Int>, routes: Routes) -> List<MethodRow> {
+pub fn undocumented_methods(counts: Map<Call, Tally>, routes: Routes) -> List<MethodRow> {
   claim every call, _ in counts {
     if call.method is some(method) and is_undocumented(method, call.template, routes) {
       any row in result { row.method == method and row.template == call.template }
@@ -99,7 +101,7 @@ pub fn undocumented_methods(counts: Map<Call, Int>, routes: Routes) -> List<Meth
   }
 
   claim every row in result {
-    counts.get(Call { method: row.method, template: row.template }) == row.requests
+    counts.get(Call { method: row.method, template: row.template }) == row.tally
       and is_undocumented(row.method, row.template, routes)
   }
 
@@ -109,14 +111,14 @@ pub fn undocumented_methods(counts: Map<Call, Int>, routes: Routes) -> List<Meth
 }
 
 // Returns a row for each call that has a method, with the busiest first.
-pub fn method_rows(take counts: Map<Call, Int>) -> List<MethodRow> {
+pub fn method_rows(take counts: Map<Call, Tally>) -> List<MethodRow> {
   var rows = List<MethodRow>()
-  for (call, requests) in take counts.into_list() {
+  for (call, tally) in take counts.into_list() {
     Call { method, template } = take call
-    if take method is some(sent) { rows.push(MethodRow { method: sent, template, requests }) }
+    if take method is some(sent) { rows.push(MethodRow { method: sent, template, tally }) }
   }
 
-  rows.sort_by(row => (-row.requests, row.text()))
+  rows.sort_by(row => (-row.tally.requests, row.text()))
   rows
 }
 
@@ -135,7 +137,7 @@ pub proof fn call_follows_group(routes: Routes, route: Route, call: Call, group:
   call_goes_with_request(routes, route, call, group.path)
 }
 
-pub fn never_called(logs: [Log], counts: Map<Call, Int>, routes: Routes) -> NeverCalled {
+pub fn never_called(logs: [Log], counts: Map<Call, Tally>, routes: Routes) -> NeverCalled {
   if logs.first_where(log => 2 * log.rejected > log.requests) is some(log) {
     return :unknown(log.name)
   }

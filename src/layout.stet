@@ -1,7 +1,8 @@
 // Lays the report out as text.
 import printf
-import ./calls { NeverCalled }
+import ./calls { MethodRow, NeverCalled }
 import ./report { Report, Row }
+import ./tally { Tally }
 import ./traffic { Reason, Traffic }
 
 fn section(title: Str, lines: [Text]) -> Text {
@@ -11,7 +12,8 @@ fn section(title: Str, lines: [Text]) -> Text {
 
 pub fn text(traffic: Traffic, report: Report, has_routes: Bool) -> Text {
   width = "{traffic.requests}".size
-  counted = report.rows.sum(row => row.requests) + report.misses.sum(row => row.requests)
+  counted =
+    report.rows.sum(row => row.tally.requests) + report.misses.sum(row => row.tally.requests)
   rejected = traffic.rejected.values().sum(each => each.lines)
 
   var out = "Requests: {traffic.requests} ({counted} in templates, {rejected} rejected)\n"
@@ -20,7 +22,7 @@ pub fn text(traffic: Traffic, report: Report, has_routes: Bool) -> Text {
     undocumented = report.rows.filter(row => row.standing is not :documented)
     out += section("Undocumented routes", undocumented.map(row => undocumented_line(row, width)))
     if not report.undocumented_methods.is_empty() {
-      lines = report.undocumented_methods.map(row => counted_line(row.requests, width, row.text()))
+      lines = report.undocumented_methods.map(row => method_line(row, width) + note(row.tally))
       out += section("Undocumented methods", lines)
     }
 
@@ -32,7 +34,7 @@ pub fn text(traffic: Traffic, report: Report, has_routes: Bool) -> Text {
   }
 
   if not report.misses.is_empty() {
-    lines = report.misses.map(row => counted_line(row.requests, width, row.text()))
+    lines = report.misses.map(row => method_line(row, width))
     out += section("Misses (404, 405 or 410)", lines)
   }
 
@@ -44,16 +46,23 @@ fn counted_line(count: Int, width: Size, text: Str) -> Text {
 }
 
 fn row_line(row: Row, width: Size) -> Text {
-  counted_line(row.requests, width, row.template.text())
+  counted_line(row.tally.requests, width, row.template.text())
+}
+
+fn method_line(row: MethodRow, width: Size) -> Text {
+  counted_line(row.tally.requests, width, row.text())
 }
 
 fn undocumented_line(row: Row, width: Size) -> Text {
-  line = row_line(row, width)
-  if row.standing is :doubtful {
-    "{line}  (or an odd value of a documented parameter)"
-  } else {
-    line
-  }
+  var line = row_line(row, width)
+  if row.standing is :doubtful { line += "  (or an odd value of a documented parameter)" }
+  line + note(row.tally)
+}
+
+// Empty unless every request failed.
+fn note(tally: Tally) -> Text {
+  statuses = tally.only_failures() else return ""
+  "  (only {statuses.map(status => "{status}").join(", ")})"
 }
 
 fn never_called_lines(never_called: NeverCalled) -> List<Text> {

@@ -527,3 +527,83 @@ test "a log may have nothing but misses, and their encoded slashes stay encoded"
     expect run_command("", input: log) == CommandResult { stdout: expected }
   })
 }
+
+test "a row only failed if every request has a status of 400 or more" with scenarios {
+  with_tool(() => {
+    write_file("routes.txt", "GET /z\n")
+    log = answered_log([
+      ("GET /a", "- 404"),
+      ("GET /b", "4040 5"),
+      ("GET /c", "600 5"),
+      ("GET /d", "399 5"),
+      ("GET /e", "400 5"),
+      ("GET /f", "599 5"),
+      ("GET /g", "403 5"),
+    ])
+      + "GET /g HTTP/1.1\n"
+      + answered_log([("GET /h", "404")])
+    expected = """
+      Requests: 9 (9 in templates, 0 rejected)
+
+      Route templates
+        2  /g
+        1  /a
+        1  /b
+        1  /c
+        1  /d
+        1  /e
+        1  /f
+
+      Undocumented routes
+        2  /g
+        1  /a
+        1  /b
+        1  /c
+        1  /d
+        1  /e  (only 400)
+        1  /f  (only 599)
+
+      Documented routes that nobody called
+        GET /z
+
+      Misses (404, 405 or 410)
+        1  GET /h
+
+      """
+    expect run_command("--routes routes.txt", input: log) == CommandResult { stdout: expected }
+  })
+}
+
+test "the note follows the warning, and a wrong method can be a miss" with scenarios {
+  with_tool(() => {
+    write_file("routes.txt", "GET /users/\{id}\nGET /users/me\n")
+    log = answered_log([
+      ("GET /users/1", "200 5"),
+      ("GET /users/2", "200 5"),
+      ("GET /users/3", "304 5"),
+      ("GET /users/login", "404 5"),
+      ("POST /users/me", "405 5"),
+      ("POST /users/ann", "405 5"),
+      ("POST /users/bob", "404 5"),
+    ])
+    expected = """
+      Requests: 7 (7 in templates, 0 rejected)
+
+      Route templates
+        3  /users/\{number}
+        1  /users/login
+
+      Undocumented routes
+        1  /users/login  (or an odd value of a documented parameter)  (only 404)
+
+      Documented routes that nobody called
+        GET /users/me
+
+      Misses (404, 405 or 410)
+        2  POST /users/\{name}
+        1  POST /users/me
+
+      """
+    expect run_command("--routes routes.txt", input: log) == CommandResult { stdout: expected }
+  })
+}

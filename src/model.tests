@@ -108,7 +108,13 @@ fn judge(values: [Text], documented: [Text], is_first: Bool) -> Map<Text, Text> 
   replacements
 }
 
-data Request { method: Text, path: Text, template: Text = "", has_stray_word: Bool = false }
+data Request {
+  method: Text,
+  path: Text,
+  status: Int?,
+  template: Text = "",
+  has_stray_word: Bool = false,
+}
 
 // Adds a segment to the templates of requests that have had the same template so far.
 fn advance(take group: List<Request>, routes: [Text], place: Size) -> List<Request> {
@@ -125,8 +131,12 @@ fn advance(take group: List<Request>, routes: [Text], place: Size) -> List<Reque
 }
 
 fn templated(lines: [Logged], routes: [Text]) -> List<Request> {
-  var requests =
-    lines.map(line => Request { method: method_of(line.request), path: path_of(line.request) })
+  var requests = lines.map(line => Request {
+    method: method_of(line.request),
+    path: path_of(line.request),
+    status: line.status,
+  })
+
   for place in 1..=(lines.map(line => line.request.count("/")).max() else 0) {
     groups = requests.group_by(request => copy request.template).values()
     requests = groups.flat_map(group => advance(group, routes, place))
@@ -152,12 +162,20 @@ fn section(title: Str, lines: [Text]) -> Text {
   "\n{title}\n  " + (if lines.is_empty() { "(none)" } else { lines.join("\n  ") }) + "\n"
 }
 
-fn methods_section(title: Str, requests: [Request], width: Size) -> Text {
-  texts = requests.map(request => "{request.method} {request.template}")
-  if texts.is_empty() { return "" }
+fn note(requests: [Request]) -> Text {
+  failures = requests.filter_map(request => request.status).filter(status => status >= 400)
+  if failures.size < requests.size { return "" }
+  "  (only " + Set.of(failures).map(status => "{status}").sorted().join(", ") + ")"
+}
 
-  rows = Set.of(texts).map(text => (-texts.count(other => other == text), copy text)).sorted()
-  section(title, rows.map(((count, text)) => "{-count}".pad_start(width) + "  {text}"))
+fn methods_section(title: Str, requests: [Request], width: Size, has_notes: Bool) -> Text {
+  if requests.is_empty() { return "" }
+
+  var rows = requests.group_by(request => "{request.method} {request.template}").into_list()
+  rows.sort_by(((text, group)) => (-group.size, text[..]))
+  section(title, rows.map(((text, group)) => {
+    "{group.size}".pad_start(width) + "  {text}" + if has_notes { note(group) } else { "" }
+  }))
 }
 
 // Returns the report from its first title on, without the rejected lines. The one log is named log.
@@ -174,9 +192,9 @@ pub fn sections(requests: [Logged], routes: [Text], rejected: Int) -> Text {
     line = "{group.size}".pad_start(width) + "  {group[0].template}"
     templates.push(line)
     if not route_paths.any(route => fits(route, group[0].path)) {
-      undocumented.push(line)
+      undocumented.push(line + note(group))
     } else if group[0].has_stray_word {
-      undocumented.push("{line}  (or an odd value of a documented parameter)")
+      undocumented.push("{line}  (or an odd value of a documented parameter){note(group)}")
     }
   }
 
@@ -194,7 +212,7 @@ pub fn sections(requests: [Logged], routes: [Text], rejected: Int) -> Text {
 
   section("Route templates", templates)
     + section("Undocumented routes", undocumented)
-    + methods_section("Undocumented methods", wrong_methods, width)
+    + methods_section("Undocumented methods", wrong_methods, width, has_notes: true)
     + section("Documented routes that nobody called", never_called)
-    + methods_section("Misses (404, 405 or 410)", misses, width)
+    + methods_section("Misses (404, 405 or 410)", misses, width, has_notes: false)
 }

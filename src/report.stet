@@ -1,12 +1,13 @@
 // Works out what the report says.
 import ./address { RequestPath }
 import ./calls {
-  MethodRow, NeverCalled, count_by_call, has_undocumented_method, never_called, requests_of,
-  requests_under, method_rows, stands_for, undocumented_methods, went_to,
+  MethodRow, NeverCalled, count_by_call, has_undocumented_method, never_called, groups_of,
+  is_tally_of, groups_under, method_rows, stands_for, undocumented_methods, went_to,
 }
 import ./misses { all_but_misses, misses_in }
 import ./path_tree { PathTree }
 import ./routes { Call, Routes, fitting_request_is_sent }
+import ./tally { Tally }
 import ./template { Template }
 import ./traffic { Traffic }
 
@@ -16,7 +17,7 @@ pub type Standing =
   | doubtful
   | undocumented
 
-pub data Row { template: Template, requests: Int, standing: Standing }
+pub data Row { template: Template, tally: Tally, standing: Standing }
 
 pub data Report {
   rows: List<Row>,  // one for each template, with the busiest first
@@ -42,35 +43,36 @@ proof fn standing_follows_path(routes: Routes, template: Template, path: Request
   claim standing_of(template, routes) == standing_for(path, template, routes)
 }
 
-fn count_by_template(take calls: Map<Call, Int>) -> Map<Template, Int> {
-  claim result.values().sum() == (old calls).values().sum()
+fn count_by_template(take calls: Map<Call, Tally>) -> Map<Template, Tally> {
+  claim result.values().sum(tally => tally.requests)
+    == (old calls).values().sum(tally => tally.requests)
 
   // Each call is dropped once it's counted, so that a scanner's many templates aren't held twice.
-  var counts = Map<Template, Int>()
-  for (call, requests) in take calls.into_list() {
-    counts.get_or_insert(call.template, 0) += requests
+  var counts = Map<Template, Tally>()
+  for (call, tally) in take calls.into_list() {
+    counts.get_or_insert(call.template, Tally {}).add(tally.requests, tally.statuses)
   }
 
   counts
 }
 
-fn sorted_rows(counts: Map<Template, Int>, routes: Routes) -> List<Row> {
-  claim result.sum(row => row.requests) == counts.values().sum()
+fn sorted_rows(counts: Map<Template, Tally>, routes: Routes) -> List<Row> {
+  claim result.sum(row => row.tally.requests) == counts.values().sum(tally => tally.requests)
   claim every template, _ in counts {
     any row in result { row.template == template }
   }
 
   claim every row in result {
-    counts.get(row.template) == row.requests and row.standing == standing_of(row.template, routes)
+    counts.get(row.template) == row.tally and row.standing == standing_of(row.template, routes)
   }
 
-  var rows = counts.map((template, requests) => Row {
+  var rows = counts.map((template, tally) => Row {
     template,
-    requests,
+    tally,
     standing: standing_of(template, routes),
   })
 
-  rows.sort_by(row => (-row.requests, row.template.text()))
+  rows.sort_by(row => (-row.tally.requests, row.template.text()))
   rows
 }
 
@@ -79,15 +81,15 @@ pub fn Report.new(traffic: Traffic, routes: Routes) -> Report {
   spec others = all_but_misses(traffic, routes)
 
   // **Template counts, misses and rejected lines add up to the number of requests.**
-  claim result.rows.sum(row => row.requests)
-      + result.misses.sum(row => row.requests)
+  claim result.rows.sum(row => row.tally.requests)
+      + result.misses.sum(row => row.tally.requests)
       + traffic.rejected.values().sum(each => each.lines)
     == traffic.requests
 
   // **A row counts exactly the requests that have its template,** and no row is made up.
   claim every row in result.rows {
     tree = PathTree(others, routes)
-    row.requests == requests_under(row.template, others, tree, routes)
+    is_tally_of(row.tally, groups_under(row.template, others, tree, routes))
   }
 
   claim every row in result.rows {
@@ -143,9 +145,8 @@ pub fn Report.new(traffic: Traffic, routes: Routes) -> Report {
 
   // **Its row counts exactly the requests that have that method and that template.**
   claim every row in result.undocumented_methods {
-    tree = PathTree(others, routes)
-    row.requests
-      == requests_of(Call { method: row.method, template: row.template }, others, tree, routes)
+    call = Call { method: row.method, template: row.template }
+    is_tally_of(row.tally, groups_of(call, others, PathTree(others, routes), routes))
   }
 
   // **Each miss is listed,** under its method and a template that it fits, and nothing else is.
@@ -157,7 +158,7 @@ pub fn Report.new(traffic: Traffic, routes: Routes) -> Report {
 
   claim every row in result.misses {
     call = Call { method: row.method, template: row.template }
-    row.requests == requests_of(call, misses, PathTree(misses, routes), routes)
+    is_tally_of(row.tally, groups_of(call, misses, PathTree(misses, routes), routes))
       and any group in misses { stands_for(call, group, routes) }
   }
 

@@ -157,7 +157,7 @@ fn check_report(lines: [Line], routes: [Text]) {
 
   (paths, route_paths) = (requests.map(path_of), routes.map(path_of))
   templates = section(output, "Route templates")
-  undocumented = section(output, "Undocumented routes").filter(words => words.size == 2)
+  undocumented = section(output, "Undocumented routes").filter(words => not words.has("(or"))
   never_called =
     section(output, "Documented routes that nobody called").map(words => words.join(" "))
 
