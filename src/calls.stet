@@ -11,6 +11,8 @@ pub data MethodRow { method: Method, template: Template, tally: Tally }
 
 pub fn MethodRow.text(self) -> Text { "{@method} {@template.text()}" }
 
+pub data RouteRow { route: Route, tally: Tally }
+
 pub type NeverCalled =
   | routes(List<Route>)
   // Most of this log was rejected, so it may have called any route.
@@ -137,11 +139,16 @@ pub proof fn call_follows_group(routes: Routes, route: Route, call: Call, group:
   call_goes_with_request(routes, route, call, group.path)
 }
 
-pub fn never_called(logs: [Log], counts: Map<Call, Tally>, routes: Routes) -> NeverCalled {
+// Returns a row for each route, in the file's order.
+pub fn count_by_route(counts: Map<Call, Tally>, routes: Routes) -> List<RouteRow> {
+  calls = counts.filter((call, _) => routes.cover(call.template))
+  routes.all.map(route => RouteRow { route, tally: routes.tally_for(route, calls) })
+}
+
+pub fn never_called(logs: [Log], rows: [RouteRow]) -> NeverCalled {
   if logs.first_where(log => 2 * log.rejected > log.requests) is some(log) {
     return :unknown(log.name)
   }
 
-  calls = counts.filter((call, _) => routes.cover(call.template)).keys()
-  :routes(routes.all.filter(route => not routes.is_called(route, calls)))
+  :routes(rows.filter(row => row.tally.requests == 0).map(row => copy row.route))
 }

@@ -1,6 +1,6 @@
 // Lays the report out as text.
 import printf
-import ./calls { MethodRow, NeverCalled }
+import ./calls { MethodRow, NeverCalled, RouteRow }
 import ./report { Report, Row }
 import ./tally { Tally }
 import ./traffic { Reason, Traffic }
@@ -27,6 +27,10 @@ pub fn text(traffic: Traffic, report: Report, has_routes: Bool) -> Text {
     }
 
     out += section("Documented routes that nobody called", never_called_lines(report.never_called))
+    if not report.only_failed.is_empty() {
+      lines = report.only_failed.map(row => only_failed_line(row, width))
+      out += section("Documented routes that only failed", lines)
+    }
   }
 
   if rejected > 0 {
@@ -57,6 +61,10 @@ fn undocumented_line(row: Row, width: Size) -> Text {
   var line = row_line(row, width)
   if row.standing is :doubtful { line += "  (or an odd value of a documented parameter)" }
   line + note(row.tally)
+}
+
+fn only_failed_line(row: RouteRow, width: Size) -> Text {
+  counted_line(row.tally.requests, width, row.route.text()) + note(row.tally)
 }
 
 // Empty unless every request failed.

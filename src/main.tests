@@ -607,3 +607,158 @@ test "the note follows the warning, and a wrong method can be a miss" with scena
     expect run_command("--routes routes.txt", input: log) == CommandResult { stdout: expected }
   })
 }
+
+test "every list is in its place, and one path may have misses and other requests" with scenarios {
+  with_tool(() => {
+    write_file("routes.txt", "GET /orders/\{id}\nGET /coupons/\{id}\nGET /old\n")
+    log = answered_log([
+      ("GET /orders/1", "200 5"),
+      ("GET /orders/2", "404 5"),
+      ("DELETE /orders/3", "405 5"),
+      ("PUT /orders/3", "403 5"),
+      ("GET /coupons/1", "500 5"),
+      ("GET /coupons/2", "404 5"),
+      ("GET /wp-login.php", "404 5"),
+      ("GET /wp-login.php", "404 5"),
+      ("POST /wp-login.php", "410 5"),
+      ("GET /.env", "403 5"),
+      ("GET /.env", "401 5"),
+      ("GET /.env", "404 5"),
+      ("POST /admin/reindex", "200 5"),
+      ("GET /a%zz", "404 5"),
+    ])
+    expected = """
+      Requests: 14 (13 in templates, 1 rejected)
+
+      Route templates
+         3  /orders/\{number}
+         2  /.env
+         2  /coupons/\{number}
+         1  /admin/reindex
+
+      Undocumented routes
+         2  /.env  (only 401, 403)
+         1  /admin/reindex
+
+      Undocumented methods
+         1  PUT /orders/\{number}  (only 403)
+
+      Documented routes that nobody called
+        GET /old
+
+      Documented routes that only failed
+         2  GET /coupons/\{id}  (only 404, 500)
+
+      Rejected lines
+         1  broken percent escape, first at -:14
+
+      Misses (404, 405 or 410)
+         2  GET /wp-login.php
+         1  DELETE /orders/\{number}
+         1  GET /.env
+         1  POST /wp-login.php
+
+      """
+    expect run_command("--routes routes.txt", input: log) == CommandResult { stdout: expected }
+  })
+}
+
+test "a failure counts for each route that it calls, and an address alone didn't fail"
+    with scenarios {
+  with_tool(() => {
+    write_file(
+      "routes.txt",
+      "GET /users/me\nGET /users/\{id}\nHEAD /health\nGET /health\nPOST /pay\n",
+    )
+    log = answered_log([
+      ("GET /users/me", "200 5"),
+      ("GET /users/7", "404 5"),
+      ("HEAD /health", "503 5"),
+      ("GET /health", "500 5"),
+      ("GET /health", "503 5"),
+      ("POST /pay", "402 5"),
+    ]) + "/pay\n"
+    expected = """
+      Requests: 7 (7 in templates, 0 rejected)
+
+      Route templates
+        3  /health
+        2  /pay
+        1  /users/me
+        1  /users/\{number}
+
+      Undocumented routes
+        (none)
+
+      Documented routes that nobody called
+        (none)
+
+      Documented routes that only failed
+        1  GET /users/\{id}  (only 404)
+        1  HEAD /health  (only 503)
+        3  GET /health  (only 500, 503)
+
+      """
+    expect run_command("--routes routes.txt", input: log) == CommandResult { stdout: expected }
+  })
+}
+
+test "no route only failed if most of a log was rejected, and misses count as accepted"
+    with scenarios {
+  with_tool(() => {
+    write_file("routes.txt", "GET /a\n")
+    write_file("old.json", "\{\"time\": \"x\", \"request\": \"GET /a HTTP/1.1\"}\n")
+    log = answered_log([("GET /a", "500 5"), ("GET /x", "404 5"), ("GET /x", "404 5")])
+      + "server started\nserver stopped\n"
+    expected = """
+      Requests: 6 (3 in templates, 3 rejected)
+
+      Route templates
+        1  /a
+
+      Undocumented routes
+        (none)
+
+      Documented routes that nobody called
+        (unknown: most of old.json was rejected)
+
+      Rejected lines
+        3  no request in the line, first at -:4
+
+      Misses (404, 405 or 410)
+        2  GET /x
+
+      """
+    expect run_command("--routes routes.txt - old.json", input: log)
+      == CommandResult { stdout: expected }
+  })
+}
+
+test "a 405 from a route that takes any method is a failure, and not a miss" with scenarios {
+  with_tool(() => {
+    write_file("routes.txt", "ANY /a\nALL /b\n/b\nANY /b\nGET /c\nALL /a\n")
+    log = answered_log([("POST /a", "405 5"), ("ANY /c", "200 5")])
+    expected = """
+      Requests: 2 (2 in templates, 0 rejected)
+
+      Route templates
+        1  /a
+        1  /c
+
+      Undocumented routes
+        (none)
+
+      Undocumented methods
+        1  ANY /c
+
+      Documented routes that nobody called
+        /b
+        GET /c
+
+      Documented routes that only failed
+        1  /a  (only 405)
+
+      """
+    expect run_command("--routes routes.txt", input: log) == CommandResult { stdout: expected }
+  })
+}

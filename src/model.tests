@@ -178,6 +178,19 @@ fn methods_section(title: Str, requests: [Request], width: Size, has_notes: Bool
   }))
 }
 
+fn only_failed_section(requests: [Request], routes: [Text], width: Size) -> Text {
+  lines = Set.of(routes).filter_map(route => {
+    callers = requests.filter(request => {
+      is_called(route, with_every_method(["{request.method} {request.path}".trim()]), routes)
+    })
+
+    if callers.is_empty() or note(callers) == "" { return none }
+    "{callers.size}".pad_start(width) + "  {route}{note(callers)}"
+  })
+
+  if lines.is_empty() { "" } else { section("Documented routes that only failed", lines) }
+}
+
 // Returns the report from its first title on, without the rejected lines. The one log is named log.
 pub fn sections(requests: [Logged], routes: [Text], rejected: Int) -> Text {
   width = "{requests.size + rejected}".size
@@ -214,5 +227,10 @@ pub fn sections(requests: [Logged], routes: [Text], rejected: Int) -> Text {
     + section("Undocumented routes", undocumented)
     + methods_section("Undocumented methods", wrong_methods, width, has_notes: true)
     + section("Documented routes that nobody called", never_called)
+    + (if rejected > requests.size {
+      ""
+    } else {
+      only_failed_section(others + misses, routes, width)
+    })
     + methods_section("Misses (404, 405 or 410)", misses, width, has_notes: false)
 }

@@ -1,8 +1,9 @@
 // Works out what the report says.
 import ./address { RequestPath }
 import ./calls {
-  MethodRow, NeverCalled, count_by_call, has_undocumented_method, never_called, groups_of,
-  is_tally_of, groups_under, method_rows, stands_for, undocumented_methods, went_to,
+  MethodRow, NeverCalled, RouteRow, count_by_call, count_by_route, has_undocumented_method,
+  never_called, groups_of, is_tally_of, groups_under, method_rows, stands_for, undocumented_methods,
+  went_to,
 }
 import ./misses { all_but_misses, misses_in }
 import ./path_tree { PathTree }
@@ -23,6 +24,7 @@ pub data Report {
   rows: List<Row>,  // one for each template, with the busiest first
   undocumented_methods: List<MethodRow>,
   never_called: NeverCalled,
+  only_failed: List<RouteRow>,
   misses: List<MethodRow>,
 }
 
@@ -197,9 +199,15 @@ pub fn Report.new(traffic: Traffic, routes: Routes) -> Report {
   }
 
   counts = count_by_call(all_but_misses(traffic, routes), routes)
+  route_rows = count_by_route(counts, routes)
+  unused = never_called(traffic.logs, route_rows)
   Report {
     undocumented_methods: undocumented_methods(counts, routes),
-    never_called: never_called(traffic.logs, counts, routes),
+    never_called: unused,
+    only_failed: match unused {
+      :routes(_) => route_rows.filter(row => row.tally.only_failures() is not none)
+      :unknown(_) => []
+    },
     rows: sorted_rows(count_by_template(counts), routes),
     misses: method_rows(count_by_call(misses_in(traffic, routes), routes)),
   }

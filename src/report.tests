@@ -275,3 +275,18 @@ test "so does the report for any methods on a request and on three routes that i
     }
   }
 }
+
+test "so does the report for any answers to two requests that share a row or a route" {
+  routes: List<Text> = each([], ["GET /users/me"], [`GET /users/{id}`, `/{id}/me`, `/{id}/{id}`])
+  (verb, first) = (each(Verb.all), each(Answer.all))
+  for second in Answer.all {
+    check_report(
+      [:request(:head, [:users, :me], first), :request(verb, [:users, :me], second)],
+      routes,
+    )
+    check_report(
+      [:request(verb, [:users, :me], first), :numbered(verb, [:users, :me], second)],
+      routes,
+    )
+  }
+}

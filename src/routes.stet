@@ -1,6 +1,7 @@
 // The documented routes, and what they say about the paths that were logged.
 import ./address { RequestPath, Segment }
 import ./log_line { Method }
+import ./tally { Tally }
 import ./template { Identifier, Part, Template, has_ending }
 
 pub data Route { method: Method?, path: Template }
@@ -237,13 +238,17 @@ pub proof fn call_goes_with_request(routes: Routes, route: Route, call: Call, pa
   }
 }
 
-pub fn Routes.is_called(self, route: Route, calls: [Call]) -> Bool {
-  claim result == any call in calls { @send_call_to(route, call) }
-
+// Adds up the calls that went to the route.
+pub fn Routes.tally_for(self, route: Route, calls: Map<Call, Tally>) -> Tally {
   narrower = @all.filter(other => other.is_narrower_than(route))
-  calls.any(call => {
+  var total = Tally {}
+  for call, tally in calls {
     method = call.method_for(route)
-    route.covers(method, call.template)
-      and not narrower.any(other => other.covers(method, call.template))
-  })
+    if route.covers(method, call.template)
+        and not narrower.any(other => other.covers(method, call.template)) {
+      total.add(tally.requests, tally.statuses)
+    }
+  }
+
+  total
 }

@@ -2,9 +2,11 @@ import ./helpers { documented, path }
 
 fn called(file: Str, requests: [Text]) -> List<Text> {
   routes = documented(file)
-  calls = documented(requests.join("\n")).all
-    .map(line => Call { method: line.method, template: line.path })
-  routes.all.filter(route => routes.is_called(route, calls)).map(route => route.text())
+  calls = Map.of(documented(requests.join("\n")).all, line => {
+    (Call { method: line.method, template: line.path }, Tally { requests: 1 })
+  })
+
+  routes.all.filter(route => routes.tally_for(route, calls).requests > 0).map(route => route.text())
 }
 
 test "a request calls the narrowest route that it fits" {
