@@ -29,7 +29,12 @@ pub type Routes {
   // All that the routes have, so that most segments need no search of them.
   words: Set<Segment>,
   endings: Set<List<u8>>,
+
+  // Each route under one of its words, or under none if it has no word, so that each of a scanner's
+  // many guesses is compared with few routes.
+  by_word: Map<Segment?, List<Route>>,
 }
+  claim is_index_of(@by_word, @all)
   claim every route in @all { @paths.has(route.path) }
   claim every path in @paths {
     any route in @all { route.path == path }
@@ -43,6 +48,30 @@ spec fn is_listed(part: Part, words: Set<Segment>, endings: Set<List<u8>>) -> Bo
     :word(word) => words.has(word)
     :identifier(parameter) => endings.has(parameter.ending)
   }
+}
+
+spec fn is_index_of(by_word: Map<Segment?, List<Route>>, all: [Route]) -> Bool {
+  (every route in all {
+    any _, filed in by_word { filed.has(route) }
+  })
+    and every key, filed in by_word {
+      every route in filed {
+        all.has(route) and if key is some(word) { route.path.parts.has(:word(word)) } else { true }
+      }
+    }
+}
+
+fn index_by_word(all: [Route]) -> Map<Segment?, List<Route>> {
+  claim is_index_of(result, all)
+
+  var by_word = Map<Segment?, List<Route>>()
+  for route in all {
+    words = route.path.parts.filter_map(part => if part is :word(word) { copy word } else { none })
+    least_used: Segment? = words.min_by(word => by_word.get(word)?.size else 0)
+    by_word.get_or_insert(least_used, []).push(route)
+  }
+
+  by_word
 }
 
 // The template matches the path, and has every word and ending that a route fixes along that path.
@@ -72,14 +101,19 @@ pub fn Routes.new(take all: List<Route>) -> Routes {
     }
   }
 
-  Routes { all, paths, words, endings }
+  Routes { by_word: index_by_word(all), all, paths, words, endings }
 }
 
 // Whether the request fits some route, by method and path.
 pub fn Routes.fit(self, method: Str, path: RequestPath) -> Bool {
   claim result == any route in @all { route.fits(method, path) }
 
-  @all.any(route => route.takes(method) and route.path.matches(path))
+  @fit_under(none, method, path) or path.any(segment => @fit_under(segment, method, path))
+}
+
+fn Routes.fit_under(self, word: Segment?, method: Str, path: RequestPath) -> Bool {
+  filed = @by_word.get(word) else return false
+  filed.any(route => route.takes(method) and route.path.matches(path))
 }
 
 // Whether the identifier matches the path's segment at `depth`, and absorbs no word or ending

@@ -56,3 +56,11 @@ test "an identifier may not absorb a word or an ending that's fixed at its place
   expect routes.allow(plain, path(each("/a/7", "/b/me", "/b/7.json")), 1)
   expect routes.allow(Identifier { label: "id", ending: ".json".bytes }, path("/a/7.json"), 1)
 }
+
+test "a request is found to fit a route, whichever words that shares with others, or if it has none" {
+  routes = documented("GET /a/b\nPUT /a/b\nPOST /a/b\nGET /b/:x/a\n/:x.json\nGET /")
+  expect routes.fit(each("GET", "HEAD", "PUT", "POST"), path("/a/b"))
+  expect routes.fit("GET", path(each("/b/b/a", "/a.json", "/")))
+  expect not routes.fit("DELETE", path(each("/a/b", "/b/b/a", "/")))
+  expect not routes.fit("GET", path(each("/a", "/b/a", "/a/b/", "/b//a", "/.json")))
+}

@@ -46,14 +46,25 @@ CALLED_ROUTES = [
 ]
 UNUSED_ROUTES = ["PUT /api/v2/users/{id}"] + [f"/api/v2/{word()}/{{id}}" for _ in range(500)]
 UNDOCUMENTED_METHODS = ["DELETE /files/{name}/raw"]
+GUESSED = {"/api/v2/backups/{number}": lambda: f"/api/v2/backups/{number()}"}
 
-makers = {**DOCUMENTED, **FORGOTTEN, "rejected": lambda: f"/files/{word()}%/raw"}
+# A template that isn't here is always answered with 200.
+STATUSES = {
+    "/api/v2/users/{number}": [200, 404],
+    "/api/v2/orders/{uuid}": [500, 404],
+    "/people/{name}": [403, 401],
+    "/api/v2/backups/{number}": [404, 405, 410],
+}
+NOTES = {"/people/{name}": ["(only 401, 403)"]}
+
+makers = {**DOCUMENTED, **FORGOTTEN, **GUESSED, "rejected": lambda: f"/files/{word()}%/raw"}
 counts = Counter()
 with open("access.log", "w") as log:
     for template in rng.choices(list(makers), k=LINES):
         method = rng.choice(METHODS)
+        status = rng.choice(STATUSES.get(template, [200]))
         counts.update([template, f"{method} {template}"])
-        log.write(f'192.0.2.1 - - [06/Jan/2027:10:00:00 +0000] "{method} {makers[template]()} HTTP/1.1" 200 5 "-" "curl"\n')
+        log.write(f'192.0.2.1 - - [06/Jan/2027:10:00:00 +0000] "{method} {makers[template]()} HTTP/1.1" {status} 5 "-" "curl"\n')
 with open("routes.txt", "w") as routes:
     routes.write("\n".join(CALLED_ROUTES + UNUSED_ROUTES))
 
@@ -71,13 +82,16 @@ def expected_rows(names):
     return [[str(counts[name]), name] for name in sorted(names, key=lambda name: (-counts[name], name))]
 
 
-summary, templates, undocumented, methods, never_called, _ = sections("access.log")
+summary, templates, undocumented, methods, never_called, only_failed, _, misses = sections("access.log")
 rejected = counts["rejected"]
 assert summary == f"Requests: {LINES} ({LINES - rejected} in templates, {rejected} rejected)", summary
 assert rows(templates) == expected_rows([*DOCUMENTED, *FORGOTTEN]), templates[:2000]
-assert rows(undocumented) == expected_rows(FORGOTTEN), undocumented[:2000]
+assert rows(undocumented) == [row + NOTES.get(row[1], []) for row in expected_rows(FORGOTTEN)], undocumented[:2000]
 assert rows(methods) == expected_rows(UNDOCUMENTED_METHODS), methods[:2000]
 assert rows(never_called) == [[route] for route in UNUSED_ROUTES], never_called[:2000]
+orders = str(counts["/api/v2/orders/{uuid}"])
+assert rows(only_failed) == [[orders, "/api/v2/orders/{id}", "(only 404, 500)"]], only_failed[:2000]
+assert rows(misses) == expected_rows(f"{method} {name}" for method in METHODS for name in GUESSED), misses[:2000]
 
 with open("access.log", "rb") as log, open("access.log.gz", "wb") as compressed:
     compressed.write(gzip.compress(log.read(), mtime=0))
