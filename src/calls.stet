@@ -35,7 +35,7 @@ pub spec fn stand_for(calls: Map<Call, Tally>, groups: [Group], routes: Routes) 
 // The tally has exactly these groups' requests and statuses.
 pub spec fn is_tally_of(tally: Tally, groups: [Group]) -> Bool {
   tally.requests == groups.sum(group => group.requests) and every status: Status? {
-    tally.statuses.has(status) == any group in groups { group.kind.status == status }
+    tally.statuses.has(status) == any group in groups { group.kind.failure == status }
   }
 }
 
@@ -69,7 +69,7 @@ pub fn count_by_call(groups: [Group], routes: Routes) -> Map<Call, Tally> {
   var counts = Map<Call, Tally>()
   for group in groups {
     call = Call { method: group.kind.method, template: tree.template_of(group.path, routes) }
-    counts.get_or_insert(call, Tally {}).add(group.requests, [group.kind.status])
+    counts.get_or_insert(call, Tally {}).add(group.requests, [group.kind.failure])
   }
 
   counts

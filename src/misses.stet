@@ -5,11 +5,11 @@ import ./traffic { Group, Traffic }
 // A request that has a status was in quotes, so it has a method too.
 pub fn is_miss(group: Group, routes: Routes) -> Bool {
   claim result
-    == ((group.kind.status == 404 or group.kind.status == 405 or group.kind.status == 410)
+    == ((group.kind.failure == 404 or group.kind.failure == 405 or group.kind.failure == 410)
       and group.kind.method is some(method)
       and not any route in routes.all { route.fits(method, group.path) })
 
-  group.kind.status is some(404 | 405 | 410)
+  group.kind.failure is some(404 | 405 | 410)
     and group.kind.method is some(method)
     and not routes.fit(method, group.path)
 }

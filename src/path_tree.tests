@@ -4,7 +4,7 @@ import ./traffic { Kind }
 // Returns the different templates of these paths, in order.
 fn templates(texts: [Text], route_file: Str = "") -> List<Text> {
   routes = documented(route_file)
-  (kind, paths) = (Kind { method: none, status: none }, texts.map(text => path(text)))
+  (kind, paths) = (Kind { method: none, failure: none }, texts.map(text => path(text)))
   tree = PathTree(paths.map(each => Group { kind, path: each, requests: 1 }), routes)
   Set.of(texts.map(text => tree.template_of(path(text), routes).text())).keys()
 }

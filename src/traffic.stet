@@ -1,4 +1,4 @@
-// Counts the requests in logs, by path, method and status, or else by why a line was rejected.
+// Counts the requests in logs, by path, method and failure, or else by why a line was rejected.
 import ./address { RequestPath, as_written }
 import ./log_line { Method, Request, Status, request_in }
 
@@ -13,8 +13,16 @@ pub data Rejected { lines: Int, first_log: Text, first_line_number: Int }
 
 pub data Log { name: Text, requests: Int = 0, rejected: Int = 0 }
 
-// What tells requests for the same path apart.
-pub data Kind { method: Method?, status: Status? }
+// What tells requests for the same path apart. `failure` is the status of a request that failed.
+// The report needs no other status, and leaving them out makes fewer groups.
+pub data Kind { method: Method?, failure: Status? }
+
+fn Kind.of(found: Request) -> Kind {
+  claim result.is_that_of(found)
+
+  has_failed = found.status is some(400..=599)
+  Kind { method: found.method, failure: if has_failed { found.status } else { none } }
+}
 
 // The accepted requests that have one kind and one path.
 pub data Group { kind: read Kind, path: read RequestPath, requests: Int }
@@ -145,7 +153,12 @@ spec fn plainly_asks_for(line: [u8], path: RequestPath) -> Bool {
 }
 
 spec fn Kind.is_that_of(self, found: Request) -> Bool {
-  @method == found.method and @status == found.status
+  @method == found.method
+    and if found.status is some(status) and status >= 400 {
+      @failure == status
+    } else {
+      @failure is none
+    }
 }
 
 spec fn has_kind(line: [u8], kind: Kind) -> Bool {
@@ -168,7 +181,7 @@ pub fn Traffic.add_lines(edit self, first_line_number: Int, lines: [List<u8>]) {
     @requests == old @requests + lines.count(line => not line.trim().is_empty())
   }
 
-  // **Each request is counted once, under its own path, method and status,** but for any whose odd
+  // **Each request is counted once, under its own path, method and failure,** but for any whose odd
   // host Python rejects. So no path is forgotten or made up.
   claim if succeeds {
     every kind: Kind {
@@ -262,8 +275,7 @@ fn Traffic.add_requests(edit self, requests: [Request], line_numbers: [Int]) {
     }
 
     match take split {
-      :segments(path) =>
-        @accept(Kind { method: requests[at].method, status: requests[at].status }, path)
+      :segments(path) => @accept(Kind.of(requests[at]), path)
       :not_an_address => @reject(:not_an_address, line_numbers[at])
       :broken_escape => @reject(:broken_escape, line_numbers[at])
     }

@@ -1,13 +1,24 @@
 import ./helpers { path }
 
-test "a path is stored once, and its requests are counted by method and status" {
+test "a path is stored once, and its requests are counted by method and failure" {
   var traffic = Traffic.new()
-  lines = ["GET /a", "PUT /b", "GET /%", "/b", "junk here", "GET /b", "GET /%61", `"GET /b" 404`]
+  lines = [
+    "GET /a",
+    "PUT /b",
+    "GET /%",
+    "/b",
+    "junk here",
+    "GET /b",
+    "GET /%61",
+    `"GET /b" 404`,
+    `"GET /b" 200`,
+    `"GET /b" 304`,
+  ]
   traffic.start_log("log")
   traffic.add_lines(1, lines.map(line => copy line.bytes))
 
   expect traffic.paths.map(stored => copy stored.path) == [path("/a"), path("/b")]
   expect traffic.groups().map(group => {
-    "{group.requests} {group.kind.method else "-"} {group.path[0].utf8_lossy()} {group.kind.status else 0}"
-  }) == ["2 GET a 0", "1 PUT b 0", "1 - b 0", "1 GET b 0", "1 GET b 404"]
+    "{group.requests} {group.kind.method else "-"} {group.path[0].utf8_lossy()} {group.kind.failure else 0}"
+  }) == ["2 GET a 0", "1 PUT b 0", "1 - b 0", "3 GET b 0", "1 GET b 404"]
 }
