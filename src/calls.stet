@@ -2,7 +2,7 @@
 import ./address { RequestPath }
 import ./log_line { Method, Status }
 import ./path_tree { PathTree }
-import ./routes { Call, Route, Routes, call_goes_with_request, covers_just_what_matches }
+import ./routes { Call, Route, Routes, call_goes_with_request, is_total_of, requests_of }
 import ./tally { Tally }
 import ./template { Template }
 import ./traffic { Group, Log }
@@ -22,57 +22,160 @@ pub spec fn stands_for(call: Call, group: Group, routes: Routes) -> Bool {
   call.method == group.kind.method and routes.are_kept_by(call.template, group.path)
 }
 
-// Each call stands for some group, and each group has a call.
+// Each call and each of its statuses is some group's, and each group's are there.
 pub spec fn stand_for(calls: Map<Call, Tally>, groups: [Group], routes: Routes) -> Bool {
-  (every call, _ in calls {
-    any group in groups { stands_for(call, group, routes) }
+  opaque
+  (every call, tally in calls {
+    (any group in groups { stands_for(call, group, routes) }) and every status in tally.statuses {
+      any group in groups {
+        stands_for(call, group, routes) and group.kind.failure == status
+      }
+    }
   })
     and every group in groups {
-      any call, _ in calls { stands_for(call, group, routes) }
+      any call, tally in calls {
+        stands_for(call, group, routes) and tally.statuses.has(group.kind.failure)
+      }
     }
 }
 
-// The tally has exactly these groups' requests and statuses.
-pub spec fn is_tally_of(tally: Tally, groups: [Group]) -> Bool {
-  tally.requests == groups.sum(group => group.requests) and every status: Status? {
-    tally.statuses.has(status) == any group in groups { group.kind.failure == status }
+// The tally has exactly the requests and the statuses of the chosen groups.
+pub spec fn is_tally_of(tally: Tally, groups: [Group], is_chosen: fn(Group) -> Bool) -> Bool {
+  tally.requests == requests_in(groups, is_chosen) and every status: Status? {
+    tally.statuses.has(status)
+      == any group in groups { is_chosen(group) and group.kind.failure == status }
   }
 }
 
-pub spec fn groups_under(
-  template: Template,
+pub spec fn requests_in(groups: [Group], is_chosen: fn(Group) -> Bool) -> Int {
+  groups.sum(group => if is_chosen(group) { group.requests } else { 0 })
+}
+
+pub spec fn has_template(group: Group, template: Template, tree: PathTree, routes: Routes) -> Bool {
+  tree.template_of(group.path, routes) == template
+}
+
+pub spec fn has_call(group: Group, call: Call, tree: PathTree, routes: Routes) -> Bool {
+  group.kind.method == call.method and has_template(group, call.template, tree, routes)
+}
+
+// **A request is only counted under its own template,** which `template_of` claims that it fits.
+pub spec fn are_counts_of(
+  counts: Map<Call, Tally>,
   groups: [Group],
   tree: PathTree,
   routes: Routes,
-) -> [Group] {
-  groups.filter(group => tree.template_of(group.path, routes) == template)
+) -> Bool {
+  opaque
+  every call: Call {
+    is_tally_of(
+      counts.get(call) else Tally {},
+      groups,
+      group => has_call(group, call, tree, routes),
+    )
+  }
 }
 
-pub spec fn groups_of(call: Call, groups: [Group], tree: PathTree, routes: Routes) -> [Group] {
-  groups.filter(
-    group => group.kind.method == call.method
-      and tree.template_of(group.path, routes) == call.template
-  )
+// So a template's calls have just its requests.
+pub spec fn add_up_by_template(
+  counts: Map<Call, Tally>,
+  groups: [Group],
+  tree: PathTree,
+  routes: Routes,
+) -> Bool {
+  opaque
+  every template: Template {
+    requests_of(counts.entry_list(), call => call.template == template)
+      == requests_in(groups, group => has_template(group, template, tree, routes))
+  }
+}
+
+// And so have a route's.
+pub spec fn add_up_by_route(counts: Map<Call, Tally>, groups: [Group], routes: Routes) -> Bool {
+  opaque
+  every route in routes.all {
+    requests_of(counts.entry_list(), call => routes.send_call_to(route, call))
+      == requests_in(groups, group => went_to(route, group, routes))
+  }
 }
 
 // Finds the templates of these requests, as if there were no others.
 pub fn count_by_call(groups: [Group], routes: Routes) -> Map<Call, Tally> {
   claim stand_for(result, groups, routes)
   claim result.values().sum(tally => tally.requests) == groups.sum(group => group.requests)
-
-  // **A request is only counted under its own template,** which `template_of` claims that it fits.
-  claim every call, tally in result {
-    is_tally_of(tally, groups_of(call, groups, PathTree(groups, routes), routes))
-  }
+  claim are_counts_of(result, groups, PathTree(groups, routes), routes)
+  claim add_up_by_template(result, groups, PathTree(groups, routes), routes)
+  claim add_up_by_route(result, groups, routes)
 
   tree = PathTree(groups, routes)
   var counts = Map<Call, Tally>()
-  for group in groups {
+  for at, group in groups {
+    invariant stand_for(counts, groups[..at], routes)
+    invariant counts.values().sum(tally => tally.requests)
+      == groups[..at].sum(done => done.requests)
+    invariant are_counts_of(counts, groups[..at], tree, routes)
+    invariant add_up_by_template(counts, groups[..at], tree, routes)
+    invariant add_up_by_route(counts, groups[..at], routes)
+
     call = Call { method: group.kind.method, template: tree.template_of(group.path, routes) }
+    prove every route in routes.all {
+      routes.send_call_to(route, call) == went_to(route, group, routes)
+    } by {
+      call_follows_group(routes, route, call, group)
+    }
+
     counts.get_or_insert(call, Tally {}).add(group.requests, [group.kind.failure])
   }
 
   counts
+}
+
+pub proof fn call_tally_is_right(
+  call: Call,
+  tally: Tally,
+  counts: Map<Call, Tally>,
+  groups: [Group],
+  tree: PathTree,
+  routes: Routes,
+) {
+  require stand_for(counts, groups, routes) and are_counts_of(counts, groups, tree, routes)
+  require counts.get(call) == tally
+  claim is_tally_of(tally, groups, group => has_call(group, call, tree, routes))
+  claim any group in groups { stands_for(call, group, routes) }
+}
+
+pub proof fn group_has_a_call(
+  group: Group,
+  counts: Map<Call, Tally>,
+  groups: [Group],
+  routes: Routes,
+) {
+  require stand_for(counts, groups, routes) and groups.has(group)
+  claim any call, _ in counts { stands_for(call, group, routes) }
+}
+
+// Adding up a template's calls gives the tally of its requests.
+pub proof fn template_total_is_right(
+  template: Template,
+  total: Tally,
+  counts: Map<Call, Tally>,
+  groups: [Group],
+  tree: PathTree,
+  routes: Routes,
+) {
+  require are_counts_of(counts, groups, tree, routes)
+  require add_up_by_template(counts, groups, tree, routes)
+  require is_total_of(total, counts, call => call.template == template)
+  require stand_for(counts, groups, routes) and any call, _ in counts { call.template == template }
+  claim any group in groups { routes.are_kept_by(template, group.path) }
+  claim is_tally_of(total, groups, group => has_template(group, template, tree, routes))
+
+  prove every group in groups {
+    if has_template(group, template, tree, routes) {
+      call = Call { method: group.kind.method, template }
+      counts.get(call) is some(tally) and tally.statuses.has(group.kind.failure)
+    }
+  }
 }
 
 // The request's path fits some route, but its method fits none of those.
@@ -91,7 +194,7 @@ pub proof fn method_follows_path(
   claim has_undocumented_method(method, path, routes) == is_undocumented(method, template, routes)
 }
 
-fn is_undocumented(method: Str, template: Template, routes: Routes) -> Bool {
+pub fn is_undocumented(method: Str, template: Template, routes: Routes) -> Bool {
   routes.cover(template) and not routes.cover_with(method, template)
 }
 
@@ -114,6 +217,18 @@ pub fn undocumented_methods(counts: Map<Call, Tally>, routes: Routes) -> List<Me
 
 // Returns a row for each call that has a method, with the busiest first.
 pub fn method_rows(take counts: Map<Call, Tally>) -> List<MethodRow> {
+  claim result.sum(row => row.tally.requests)
+    == requests_of((old counts).entry_list(), call => call.method is not none)
+
+  claim every call, _ in old counts {
+    call.method is none
+      or any row in result { call.method == row.method and call.template == row.template }
+  }
+
+  claim every row in result {
+    (old counts).get(Call { method: row.method, template: row.template }) == row.tally
+  }
+
   var rows = List<MethodRow>()
   for (call, tally) in take counts.into_list() {
     Call { method, template } = take call
@@ -126,6 +241,7 @@ pub fn method_rows(take counts: Map<Call, Tally>) -> List<MethodRow> {
 
 // The requests went to the route, or are addresses alone that could have.
 pub spec fn went_to(route: Route, group: Group, routes: Routes) -> Bool {
+  opaque
   any method: Text {
     (group.kind.method is none or group.kind.method == method)
       and routes.send_to(route, method, group.path)
@@ -139,13 +255,72 @@ pub proof fn call_follows_group(routes: Routes, route: Route, call: Call, group:
   call_goes_with_request(routes, route, call, group.path)
 }
 
+// Adding up the calls that went to a route gives the tally of the requests that did.
+pub proof fn route_total_is_right(
+  row: RouteRow,
+  counts: Map<Call, Tally>,
+  groups: [Group],
+  routes: Routes,
+) {
+  require routes.all.has(row.route)
+  require stand_for(counts, groups, routes) and add_up_by_route(counts, groups, routes)
+  require is_total_of(row.tally, counts, call => routes.send_call_to(row.route, call))
+  claim is_tally_of(row.tally, groups, group => went_to(row.route, group, routes))
+
+  prove every call, _ in counts {
+    every group in groups {
+      if stands_for(call, group, routes) {
+        routes.send_call_to(row.route, call) == went_to(row.route, group, routes)
+      }
+    }
+  } by {
+    call_follows_group(routes, row.route, call, group)
+  }
+}
+
+// What a route's tally says about the requests that went to it.
+pub proof fn tally_tells_of_route(row: RouteRow, groups: [Group], routes: Routes) {
+  spec was_called = any group in groups { went_to(row.route, group, routes) }
+
+  require every group in groups { group.requests > 0 }
+  require is_tally_of(row.tally, groups, group => went_to(row.route, group, routes))
+
+  claim (row.tally.requests == 0) == not was_called
+  claim row.tally.has_only_failed()
+    == (was_called and every group in groups {
+      if went_to(row.route, group, routes) { group.kind.failure is not none }
+    })
+
+  prove if row.tally.statuses.first() is some(first) { row.tally.statuses.has(first) }
+}
+
 // Returns a row for each route, in the file's order.
 pub fn count_by_route(counts: Map<Call, Tally>, routes: Routes) -> List<RouteRow> {
+  claim result.size == routes.all.size and every at, row in result { row.route == routes.all[at] }
+  claim every row in result {
+    is_total_of(row.tally, counts, call => routes.send_call_to(row.route, call))
+  }
+
   calls = counts.filter((call, _) => routes.cover(call.template))
   routes.all.map(route => RouteRow { route, tally: routes.tally_for(route, calls) })
 }
 
 pub fn never_called(logs: [Log], rows: [RouteRow]) -> NeverCalled {
+  claim match result {
+    :routes(_) => every log in logs { 2 * log.rejected <= log.requests }
+    :unknown(name) => any at, log in logs {
+      log.name == name
+        and 2 * log.rejected > log.requests
+        and every earlier in logs[..at] { 2 * earlier.rejected <= earlier.requests }
+    }
+  }
+
+  claim if result is :routes(listed) {
+    every route: Route {
+      listed.has(route) == any row in rows { row.route == route and row.tally.requests == 0 }
+    }
+  }
+
   if logs.first_where(log => 2 * log.rejected > log.requests) is some(log) {
     return :unknown(log.name)
   }

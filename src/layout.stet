@@ -69,7 +69,8 @@ fn only_failed_line(row: RouteRow, width: Size) -> Text {
 
 // Empty unless every request failed.
 fn note(tally: Tally) -> Text {
-  statuses = tally.only_failures() else return ""
+  if not tally.has_only_failed() { return "" }
+  statuses = tally.statuses.filter_map(status => status).sorted()
   "  (only {statuses.map(status => "{status}").join(", ")})"
 }
 

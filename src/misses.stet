@@ -1,5 +1,10 @@
 // Tells a scanner's guesses from other requests, by how the server answered them.
-import ./routes { Routes }
+import ./calls {
+  MethodRow, RouteRow, call_tally_is_right, count_by_call, group_has_a_call, has_call, is_tally_of,
+  method_rows, requests_in, stands_for, went_to,
+}
+import ./path_tree { PathTree }
+import ./routes { Call, Routes, requests_of }
 import ./traffic { Group, Traffic }
 
 // A request that has a status was in quotes, so it has a method too.
@@ -15,9 +20,81 @@ pub fn is_miss(group: Group, routes: Routes) -> Bool {
 }
 
 pub fn misses_in(traffic: Traffic, routes: Routes) -> List<Group> {
+  claim every group in traffic.groups() { result.has(group) == is_miss(group, routes) }
+
   traffic.groups().filter(group => is_miss(group, routes))
 }
 
 pub fn all_but_misses(traffic: Traffic, routes: Routes) -> List<Group> {
+  claim every group in traffic.groups() { result.has(group) != is_miss(group, routes) }
+
   traffic.groups().filter(group => not is_miss(group, routes))
+}
+
+pub fn miss_rows(misses: [Group], routes: Routes) -> List<MethodRow> {
+  proved require every group in misses { group.kind.method is not none }
+  claim result.sum(row => row.tally.requests) == misses.sum(group => group.requests)
+
+  // **Each miss is listed,** under its method and a template that it fits.
+  claim every group in misses {
+    any row in result {
+      group.kind.method == row.method and routes.are_kept_by(row.template, group.path)
+    }
+  }
+
+  // **A row counts exactly the misses that have its method and template,** and none is made up.
+  claim every row in result {
+    call = Call { method: row.method, template: row.template }
+    own_tree = PathTree(misses, routes)
+    is_tally_of(row.tally, misses, group => has_call(group, call, own_tree, routes))
+      and any group in misses { stands_for(call, group, routes) }
+  }
+
+  counts = count_by_call(misses, routes)
+  spec calls = counts
+  spec tree = PathTree(misses, routes)
+  prove every call, _ in calls { call.method is not none }
+  prove requests_of(calls.entry_list(), call => call.method is not none)
+    == misses.sum(group => group.requests)
+
+  rows = method_rows(counts)
+  prove every group in misses {
+    any call, _ in calls { stands_for(call, group, routes) }
+  } by {
+    group_has_a_call(group, calls, misses, routes)
+  }
+
+  prove every row in rows {
+    call = Call { method: row.method, template: row.template }
+    is_tally_of(row.tally, misses, group => has_call(group, call, tree, routes))
+      and any group in misses { stands_for(call, group, routes) }
+  } by {
+    call_tally_is_right(
+      Call { method: row.method, template: row.template },
+      row.tally,
+      calls,
+      misses,
+      tree,
+      routes,
+    )
+  }
+
+  rows
+}
+
+// A miss went to no route, so leaving the misses out changes no route's tally.
+pub proof fn routes_lose_nothing(row: RouteRow, groups: [Group], routes: Routes) {
+  spec others = groups.filter(group => not is_miss(group, routes))
+
+  require routes.all.has(row.route)
+  require is_tally_of(row.tally, others, group => went_to(row.route, group, routes))
+
+  claim is_tally_of(row.tally, groups, group => went_to(row.route, group, routes))
+
+  prove every group in groups {
+    not (is_miss(group, routes) and went_to(row.route, group, routes))
+  }
+
+  prove requests_in(others, group => went_to(row.route, group, routes))
+    == requests_in(groups, group => went_to(row.route, group, routes))
 }

@@ -1,16 +1,19 @@
 // Works out what the report says.
 import ./address { RequestPath }
 import ./calls {
-  MethodRow, NeverCalled, RouteRow, count_by_call, count_by_route, has_undocumented_method,
-  never_called, groups_of, is_tally_of, groups_under, method_rows, stands_for, undocumented_methods,
-  went_to,
+  MethodRow, NeverCalled, RouteRow, call_tally_is_right, count_by_call, count_by_route,
+  group_has_a_call, has_call, has_template, has_undocumented_method, is_tally_of, is_undocumented,
+  method_follows_path, never_called, route_total_is_right, stands_for, tally_tells_of_route,
+  template_total_is_right, undocumented_methods, went_to,
 }
-import ./misses { all_but_misses, misses_in }
+import ./log_line { Status }
+import ./misses { all_but_misses, miss_rows, misses_in, routes_lose_nothing }
 import ./path_tree { PathTree }
-import ./routes { Call, Routes, fitting_request_is_sent }
+import ./routes { Call, Routes, fitting_request_is_sent, is_total_of, requests_of }
 import ./tally { Tally }
 import ./template { Template }
 import ./traffic { Traffic }
+import ./log_line
 
 pub type Standing =
   | documented
@@ -45,13 +48,54 @@ proof fn standing_follows_path(routes: Routes, template: Template, path: Request
   claim standing_of(template, routes) == standing_for(path, template, routes)
 }
 
+proof fn path_has_its_standing(rows: [Row], path: RequestPath, routes: Routes) {
+  require any row in rows {
+    routes.are_kept_by(row.template, path)
+      and row.standing == standing_for(path, row.template, routes)
+  }
+
+  claim any row in rows {
+    row.template.matches(path)
+      and (row.standing is :undocumented) == not any route in routes.paths { route.matches(path) }
+  }
+}
+
 fn count_by_template(take calls: Map<Call, Tally>) -> Map<Template, Tally> {
   claim result.values().sum(tally => tally.requests)
     == (old calls).values().sum(tally => tally.requests)
 
+  claim every template: Template {
+    is_total_of(result.get(template) else Tally {}, old calls, call => call.template == template)
+  }
+
+  claim every call, _ in old calls { result.has(call.template) }
+  claim every template, _ in result {
+    any call, _ in old calls { call.template == template }
+  }
+
   // Each call is dropped once it's counted, so that a scanner's many templates aren't held twice.
   var counts = Map<Template, Tally>()
-  for (call, tally) in take calls.into_list() {
+  spec entries = calls.entry_list()
+  for at, (call, tally) in take calls.into_list() {
+    invariant counts.values().sum(each => each.requests)
+      == entries[..at].sum(done => done.value.requests)
+    invariant every template: Template {
+      (counts.get(template) else Tally {}).requests
+        == requests_of(entries[..at], done => done.template == template)
+    }
+
+    invariant every template: Template {
+      every status: Status? {
+        (counts.get(template) else Tally {}).statuses.has(status) == any done in entries[..at] {
+          done.key.template == template and done.value.statuses.has(status)
+        }
+      }
+    }
+
+    invariant every template: Template {
+      counts.has(template) == any done in entries[..at] { done.key.template == template }
+    }
+
     counts.get_or_insert(call.template, Tally {}).add(tally.requests, tally.statuses)
   }
 
@@ -81,6 +125,7 @@ fn sorted_rows(counts: Map<Template, Tally>, routes: Routes) -> List<Row> {
 pub fn Report.new(traffic: Traffic, routes: Routes) -> Report {
   spec misses = misses_in(traffic, routes)
   spec others = all_but_misses(traffic, routes)
+  spec tree = PathTree(others, routes)
 
   // **Template counts, misses and rejected lines add up to the number of requests.**
   claim result.rows.sum(row => row.tally.requests)
@@ -88,10 +133,9 @@ pub fn Report.new(traffic: Traffic, routes: Routes) -> Report {
       + traffic.rejected.values().sum(each => each.lines)
     == traffic.requests
 
-  // **A row counts exactly the requests that have its template,** and no row is made up.
+  // **A row has exactly the requests and statuses of its template,** and no row is made up.
   claim every row in result.rows {
-    tree = PathTree(others, routes)
-    is_tally_of(row.tally, groups_under(row.template, others, tree, routes))
+    is_tally_of(row.tally, others, group => has_template(group, row.template, tree, routes))
   }
 
   claim every row in result.rows {
@@ -110,6 +154,8 @@ pub fn Report.new(traffic: Traffic, routes: Routes) -> Report {
         and (row.standing is :undocumented)
           == not any route in routes.paths { route.matches(group.path) }
     }
+  } by {
+    path_has_its_standing(result.rows, group.path, routes)
   }
 
   // **A path that fits a route is listed too, with the warning, just when it has a stray word.**
@@ -145,24 +191,32 @@ pub fn Report.new(traffic: Traffic, routes: Routes) -> Report {
     }
   }
 
-  // **Its row counts exactly the requests that have that method and that template.**
+  // **Its row has exactly the requests and statuses of that method and that template.**
   claim every row in result.undocumented_methods {
     call = Call { method: row.method, template: row.template }
-    is_tally_of(row.tally, groups_of(call, others, PathTree(others, routes), routes))
+    is_tally_of(row.tally, others, group => has_call(group, call, tree, routes))
   }
 
-  // **Each miss is listed,** under its method and a template that it fits, and nothing else is.
-  claim every group in misses {
-    any row in result.misses {
-      group.kind.method == row.method and routes.are_kept_by(row.template, group.path)
+  // **A row is never said to have only failed when one of its requests didn't.**
+  claim every row in result.rows {
+    every group in others {
+      if group.kind.failure is none and has_template(group, row.template, tree, routes) {
+        not row.tally.has_only_failed()
+      }
     }
   }
 
-  claim every row in result.misses {
-    call = Call { method: row.method, template: row.template }
-    is_tally_of(row.tally, groups_of(call, misses, PathTree(misses, routes), routes))
-      and any group in misses { stands_for(call, group, routes) }
+  claim every row in result.undocumented_methods {
+    every group in others {
+      call = Call { method: row.method, template: row.template }
+      if group.kind.failure is none and has_call(group, call, tree, routes) {
+        not row.tally.has_only_failed()
+      }
+    }
   }
+
+  // The misses' rows come from the misses alone, and `miss_rows` claims what they are.
+  claim result.misses == miss_rows(misses, routes)
 
   // **No route is listed as never called if most of a log was rejected,** and the first is named.
   claim match result.never_called {
@@ -198,17 +252,123 @@ pub fn Report.new(traffic: Traffic, routes: Routes) -> Report {
     fitting_request_is_sent(routes, method, group.path)
   }
 
+  // **A route is said to have only failed just when it was called, and all its requests failed,**
+  // unless most of a log was rejected.
+  claim every route in routes.all {
+    (any row in result.only_failed { row.route == route })
+      == (result.never_called is :routes(_)
+        and (any group in traffic.groups() { went_to(route, group, routes) })
+        and every group in traffic.groups() {
+          if went_to(route, group, routes) { group.kind.failure is not none }
+        })
+  }
+
+  // **Its row has exactly those requests, and their statuses.**
+  claim every row in result.only_failed {
+    routes.all.has(row.route)
+      and is_tally_of(row.tally, traffic.groups(), group => went_to(row.route, group, routes))
+  }
+
   counts = count_by_call(all_but_misses(traffic, routes), routes)
+  spec calls = counts
+
   route_rows = count_by_route(counts, routes)
+  prove every row in route_rows {
+    routes.all.has(row.route)
+      and is_tally_of(row.tally, traffic.groups(), group => went_to(row.route, group, routes))
+  } by {
+    route_total_is_right(row, calls, others, routes)
+    routes_lose_nothing(row, traffic.groups(), routes)
+  }
+
+  prove every row in route_rows {
+    was_called = any group in traffic.groups() { went_to(row.route, group, routes) }
+    (row.tally.requests == 0) == (not was_called)
+      and row.tally.has_only_failed()
+        == (was_called and every group in traffic.groups() {
+          if went_to(row.route, group, routes) { group.kind.failure is not none }
+        })
+  } by {
+    tally_tells_of_route(row, traffic.groups(), routes)
+  }
+
+  prove every route in routes.all {
+    any row in route_rows { row.route == route }
+  }
+
   unused = never_called(traffic.logs, route_rows)
+  only_failed: List<RouteRow> = match unused {
+    :routes(_) => route_rows.filter(row => row.tally.has_only_failed())
+    :unknown(_) => []
+  }
+
+  wrong_methods = undocumented_methods(counts, routes)
+  prove every call, _ in calls {
+    every group in others {
+      if call.method is some(method) and routes.are_kept_by(call.template, group.path) {
+        has_undocumented_method(method, group.path, routes)
+          == is_undocumented(method, call.template, routes)
+      }
+    }
+  } by {
+    if call.method is some(sent) { method_follows_path(routes, sent, call.template, group.path) }
+  }
+
+  prove every row in wrong_methods {
+    call = Call { method: row.method, template: row.template }
+    is_tally_of(row.tally, others, group => has_call(group, call, tree, routes))
+      and any group in others { stands_for(call, group, routes) }
+  } by {
+    call_tally_is_right(
+      Call { method: row.method, template: row.template },
+      row.tally,
+      calls,
+      others,
+      tree,
+      routes,
+    )
+  }
+
+  prove every group in others {
+    if group.kind.method is some(method) and has_undocumented_method(method, group.path, routes) {
+      any row in wrong_methods { row.method == method and row.template.matches(group.path) }
+    }
+  } by {
+    group_has_a_call(group, calls, others, routes)
+  }
+
+  rows = sorted_rows(count_by_template(counts), routes)
+  prove every row in rows {
+    is_tally_of(row.tally, others, group => has_template(group, row.template, tree, routes))
+      and any group in others { routes.are_kept_by(row.template, group.path) }
+  } by {
+    template_total_is_right(row.template, row.tally, calls, others, tree, routes)
+  }
+
+  prove every group in others {
+    any row in rows { routes.are_kept_by(row.template, group.path) }
+  } by {
+    group_has_a_call(group, calls, others, routes)
+  }
+
+  prove every row in rows {
+    every group in others {
+      if routes.are_kept_by(row.template, group.path) {
+        row.standing == standing_for(group.path, row.template, routes)
+      }
+    }
+  } by {
+    standing_follows_path(routes, row.template, group.path)
+  }
+
+  prove misses.sum(group => group.requests) + others.sum(group => group.requests)
+    == traffic.groups().sum(group => group.requests)
+
   Report {
-    undocumented_methods: undocumented_methods(counts, routes),
+    rows,
+    undocumented_methods: wrong_methods,
     never_called: unused,
-    only_failed: match unused {
-      :routes(_) => route_rows.filter(row => row.tally.only_failures() is not none)
-      :unknown(_) => []
-    },
-    rows: sorted_rows(count_by_template(counts), routes),
-    misses: method_rows(count_by_call(misses_in(traffic, routes), routes)),
+    only_failed,
+    misses: miss_rows(misses_in(traffic, routes), routes),
   }
 }

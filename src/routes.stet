@@ -1,6 +1,6 @@
 // The documented routes, and what they say about the paths that were logged.
 import ./address { RequestPath, Segment }
-import ./log_line { Method }
+import ./log_line { Method, Status }
 import ./tally { Tally }
 import ./template { Identifier, Part, Template, has_ending }
 
@@ -272,16 +272,43 @@ pub proof fn call_goes_with_request(routes: Routes, route: Route, call: Call, pa
   }
 }
 
+// The tally has exactly the requests and the statuses of the chosen calls.
+pub spec fn is_total_of(
+  total: Tally,
+  calls: Map<Call, Tally>,
+  is_chosen: fn(Call) -> Bool,
+) -> Bool {
+  total.requests == requests_of(calls.entry_list(), is_chosen) and every status: Status? {
+    total.statuses.has(status)
+      == any call, tally in calls { is_chosen(call) and tally.statuses.has(status) }
+  }
+}
+
+pub spec fn requests_of(entries: [MapEntry<Call, Tally>], is_chosen: fn(Call) -> Bool) -> Int {
+  entries.sum(entry => if is_chosen(entry.key) { entry.value.requests } else { 0 })
+}
+
 // Adds up the calls that went to the route.
 pub fn Routes.tally_for(self, route: Route, calls: Map<Call, Tally>) -> Tally {
+  claim is_total_of(result, calls, call => @send_call_to(route, call))
+
   narrower = @all.filter(other => other.is_narrower_than(route))
   var total = Tally {}
   for call, tally in calls {
-    method = call.method_for(route)
-    if route.covers(method, call.template)
-        and not narrower.any(other => other.covers(method, call.template)) {
-      total.add(tally.requests, tally.statuses)
+    invariant total.requests + requests_of(_rest.entry_list(), each => @send_call_to(route, each))
+      == requests_of(calls.entry_list(), each => @send_call_to(route, each))
+
+    invariant every status: Status? {
+      total.statuses.has(status) == any done, its in calls {
+        not _rest.has(done) and @send_call_to(route, done) and its.statuses.has(status)
+      }
     }
+
+    method = call.method_for(route)
+    is_sent = route.covers(method, call.template)
+      and not narrower.any(other => other.covers(method, call.template))
+    prove is_sent == @send_call_to(route, call)
+    if is_sent { total.add(tally.requests, tally.statuses) }
   }
 
   total

@@ -5,12 +5,14 @@ import ./log_line { Status }
 pub data Tally { requests: Int = 0, statuses: List<Status?> = [] }
 
 pub fn Tally.add(edit self, requests: Int, statuses: [Status?]) {
+  claim @requests == old @requests + requests
+  claim every status: Status? {
+    @statuses.has(status) == ((old @statuses).has(status) or statuses.has(status))
+  }
+
   @requests += requests
   for status in statuses { @statuses.push_unique(status) }
 }
 
-// Returns the statuses, lowest first, if there were requests and all of them failed.
-pub fn Tally.only_failures(self) -> List<Status>? {
-  if @statuses.is_empty() or @statuses.has(none) { return none }
-  @statuses.filter_map(status => status).sorted()
-}
+// Whether there were requests, and all of them failed.
+pub fn Tally.has_only_failed(self) -> Bool { not @statuses.is_empty() and not @statuses.has(none) }
