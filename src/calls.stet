@@ -290,8 +290,6 @@ pub proof fn tally_tells_of_route(row: RouteRow, groups: [Group], routes: Routes
     == (was_called and every group in groups {
       if went_to(row.route, group, routes) { group.kind.failure is not none }
     })
-
-  prove if row.tally.statuses.first() is some(first) { row.tally.statuses.has(first) }
 }
 
 // Returns a row for each route, in the file's order.

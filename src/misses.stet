@@ -1,7 +1,7 @@
 // Tells a scanner's guesses from other requests, by how the server answered them.
 import ./calls {
   MethodRow, RouteRow, call_tally_is_right, count_by_call, group_has_a_call, has_call, is_tally_of,
-  method_rows, requests_in, stands_for, went_to,
+  method_rows, stands_for, went_to,
 }
 import ./path_tree { PathTree }
 import ./routes { Call, Routes, requests_of }
@@ -94,7 +94,4 @@ pub proof fn routes_lose_nothing(row: RouteRow, groups: [Group], routes: Routes)
   prove every group in groups {
     not (is_miss(group, routes) and went_to(row.route, group, routes))
   }
-
-  prove requests_in(others, group => went_to(row.route, group, routes))
-    == requests_in(groups, group => went_to(row.route, group, routes))
 }

@@ -92,6 +92,7 @@ pub fn PathTree.template_of(self, path: RequestPath, routes: Routes) -> Template
 
   var parts = List<Part>(), at: read Node? = @nodes.first()
   for depth, segment in path {
+    // Each segment so far has one part.
     invariant parts.size == depth
 
     // Each part so far fits its segment, and absorbs nothing that's fixed there.
