@@ -5,7 +5,10 @@ import ./traffic { Kind }
 fn templates(texts: [Text], route_file: Str = "") -> List<Text> {
   routes = documented(route_file)
   (kind, paths) = (Kind { method: none, failure: none }, texts.map(text => path(text)))
-  tree = PathTree(paths.map(each => Group { kind, path: each, requests: 1 }), routes)
+  different = Set.of(paths).keys()
+  groups =
+    different.map(each => Group { kind, path: each, requests: paths.count(other => other == each) })
+  tree = PathTree(groups, routes)
   Set.of(texts.map(text => tree.template_of(path(text), routes).text())).keys()
 }
 
