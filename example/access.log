@@ -11,3 +11,6 @@
 192.0.2.3 - - [06/Jan/2027:10:00:40 +0000] "GET /users/me HTTP/1.1" 200 512
 192.0.2.4 - - [06/Jan/2027:10:00:44 +0000] "GET /v1/invoices/9017.pdf HTTP/1.1" 200 512
 192.0.2.1 - - [06/Jan/2027:10:00:48 +0000] "GET /files/notes/raw HTTP/1.1" 200 512
+192.0.2.9 - - [06/Jan/2027:10:00:52 +0000] "GET /wp-login.php HTTP/1.1" 404 512
+192.0.2.9 - - [06/Jan/2027:10:00:56 +0000] "GET /.env HTTP/1.1" 403 512
+192.0.2.2 - - [06/Jan/2027:10:01:00 +0000] "PUT /users/17/avatar HTTP/1.1" 500 512
