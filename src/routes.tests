@@ -57,7 +57,7 @@ test "an identifier may not absorb a word or an ending that's fixed at its place
   expect routes.allow(Identifier { label: "id", ending: ".json".bytes }, path("/a/7.json"), 1)
 }
 
-test "a request is found to fit a route, whichever words that shares with others, or if it has none" {
+test "a fitting route is found whatever words it shares with others, and if it has none" {
   routes = documented("GET /a/b\nPUT /a/b\nPOST /a/b\nGET /b/:x/a\n/:x.json\nGET /")
   expect routes.fit(each("GET", "HEAD", "PUT", "POST"), path("/a/b"))
   expect routes.fit("GET", path(each("/b/b/a", "/a.json", "/")))

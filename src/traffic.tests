@@ -19,6 +19,7 @@ test "a path is stored once, and its requests are counted by method and failure"
 
   expect traffic.paths.map(stored => copy stored.path) == [path("/a"), path("/b")]
   expect traffic.groups().map(group => {
-    "{group.requests} {group.kind.method else "-"} {group.path[0].utf8_lossy()} {group.kind.failure else 0}"
+    segment = group.path[0].utf8_lossy()
+    "{group.requests} {group.kind.method else "-"} {segment} {group.kind.failure else 0}"
   }) == ["2 GET a 0", "1 PUT b 0", "1 - b 0", "3 GET b 0", "1 GET b 404"]
 }
