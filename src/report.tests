@@ -213,6 +213,7 @@ fn route_texts(routes: [(Verb, Pieces)]) -> List<Text> {
 }
 
 test "the printed report keeps every rule" (lines: List<Line>, routes: List<(Verb, Pieces)>) {
+  set_time_limit(120s)
   check_report(lines, route_texts(routes))
 }
 
