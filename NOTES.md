@@ -1,13 +1,13 @@
 # Notes
 
 ## Open questions
-None.
+- Should a documented file count toward the three that are joined? It keeps its own row, by rule 3, and for now it doesn't count, as no documented word counts toward variety. So with `/static/app.js` documented, `cart.js` and `vendor.js` beside it keep their rows too, until there's a third.
 
 ## Rules that must always hold
-1. No request is lost or counted twice: each is counted exactly once among "Route templates", the misses and the rejected lines.
+1. No request is lost or counted twice: each is counted exactly once among "Route templates", the misses and the rejected lines, whether or not its file is joined with others.
 2. An encoded slash never splits a segment, either when an address is read or when a template is printed.
 3. A word that's fixed in a documented route is never absorbed into a neighboring identifier.
-4. A request is only counted under a template that it fits.
+4. A request is only counted under a template that it fits. So it's only counted under `{file}` with the ending that it really has.
 5. I'm never told that nobody called a route when an accepted request did, whatever its method, or when most of a log was rejected.
 6. Every accepted request that fits no documented route shows up under "Undocumented routes" or "Undocumented methods", or among the misses.
 7. Adding misses to a log never changes a row of "Route templates" or of either undocumented list, apart from the padding of its count.
@@ -34,9 +34,12 @@ None.
 - Twenty or more plain words are names if their average number of requests is no more than the number of words. A word with a tenth of their requests stays a word, and numbers and codes beside names are identifiers too.
 - Plain words in the first segment are names only under a documented parameter, so that a forgotten `/admin` doesn't vanish among a scanner's guesses.
 - Documented words don't count toward the variety at their place.
-- Under a documented parameter, plain words are stray if there are at least three shaped values for each. A stray word is listed as undocumented with a warning, and still counts as calling the route. Past the first segment, twenty or more stray words are judged as any other plain words are, and may be names.
+- Under a documented parameter, plain words are stray if there are at least three shaped values for each. A stray word is listed as undocumented with a warning, unless it's joined into a `{file}`, and still counts as calling the route. Past the first segment, twenty or more stray words are judged as any other plain words are, and may be names.
 - A file's extension is kept after a value that has a shape, and values with different endings are judged apart.
-- An identifier is labeled with its values' shape, with `id` if they have several, or with `name` if any is a plain word.
+- A static file is a template's last segment that's still a word once the other identifiers are found, and that, once decoded, has something before `.css`, `.js`, `.map`, `.png`, `.jpg`, `.jpeg`, `.gif`, `.svg`, `.ico`, `.webp`, `.woff`, `.woff2` or `.ttf`, in lower case.
+- Three or more templates that differ only in static files with the same ending are joined into one, such as `/static/{file}.js`. That holds in the first segment too, however often the files are called, and whatever their methods. The misses' files are joined among themselves.
+- A file isn't joined, and doesn't count toward the three, if that would absorb a documented word, or part of a documented ending such as that of `{id}.min.js`.
+- An identifier is labeled with its values' shape, with `id` if they have several, or with `name` if any is a plain word. Joined files are labeled `file`.
 - A route is its method, if it has one, and its path, and is printed so. The same path with two methods is two routes.
 - In the routes file, `ANY` and `ALL` mean no method, so `ANY /a`, `ALL /a` and `/a` are one route, printed `/a`. In a log they're ordinary methods.
 - A request fits a route when its path fits, and the route has no method or the request's method. A `HEAD` request also fits a `GET` route, but not the other way round.
