@@ -3,15 +3,24 @@
 import ./address { RequestPath, Segment }
 import ./identifiers { Place }
 import ./routes { Routes }
+import ./static_files
 import ./template { Identifier, Part, Template }
 import ./traffic { Group }
+
+// This many static files with one ending, in one folder, share a template.
+const min_files = 3
 
 type NodeId = index of PathTree.nodes
 
 type Node { identifiers: Map<Segment, Identifier> = Map(), children: Map<Part, NodeId> = Map() }
 
 // The first node is the root. Nothing here recurses, since a stranger chooses a path's depth.
-pub type PathTree { nodes: List<Node> }
+pub type PathTree {
+  nodes: List<Node> = [],
+
+  // Such as {file}.js, with the node whose files it joins. A field in each Node would cost more.
+  joined_files: Set<(NodeId, Identifier)> = Set(),
+}
 
 fn Node.part_for(self, segment: Segment) -> Part {
   if @identifiers.get(segment) is some(identifier) {
@@ -44,6 +53,23 @@ fn Branch.find_identifiers(self) -> Map<Segment, Identifier> {
   identifiers.among(requests_by_value, Place { is_first_segment: @depth == 0, parameter_endings })
 }
 
+// Returns an identifier for each ending that enough of the files here have. A file is the last
+// segment of its path, and neither one of the node's identifiers nor fixed by a route.
+fn Branch.find_files(self, node: Node, routes: Routes) -> List<Identifier> {
+  var names_by_file = Map<Identifier, List<Segment>>()
+  for visit in @visits {
+    segment = visit.path[@depth]
+    if visit.path.size > @depth + 1 or node.identifiers.has(segment) { continue }
+    file = static_files.identifier_for(segment) else continue
+    edit names = names_by_file.get_or_insert(file, [])
+    if names.size < min_files and routes.allow(file, visit.path, @depth) {
+      names.push_unique(segment)
+    }
+  }
+
+  names_by_file.filter((_, names) => names.size == min_files).keys()
+}
+
 fn Branch.routes_past(self, part: Part) -> List<Template> {
   @routes.filter(route => route.parts.size > @depth + 1 and route.parts[@depth].covers(part))
 }
@@ -54,7 +80,7 @@ fn PathTree.add_node(edit self) -> NodeId {
 }
 
 pub fn PathTree.new(groups: [Group], routes: Routes) -> PathTree {
-  var tree = PathTree { nodes: [] }, visits = List<Visit>()
+  var tree = PathTree {}, visits = List<Visit>()
   for group in groups {
     if not group.path.is_empty() {
       visits.push(Visit { path: group.path, requests: group.requests })
@@ -67,6 +93,8 @@ pub fn PathTree.new(groups: [Group], routes: Routes) -> PathTree {
   ]
   while pending.pop() is some(branch) {
     var node = Node { identifiers: branch.find_identifiers() }
+    for file in branch.find_files(node, routes) { tree.joined_files.add((branch.node, file)) }
+
     onward = branch.visits.filter(visit => visit.path.size > branch.depth + 1)
     for part, group in onward.group_by(visit => node.part_for(visit.path[branch.depth])) {
       child = tree.add_node()
@@ -85,12 +113,19 @@ pub fn PathTree.new(groups: [Group], routes: Routes) -> PathTree {
   tree
 }
 
+fn PathTree.propose(self, node: NodeId, segment: Segment, is_last: Bool) -> Identifier? {
+  if @nodes[node].identifiers.get(segment) is some(identifier) { return identifier }
+  if not is_last { return none }
+  file = try static_files.identifier_for(segment)
+  if @joined_files.has((node, file)) { file } else { none }
+}
+
 // The tree only proposes identifiers, and the routes have the last word. So the heuristics can
 // change freely, and never absorb a fixed word. Where a path leaves the tree, the rest is words.
 pub fn PathTree.template_of(self, path: RequestPath, routes: Routes) -> Template {
   claim routes.are_kept_by(result, path)
 
-  var parts = List<Part>(), at: read Node? = @nodes.first()
+  var parts = List<Part>(), at: NodeId? = NodeId.at(@nodes, 0)
   for depth, segment in path {
     // Each segment so far has one part.
     invariant parts.size == depth
@@ -100,12 +135,18 @@ pub fn PathTree.template_of(self, path: RequestPath, routes: Routes) -> Template
       parts[i].matches(path[i]) and routes.are_kept_at(parts[i], path, i)
     }
 
-    part: Part = match at?.identifiers.get(segment) {
+    proposed = if at is some(node) {
+      @propose(node, segment, is_last: depth + 1 == path.size)
+    } else {
+      none
+    }
+
+    part: Part = match proposed {
       some(identifier) if routes.allow(identifier, path, depth) => :identifier(identifier)
       else => :word(segment)
     }
 
-    at = if at?.children.get(part) is some(child) { @nodes[child] } else { none }
+    at = if at is some(node) { @nodes[node].children.get(part) } else { none }
     parts.push(part)
   }
 

@@ -73,3 +73,49 @@ test "words are weighed by their requests, and not by their different paths" {
   expect templates(paths) == [`/api/{name}`]
   expect templates(paths + ["/api/all", "/api/all", "/api/all"]) == [`/api/{name}`, "/api/all"]
 }
+
+test "one file is one of three, however many methods and statuses it has" {
+  (app, cart, routes) = (path("/app.js"), path("/cart.js"), documented(""))
+  kinds = [
+    Kind { method: "GET", failure: none },
+    Kind { method: "GET", failure: 500 },
+    Kind { method: "HEAD", failure: none },
+  ]
+  groups = kinds.flat_map(kind => [
+    Group { kind, path: app, requests: 9 },
+    Group { kind, path: cart, requests: 9 },
+  ])
+  expect PathTree(groups, routes).template_of(app, routes).text() == "/app.js"
+}
+
+test "the same file under different identifiers is one of three" {
+  expect templates(["/u/1/a.png", "/u/2/a.png", "/u/3/b.png"])
+    == [`/u/{number}/a.png`, `/u/{number}/b.png`]
+}
+
+test "a word that has more after it isn't one of three files" {
+  paths: List<Text> = ["/lib/a.js", "/lib/b.js", "/lib/c.js/docs", "/lib/d.js/"]
+  expect templates(paths) == paths
+}
+
+test "files that are taken for names stay so, and the busy ones beside them are joined" {
+  quiet = names(20).map(name => "/s/{name}.js")
+  busy = ["a", "b", "c"].flat_map(name => List.filled(4, "/s/{name}.js"))
+  expect templates(quiet + busy) == [`/s/{name}`, `/s/{file}.js`]
+}
+
+test "a documented file keeps its row, and isn't one of the three" {
+  route = each("/s/app.js", "DELETE /s/app.js", "/s/app.js/docs")
+  paths: List<Text> = ["/s/app.js", "/s/a.js", "/s/b.js"]
+  expect templates(paths, route) == paths
+  expect templates(paths + ["/s/c.js"], route) == ["/s/app.js", `/s/{file}.js`]
+  expect templates(paths, "/other/app.js") == [`/s/{file}.js`]
+}
+
+test "a file isn't joined if that would absorb part of a documented ending" {
+  numbered = List.filled_by(3, n => "/s/{n}.min.js")
+  paths: List<Text> = ["/s/vendor.min.js", "/s/a.js", "/s/b.js"]
+  expect templates(numbered + paths, `/s/{id}.min.js`) == [`/s/{number}.min.js`] + paths
+  expect templates(numbered + paths + ["/s/c.js"], `/s/{id}.min.js`)
+    == [`/s/{number}.min.js`, "/s/vendor.min.js", `/s/{file}.js`]
+}
