@@ -2,7 +2,8 @@
 // calls none of the code that it checks. Paths and routes are spelled as the report spells them.
 // A request or a route is a path, after a method and a space if it has one.
 //
-// It knows only the values in report.tests: short numbers, one hash, plain words and `.json`.
+// It knows only the values in report.tests: short numbers, one hash, plain words, `.json`,
+// `.js` and `.css`.
 
 pub const hash = "0123456789abcdef"
 
@@ -60,8 +61,12 @@ fn shape_of(stem: Str) -> Text {
 }
 
 fn ending_of(value: Str, endings: [Text]) -> Text {
-  if value.strip_suffix(".json") is some(stem) and shape_of(stem) != "name" { return ".json" }
-  endings.first_where(ending => segment_fits("\{id}{ending}", value)) else ""
+  for extension in [".json", ".js", ".css"] {
+    if value.strip_suffix(extension) is some(stem) and shape_of(stem) != "name" { return extension }
+  }
+
+  endings.filter(ending => segment_fits("\{id}{ending}", value)).max_by(ending => ending.size)
+    else ""
 }
 
 // Takes a stem for each request, and returns the different ones that are identifiers.
@@ -108,13 +113,7 @@ fn judge(values: [Text], documented: [Text], is_first: Bool) -> Map<Text, Text> 
   replacements
 }
 
-data Request {
-  method: Text,
-  path: Text,
-  status: Int?,
-  template: Text = "",
-  has_stray_word: Bool = false,
-}
+data Request { method: Text, path: Text, status: Int?, template: Text = "", stray_words: Int = 0 }
 
 // Adds a segment to the templates of requests that have had the same template so far.
 fn advance(take group: List<Request>, routes: [Text], place: Size) -> List<Request> {
@@ -124,10 +123,44 @@ fn advance(take group: List<Request>, routes: [Text], place: Size) -> List<Reque
   for edit request in group {
     value = copy request.path.split('/').get(place) else continue
     request.template += "/{replacements.get(value) else value}"
-    if not replacements.has(value) and not documented.has(value) { request.has_stray_word = true }
+    if not replacements.has(value) and not documented.has(value) { request.stray_words += 1 }
   }
 
   group
+}
+
+// Returns the template that the request would have if its last segment were joined with others, or
+// none if that isn't a static file, or a route fixes more of it than its ending.
+fn as_file(request: Request, routes: [Text]) -> Text? {
+  (folder, some(name)) = request.template.cut_last('/') else return none
+  if name.has('}') { return none }
+
+  ending = try [".js", ".css"].first_where(each => name != each and name.ends_with(each))
+  file = "\{file}{ending}"
+  documented = documented_at(routes, request.path, request.path.count("/"))
+  if documented.any(segment => segment_fits(segment, name) and not segment_fits(segment, file)) {
+    return none
+  }
+
+  "{folder}/{file}"
+}
+
+fn join_files(take requests: List<Request>, routes: [Text]) -> List<Request> {
+  var separate = Map<Text, Set<Text>>()
+  for request in requests {
+    joined = as_file(request, routes) else continue
+    separate.get_or_insert(joined, Set()).add(request.template)
+  }
+
+  for edit request in requests {
+    joined = as_file(request, routes) else continue
+    if separate[joined].size >= 3 {
+      request.template = joined
+      request.stray_words -= 1
+    }
+  }
+
+  requests
 }
 
 fn templated(lines: [Logged], routes: [Text]) -> List<Request> {
@@ -142,7 +175,7 @@ fn templated(lines: [Logged], routes: [Text]) -> List<Request> {
     requests = groups.flat_map(group => advance(group, routes, place))
   }
 
-  requests
+  join_files(requests, routes)
 }
 
 // A route is narrower if the other takes whatever it does, and more. A parameter's own text serves
@@ -206,7 +239,7 @@ pub fn sections(requests: [Logged], routes: [Text], rejected: Int) -> Text {
     templates.push(line)
     if not route_paths.any(route => fits(route, group[0].path)) {
       undocumented.push(line + note(group))
-    } else if group[0].has_stray_word {
+    } else if group[0].stray_words > 0 {
       undocumented.push("{line}  (or an odd value of a documented parameter){note(group)}")
     }
   }

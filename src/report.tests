@@ -16,6 +16,7 @@ table Value | text: Str {
   one_slash | "1%2Fb"
   hash      | model.hash
   empty     | ""
+  script    | "app.js"
 }
 
 // What comes before the path, in a request or a route.
@@ -43,13 +44,19 @@ type Pieces = List<Piece> where 1 <= it.size <= 3
 
 // `crowd` is twenty requests, with a different name in place of the last value. `numbered` is
 // the request and six more, with numbers in place of its last value, which may then be stray.
+// `files` is the request and five more, with three scripts and two style sheets there.
+// `stray_files` is those five and twenty numbers, among which the files may be stray.
 type Line =
   | request(Verb, Values, Answer)
   | crowd(Verb, Values, Answer)
   | numbered(Verb, Values, Answer)
+  | files(Verb, Values, Answer)
+  | stray_files(Verb, Values, Answer)
   | blank
   | broken
   | junk
+
+const file_names: List<Text> = ["b.min.js", "c.js", "7.js", "a.css", "b.css"]
 
 fn request_text(verb: Verb, values: [Value]) -> Text {
   verb.prefix + values.map(value => "/{value.text}").join("")
@@ -108,6 +115,10 @@ fn requests_in(line: Line) -> List<Logged> {
     :crowd(verb, values, answer) => (siblings(verb, values, names(20)), answer)
     :numbered(verb, values, answer) =>
       ([request_text(verb, values)] + siblings(verb, values, List.filled_by(6, n => "{n}")), answer)
+    :files(verb, values, answer) =>
+      ([request_text(verb, values)] + siblings(verb, values, file_names), answer)
+    :stray_files(verb, values, answer) =>
+      (siblings(verb, values, file_names + List.filled_by(20, n => "{n}")), answer)
     :blank | :broken | :junk => return []
   }
 
@@ -289,5 +300,31 @@ test "so does the report for any answers to two requests that share a row or a r
       [:request(verb, [:users, :me], first), :numbered(verb, [:users, :me], second)],
       routes,
     )
+  }
+}
+
+// Each of these fixes a file or an ending, or has a parameter where the files are.
+const routes_near_files: List<Text> = [
+  "/users/app.js",
+  "/users/app.js/me",
+  "/me/app.js",
+  `/{id}/7.js`,
+  `GET /users/{id}`,
+  `/users/{id}.js`,
+  `/users/{id}.min.js`,
+  `/users/{id}/{id}`,
+]
+
+test "so does the report for any two routes near files, whichever of the files are misses" {
+  (first, second) = (each(Answer.ok, Answer.not_found), each(Answer.broken, Answer.gone))
+  lines: List<Line> = [
+    each(Line.files(:get, [:users, :me], first), Line.stray_files(:get, [:users, :me], first)),
+    :request(:delete, [:users, :script], second),
+    :request(:get, [:users, :script, :me], second),
+    :files(:get, [:users, :one, :script], second),
+    :files(:head, [:script], first),
+  ]
+  for at, route in routes_near_files {
+    for other in routes_near_files[at..] { check_report(lines, [route, other]) }
   }
 }

@@ -35,6 +35,9 @@ FORGOTTEN = {
     "/api/v1/users/{number}/bills/{date}.pdf":
         lambda: f"/api/v1/users/{number()}/bills/2026-{rng.randrange(1, 13):02}-01.pdf",
     "/people/{name}": lambda: f"http://shop.example/people/{word()}",
+    "/static/{file}.js": lambda: f"/static/{rng.choice(['app', 'cart', 'vendor.min'])}.js?v={number()}",
+    "/static/site.css": lambda: "/static/site.css",
+    "/shops/{number}/{file}.png": lambda: f"/shops/{number()}/{rng.choice(['logo', 'map', 'front'])}.png",
 }
 METHODS = ["GET", "HEAD", "DELETE"]
 CALLED_ROUTES = [
@@ -46,7 +49,10 @@ CALLED_ROUTES = [
 ]
 UNUSED_ROUTES = ["PUT /api/v2/users/{id}"] + [f"/api/v2/{word()}/{{id}}" for _ in range(500)]
 UNDOCUMENTED_METHODS = ["DELETE /files/{name}/raw"]
-GUESSED = {"/api/v2/backups/{number}": lambda: f"/api/v2/backups/{number()}"}
+GUESSED = {
+    "/api/v2/backups/{number}": lambda: f"/api/v2/backups/{number()}",
+    "/{file}.js": lambda: f"/{word()}.js",
+}
 
 # A template that isn't here is always answered with 200.
 STATUSES = {
@@ -54,6 +60,7 @@ STATUSES = {
     "/api/v2/orders/{uuid}": [500, 404],
     "/people/{name}": [403, 401],
     "/api/v2/backups/{number}": [404, 405, 410],
+    "/{file}.js": [404],
 }
 NOTES = {"/people/{name}": ["(only 401, 403)"]}
 
