@@ -101,6 +101,9 @@ pub spec fn add_up_by_route(counts: Map<Call, Tally>, groups: [Group], routes: R
 
 // Finds the templates of these requests, as if there were no others.
 pub fn count_by_call(groups: [Group], routes: Routes) -> Map<Call, Tally> {
+  // Callers' claims name the tree, and can only use it if they know that it gets built.
+  claim PathTree(groups, routes) returns _
+
   claim stand_for(result, groups, routes)
   claim result.values().sum(tally => tally.requests) == groups.sum(group => group.requests)
   claim are_counts_of(result, groups, PathTree(groups, routes), routes)
