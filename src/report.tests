@@ -137,7 +137,7 @@ fn log_text(logged: Logged) -> Text {
   if logged.status is some(status) { "- [now] \"{text}\" {status} 5" } else { text }
 }
 
-fn printed_report(lines: [Line], routes: [Text]) -> Text {
+fn log_of(lines: [Line]) -> List<Text> {
   var log = List<Text>()
   for line in lines {
     log += requests_in(line).map(log_text)
@@ -146,6 +146,10 @@ fn printed_report(lines: [Line], routes: [Text]) -> Text {
     if line is :junk { log.push("server started") }
   }
 
+  log
+}
+
+fn printed_report(log: [Text], routes: [Text]) -> Text {
   var traffic = Traffic.new()
   traffic.start_log("log")
   traffic.add_lines(1, log.map(line => copy line.bytes))
@@ -160,7 +164,7 @@ fn is_row_for(words: [Text], request: Str, route_paths: [Text]) -> Bool {
 }
 
 fn check_report(lines: [Line], routes: [Text]) {
-  output = printed_report(lines, routes)
+  output = printed_report(log_of(lines), routes)
   accepted = lines.flat_map(requests_in)
   bad_lines = lines.count(line => line is :broken | :junk)
   misses = accepted.filter(each => model.is_miss(each, routes)).map(each => copy each.request)
@@ -231,10 +235,53 @@ test "the printed report keeps every rule" (lines: List<Line>, routes: List<(Ver
 test "adding misses changes no other row" (lines: List<Line>, routes: List<(Verb, Pieces)>) {
   texts = route_texts(routes)
   fewer = lines.filter(line => requests_in(line).any(each => not model.is_miss(each, texts)))
-  (before, after) = (printed_report(fewer, texts), printed_report(lines, texts))
+  (before, after) = (printed_report(log_of(fewer), texts), printed_report(log_of(lines), texts))
   for title in ["Route templates", "Undocumented routes", "Undocumented methods"] {
     expect section(after, title) == section(before, title)
   }
+}
+
+// Each bit of `capitals` puts one of the marker's characters in upper case.
+data Session { capitals: u16, id: List<u8> }
+
+fn Session.text(self) -> Text {
+  var text = ""
+  for at, character in ";jsessionid=".char_list() {
+    text.push_char(if ((@capitals >> at) & 1) == 1 { character.upper_ascii() } else { character })
+  }
+
+  for byte in @id {
+    text += if byte.is_letter() { "{Char(byte)}" } else { Int(byte).hex(2) }
+  }
+
+  text
+}
+
+// Adds the sessions, in turn, to the ends of the paths' segments.
+fn with_sessions(take requests: List<Logged>, sessions: [Session?]) -> List<Logged> {
+  var turn = 0
+  for edit logged in requests {
+    var pieces = logged.request.split('/').map(piece => copy piece)
+    for edit segment in pieces[1..] {
+      if sessions[turn % sessions.size] is some(session) { segment += session.text() }
+      turn += 1
+    }
+
+    logged.request = pieces.join("/")
+  }
+
+  requests
+}
+
+test "adding session ids never changes the report" (
+  lines: List<Line>,
+  routes: List<(Verb, Pieces)>,
+  first: Session,
+  rest: List<Session?>,
+) {
+  (requests, texts) = (lines.flat_map(requests_in), route_texts(routes))
+  expect printed_report(with_sessions(requests, [some(first)] + rest).map(log_text), texts)
+    == printed_report(requests.map(log_text), texts)
 }
 
 // Generated routes seldom come close enough to each other, and to a stray word, to interfere.

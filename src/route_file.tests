@@ -124,6 +124,12 @@ test "so is one whose pattern stands alone" {
   expect is_refused_or_called(route, request)
 }
 
+test "so is one with a session id" {
+  (route, request) = each(("/a", "/a"), ("/", "/"), ("/a;v=1", "/a;v=1"), (`/{id}`, "/7"))
+  (marker, after) = (each(";jsessionid=", ";JSessionID="), each("", "/b"))
+  expect is_refused_or_called(route + marker + each("", "AB") + after, request + after)
+}
+
 test "so is one with two parameters in a segment" {
   (first, second) = (each(":a", `{a}`), each(named + others))
   between = each("-", ".", ",", "@")
