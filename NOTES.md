@@ -12,6 +12,7 @@
 6. Every accepted request that fits no documented route shows up under "Undocumented routes" or "Undocumented methods", or among the misses.
 7. Adding misses to a log never changes a row of "Route templates" or of either undocumented list, apart from the padding of its count.
 8. I'm never told that a route or a row only failed when one of its requests didn't.
+9. Adding `;jsessionid=` and letters or digits to the end of a logged path's segment never changes the report.
 
 ## Other rules
 - A quoted request's status is the first word after its closing quote, if that's three digits from 100 to 599. Any other request has no status, and isn't rejected for that.
@@ -25,7 +26,7 @@
 - A path's depth has no limit, though each segment of a new path can cost 250 bytes.
 - A documented word is fixed only at its own place in its route. `/users/me` protects the `me` in `/users/me/settings`, and `/api/2/status` doesn't protect the `2` in `/orders/2`.
 - An address is rejected unless it begins with `/`, or is an `http` or `https` URL with a host. So are `OPTIONS *`, a `CONNECT`, and an address with a space or a control character.
-- A `%` in the path without two hex digits after it rejects the line. One in the query doesn't.
+- A `%` in the path without two hex digits after it rejects the line, even in a session id. One in the query doesn't.
 - A segment is decoded once, needn't be UTF-8, and is printed percent-encoded. A word that begins with a colon has its colons encoded too. `+` isn't a space.
 - A line's request is the quoted field after its first `] `, or else its first quoted field. So in a format that has no time in brackets, a later field in brackets can mislead it.
 - In a quoted request, the server's `\"`, `\\`, `\xHH`, `\b`, `\t`, `\n`, `\v` and `\r` are undone. An escaped space or control character is part of the address, which is then rejected.
@@ -48,7 +49,7 @@
 - A request whose path fits some route, but whose method fits none of those routes, is counted under "Undocumented methods", by method and template. An address alone never is. The list is left out when it's empty.
 - "Route templates" and "Undocumented routes" go by paths alone, and a documented word is fixed whatever its route's method.
 - A routes file may begin with a byte order mark, or with two.
-- A route with a wildcard, a query, `<name>`, a pattern or a parameter in the middle of a segment is refused, and there's no report.
+- A route with a wildcard, a query, `;jsessionid=` in any letter case, `<name>`, a pattern or a parameter in the middle of a segment is refused, and there's no report.
 - A route's segment is a pattern if it has any of `\ [ ] ^ |`, has `(.`, `.:` or `.+`, begins with `(`, or ends with `(`, `$` or `...`. So is `:name+`. Other punctuation belongs to the word, as in `/Products(1)`, `/$metadata` and `/users/$id`.
 - A colon and a name in the middle of a segment are a parameter if they follow punctuation, as in `/@:user`, or if the file has a `:name` parameter anywhere. Otherwise they belong to the word, as in `/jobs/all:cancel` and `/v:version`. `%3A` always does, and so does the colon in `{id}:cancel`.
 - Templates, undocumented methods and misses are listed busiest first, and then by their text. Routes that nobody called are in their file's order.

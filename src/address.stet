@@ -38,11 +38,36 @@ fn names_host(authority: [u8]) -> Bool {
 // Python alone judges any other host, such as [::1], since its versions differ on them.
 pub fn Written.has_plain_host(self) -> Bool { @host.skip(0, plain_host) == @host.size }
 
-// The path is cut at its slashes first, and each segment is the decoding of the piece at its place.
+// Java's servers write this into a link, and then the id of the visitor's session.
+const session_marker = ";jsessionid="
+
+// Returns where the session begins in a piece of a path that's still encoded.
+pub fn find_session(piece: [u8]) -> Size? {
+  claim if result is some(at) {
+    at < piece.size and piece[at..].starts_with_no_case_ascii(session_marker)
+  }
+
+  claim every at in 0..(result else piece.size) {
+    not piece[at..].starts_with_no_case_ascii(session_marker)
+  }
+
+  for at, byte in piece {
+    if byte == ';' and piece[at..].starts_with_no_case_ascii(session_marker) { return at }
+  }
+
+  none
+}
+
+// The segment is the decoding of the piece up to its session, which has no broken escape either.
+spec fn is_segment_of(piece: [u8], segment: Segment) -> Bool {
+  piece.percent_decoded(false) is not none
+    and piece[..(find_session(piece) else piece.size)].percent_decoded(false) == some(segment)
+}
+
+// The path is cut at its slashes first, and each segment comes from the piece at its place.
 pub spec fn Written.decodes_to(self, path: RequestPath) -> Bool {
   pieces = @path.parts('/')
-  pieces.size == path.size
-    and every i in 0..path.size { pieces[i].percent_decoded(false) == some(path[i]) }
+  pieces.size == path.size and every i in 0..path.size { is_segment_of(pieces[i], path[i]) }
 }
 
 pub spec fn Written.has_broken_escape(self) -> Bool {
@@ -58,7 +83,11 @@ fn Written.is_decoded_as(self, path: RequestPath) -> Bool {
 
 // Most pieces have no escape, and need no copy.
 fn is_decoding(piece: [u8], segment: Segment) -> Bool {
-  claim result == (piece.percent_decoded(false) == some(segment))
+  claim result == is_segment_of(piece, segment)
+
+  if find_session(piece) is some(at) {
+    return piece.percent_decode() is not none and piece[..at].percent_decode() == segment
+  }
 
   if piece.has('%') { piece.percent_decode() == segment } else { piece == segment }
 }

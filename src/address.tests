@@ -24,6 +24,20 @@ test "segments are decoded once, after they're split" {
   expect split("/caf%C3%A9/café") == segments(["café", "café"])
 }
 
+test "a session id is dropped with the rest of its segment" {
+  expect split("/a;jsessionid=1;v=2/b;v=3;JSessionID=%2F;jsessionid=4/;jsessionid=")
+    == segments(["a", "b;v=3", ""])
+  expect split("http://h/%61;jsessionid;jsessionid=1?b/c") == segments(["a;jsessionid"])
+  expect split(each("/a;jsessionid=%", "/a%4;jsessionid=1")) == :broken_escape
+}
+
+test "nothing else is taken for a session id" {
+  expect split(each("/a%3Bjsessionid=1", "/a;%6Asessionid=1", "/a;jsessionid%3D1"))
+    == segments(["a;jsessionid=1"])
+  word = each("a;jsessionid", "jsessionid=1", "a;sid=1", "a;j\u{17f}essionid=1")
+  expect split("/{word}") == segments([word])
+}
+
 test "a segment needn't be UTF-8" {
   expect split("/%E9") == :segments([[0xe9]])
   expect split(['/', 0xe9]) == :segments([[0xe9]])
@@ -60,6 +74,8 @@ table Fragment  | text: Str {
   backslash     | "\\"
   wide_slash    | "\u{ff0f}"
   letter        | "a"
+  semicolon     | ";"
+  session       | ";jSessionId="
 }
 
 test "Python's answer always passes the check" (start: Fragment, rest: List<Fragment>) {
@@ -68,7 +84,10 @@ test "Python's answer always passes the check" (start: Fragment, rest: List<Frag
 
 test "Python's answer passes the check with any byte anywhere in the address" {
   var addresses = List<List<u8>>()
-  for sample in ["/a%2Fb/c?d#e", "https://u@h:1/a%41?b", "http://[::1]/a", "http://h"] {
+  samples = [
+    "/a%2Fb/c?d#e", "https://u@h:1/a%41?b", "http://[::1]/a", "http://h", "/a;jsessionid=%41/b",
+  ]
+  for sample in samples {
     for at in 0..=sample.size {
       for byte in 0..256 {
         addresses.push(concat([sample.bytes[..at], [u8(byte)], sample.bytes[at..]]))
@@ -102,6 +121,16 @@ test "an answer with the right number of wrong segments is refused" {
   expect split(each("", "http://host") + "/a%2Fb/c+%2541?d") fails WrongSplit {}
 }
 
+test "an answer that keeps a session id, or drops more than that, is refused" {
+  (address, segment) = each(
+    ("/a;jsessionid=1", "a;jsessionid=1"),
+    ("/a%3Bjsessionid=1", "a"),
+    ("/a;v;jsessionid=1", "a"),
+  )
+  UrllibSplit.split_all.answer_next([segments([segment])])
+  expect split(address) fails WrongSplit {}
+}
+
 test "answers that are swapped between addresses are refused" {
   UrllibSplit.split_all.answer_next([segments(["a"]), segments(["c"]), segments(["b"])])
   expect split_all(["/a".bytes, "/b".bytes, "/c".bytes]) fails WrongSplit {}
@@ -115,6 +144,7 @@ test "an answer that rejects a good address is refused" {
 test "an answer that accepts a bad address is refused" {
   (address, segment) = each(
     ("/%zz", "%zz"),
+    ("/a;jsessionid=%zz", "a"),
     ("/a\tb", "a\tb"),
     ("/a\x7f", "a\x7f"),
     ("ftp://h/a", "a"),

@@ -1,4 +1,5 @@
 // Reads the documented routes: one on each line, such as `/users/{id}` or `GET /users/:id`.
+import ./address { find_session }
 import ./log_line { Method }
 import ./routes { Route }
 import ./template { Identifier, Part, Template }
@@ -10,6 +11,7 @@ pub table Problem | message: LogLine {
   inner_colon     | "a parameter must begin its segment, so write a literal : as %3A"
   pattern         | "patterns aren't supported, so write \{name}, or encode a literal \\ [ ] ^ | ( : + $ or ."
   reserved        | "wildcards, queries and <name> aren't supported, so encode a literal * ? # < or >"
+  session         | ";jsessionid= is ignored in logs, so leave it out, or write a literal ; as %3B"
 }
 
 pub data BadLine { line_number: Int, problem: Problem }
@@ -65,6 +67,7 @@ const braces = ascii_set("\{}")
 
 fn parse_part(text: Str, uses_colons: Bool) -> Part {
   if text.find_in(reserved) is not none { fail Problem.reserved }
+  if find_session(text) is not none { fail Problem.session }
   if text.strip_prefix(":") is some(rest) {
     // These begin a second parameter or a pattern, as in :name.:format or :id(\d+).
     if rest.has(':') or rest.has('(') { fail Problem.bad_parameter }

@@ -51,6 +51,16 @@ test "a line that can't be understood is refused, and not taken for words" {
   expect parse("/a\n\n/100%") fails BadLine { line_number: 3, problem: :broken_escape }
 }
 
+test "a session id is refused, unless its marker is encoded or in a comment" {
+  expect parse(each("/a;jsessionid=1", "/:id;JSESSIONID=/b")) fails BadLine {
+    problem: :session,
+    ..,
+  }
+
+  expect texts("/a%3Bjsessionid=1\n/b;jsessionid  # not /b;jsessionid=1")
+    == ["/a;jsessionid=1", "/b;jsessionid"]
+}
+
 test "a parameter may have an ending" {
   expect texts("/a/:id.json\n/a/\{id}:cancel") == [`/a/{id}.json`, `/a/{id}:cancel`]
 }

@@ -11,6 +11,9 @@ SPACE_OR_CONTROL = re.compile(rb"[\x00-\x20\x7f]")
 # unquote_to_bytes leaves a broken escape as it is, so that "%zz" would equal "%25zz".
 BROKEN_ESCAPE = re.compile(rb"%(?![0-9A-Fa-f]{2})")
 
+# Java's servers write the visitor's session into a link, and it's no part of the route.
+SESSION = re.compile(rb";jsessionid=[^/]*", re.IGNORECASE)
+
 
 def raw_path(address: bytes) -> bytes | None:
     """Returns the address's path, still encoded, or None if it isn't an HTTP request's address."""
@@ -45,8 +48,9 @@ def split(address: bytes) -> Split:
     if BROKEN_ESCAPE.search(path):
         return Split.broken_escape
 
-    # Splitting comes before decoding, so that "%2F" stays inside its segment.
-    return Split.segments([unquote_to_bytes(segment) for segment in path.split(b"/")[1:]])
+    # Decoding comes last, so that "%2F" stays inside its segment, and "%3B" begins no session.
+    pieces = SESSION.sub(b"", path).split(b"/")[1:]
+    return Split.segments([unquote_to_bytes(piece) for piece in pieces])
 
 
 def split_all(addresses: list[bytes]) -> list[Split]:
