@@ -1059,3 +1059,70 @@ test "a route with a session id gives no report" with scenarios {
       == CommandResult { exit_code: 2, stderr: "endpoints: routes.txt: line 1: {problem}\n" }
   })
 }
+
+test "a word is stray among shaped values, whatever their extensions" with scenarios {
+  with_tool(() => {
+    routes = [`/users/{id}`, `/orders/{id}`, `/teams/{id}`, `/docs/{id}`, `/docs/{id}.json`]
+    write_file("routes.txt", routes.map(route => "GET {route}\n").join(""))
+    users = List.filled_by(50, n => "GET /users/{n + 1}.json\n").join("")
+    rest = """
+      GET /users/export.json
+      GET /orders/1
+      GET /orders/2.json
+      GET /orders/3.xml
+      GET /orders/export.csv
+      GET /teams/1.json
+      GET /teams/2.json
+      GET /teams/red.json
+      GET /docs/1.json
+      GET /docs/2.json
+      GET /docs/3.json
+      GET /docs/intro
+
+      """
+    expected = """
+      Requests: 62 (62 in templates, 0 rejected)
+
+      Route templates
+        50  /users/\{number}.json
+         3  /docs/\{number}.json
+         2  /teams/\{number}.json
+         1  /docs/\{name}
+         1  /orders/export.csv
+         1  /orders/\{number}
+         1  /orders/\{number}.json
+         1  /orders/\{number}.xml
+         1  /teams/\{name}
+         1  /users/export.json
+
+      Undocumented routes
+         1  /orders/export.csv  (or an odd value of a documented parameter)
+         1  /users/export.json  (or an odd value of a documented parameter)
+
+      Documented routes that nobody called
+        (none)
+
+      """
+    expect run_command("--routes routes.txt", input: users + rest)
+      == CommandResult { stdout: expected }
+  })
+}
+
+test "a number with an extension is an identifier beside names, but not alone" with scenarios {
+  with_tool(() => {
+    names = "abcdefghijklmnopqrst".char_list().map(name => "/u/{name}.json\n").join("")
+    expected = """
+      Requests: 24 (24 in templates, 0 rejected)
+
+      Route templates
+        20  /u/\{name}
+         1  /u/\{number}.json
+         1  /v/1.json
+         1  /v/2.xml
+         1  /v/3
+
+      """
+    expect run_command("", input: names + "/u/123.json\n/v/1.json\n/v/2.xml\n/v/3\n")
+      == CommandResult { stdout: expected }
+  })
+}
