@@ -105,3 +105,37 @@ test "a documented parameter is no evidence for values that lack its ending" {
   expect judged(["7", "8.xml", "ann", ".json", "bo.json"], place)
     == (["7", "8.xml", "ann", ".json"], "name")
 }
+
+table Extension | text: Str {
+  bare          | ""
+  json          | ".json"
+  xml           | ".xml"
+  png           | ".png"
+}
+
+type Extensions = List<Extension> where not it.is_empty()
+type NumberCount = Int where 0 <= it <= 75
+type WordCount = Int where 0 <= it <= 25
+
+// Gives the values these extensions, in turn.
+fn extended(values: [Text], extensions: Extensions) -> List<Text> {
+  List.filled_by(values.size, at => values[at] + extensions[at % extensions.size].text)
+}
+
+test "extensions never change which words are names, and numbers beside names are identifiers" (
+  number_count: NumberCount,
+  word_count: WordCount,
+  number_extensions: Extensions,
+  word_extensions: Extensions,
+  is_first_segment: Bool,
+) {
+  (bare_numbers, bare_words) = (List.filled_by(number_count, n => "{n}"), names(word_count))
+  numbers = extended(bare_numbers, number_extensions)
+  words = extended(bare_words, word_extensions)
+  for place in [Place { is_first_segment }, Place { is_first_segment, parameter_endings: [[]] }] {
+    (bare_kept, _) = judged(bare_numbers + bare_words, place)
+    (kept, _) = judged(numbers + words, place)
+    expect words.map(word => kept.has(word)) == bare_words.map(word => bare_kept.has(word))
+    if words.any(word => not kept.has(word)) { expect numbers.all(number => not kept.has(number)) }
+  }
+}

@@ -60,53 +60,59 @@ fn shape_of(stem: Str) -> Text {
   if stem == hash { "hash" } else if stem.to_u64() is not none { "number" } else { "name" }
 }
 
-fn ending_of(value: Str, endings: [Text]) -> Text {
+// One request's value at a place. Its `ending` is an extension, or else the documented ending.
+data Sighting { value: Text, documented_ending: Text, ending: Text, shape: Text }
+
+fn sighting_of(value: Str, endings: [Text]) -> Sighting {
+  fitting = endings.filter(ending => segment_fits("\{id}{ending}", value))
+  documented_ending = fitting.max_by(ending => ending.size) else ""
+  var ending = copy documented_ending
   for extension in [".json", ".js", ".css"] {
-    if value.strip_suffix(extension) is some(stem) and shape_of(stem) != "name" { return extension }
+    if value.strip_suffix(extension) is some(stem) and shape_of(stem) != "name" {
+      ending = extension
+    }
   }
 
-  endings.filter(ending => segment_fits("\{id}{ending}", value)).max_by(ending => ending.size)
-    else ""
+  Sighting { value, documented_ending, ending, shape: shape_of(value.trim_suffix(ending)) }
 }
 
-// Takes a stem for each request, and returns the different ones that are identifiers.
-fn identifiers(stems: [Text], is_parameter: Bool, is_first: Bool) -> List<Text> {
-  different = Set.of(stems).keys()
-  shaped = different.filter(stem => shape_of(stem) != "name")
-  words = different.filter(stem => shape_of(stem) == "name")
-  if is_parameter and shaped.size < 3 * words.size { return different }
+fn different(sightings: [Sighting]) -> List<Text> {
+  Set.of(sightings.map(each => copy each.value)).keys()
+}
 
-  word_requests = stems.filter(stem => shape_of(stem) == "name")
-  if not is_first and words.size >= 20 and word_requests.size <= words.size * words.size {
-    quiet =
-      words.filter(word => 10 * word_requests.count(each => each == word) < word_requests.size)
-    return shaped + quiet
-  }
+// Returns the plain words that are names, among values that stand beside each other.
+fn names_in(sightings: [Sighting], is_parameter: Bool, is_first: Bool) -> List<Text> {
+  plain = sightings.filter(each => each.shape == "name")
+  (words, shaped) = (different(plain), different(sightings.filter(each => each.shape != "name")))
+  if is_parameter and shaped.size < 3 * words.size { return words }
+  if is_first or words.size < 20 or plain.size > words.size * words.size { return [] }
+  words.filter(word => 10 * plain.count(each => each.value == word) < plain.size)
+}
 
-  if is_parameter or shaped.size >= 3 { shaped } else { shaped.filter(stem => stem == hash) }
+fn label_of(sightings: [Sighting]) -> Text {
+  shapes = Set.of(sightings.map(each => copy each.shape)).keys()
+  if shapes.has("name") { "name" } else if shapes is [shape] { shape } else { "id" }
 }
 
 // Takes a value for each request at one place, and returns what replaces those that aren't words.
 fn judge(values: [Text], documented: [Text], is_first: Bool) -> Map<Text, Text> {
   endings = documented.filter_map(segment => segment.cut('}').1.map(ending => copy ending))
   open = values.filter(value => value != "" and not documented.has(value))
+  sightings = open.map(value => sighting_of(value, endings))
   var replacements = Map<Text, Text>()
-  for ending, group in open.group_by(
-    value => ending_of(value, endings.filter(each => each != ""))
-  ) {
-    stems = group.map(value => copy value.trim_suffix(ending))
-    chosen = identifiers(stems, is_parameter: endings.has("") or endings.has(ending), is_first)
-    shapes = Set.of(chosen.map(stem => shape_of(stem))).keys()
-    for stem in chosen {
-      label: Text = if shapes.has("name") {
-        "name"
-      } else if shapes.size > 1 {
-        "id"
-      } else {
-        shapes[0]
-      }
+  for documented_ending, together in sightings.group_by(each => copy each.documented_ending) {
+    is_parameter = endings.has(documented_ending)
+    names = names_in(together, is_parameter, is_first)
+    for ending, alike in together.group_by(each => copy each.ending) {
+      shaped = different(alike.filter(each => each.shape != "name"))
+      chosen = alike.filter(each => match each.shape {
+        "name" => names.has(each.value)
+        "hash" => true
+        else => is_parameter or not names.is_empty() or shaped.size >= 3
+      })
 
-      replacements[stem + ending] = "\{{label}}{ending}"
+      label = label_of(chosen)
+      for each in chosen { replacements[each.value] = "\{{label}}{ending}" }
     }
   }
 

@@ -44,18 +44,21 @@ type Pieces = List<Piece> where 1 <= it.size <= 3
 
 // `crowd` is twenty requests, with a different name in place of the last value. `numbered` is
 // the request and six more, with numbers in place of its last value, which may then be stray.
+// `exported` is the same, but most of the numbers have one extension or another.
 // `files` is the request and five more, with three scripts and two style sheets there.
 // `stray_files` is those five and twenty numbers, among which the files may be stray.
 type Line =
   | request(Verb, Values, Answer)
   | crowd(Verb, Values, Answer)
   | numbered(Verb, Values, Answer)
+  | exported(Verb, Values, Answer)
   | files(Verb, Values, Answer)
   | stray_files(Verb, Values, Answer)
   | blank
   | broken
   | junk
 
+const exports: List<Text> = ["4.json", "5.json", "6.json", "4.js", "5.css", "6"]
 const file_names: List<Text> = ["b.min.js", "c.js", "7.js", "a.css", "b.css"]
 
 fn request_text(verb: Verb, values: [Value]) -> Text {
@@ -115,6 +118,8 @@ fn requests_in(line: Line) -> List<Logged> {
     :crowd(verb, values, answer) => (siblings(verb, values, names(20)), answer)
     :numbered(verb, values, answer) =>
       ([request_text(verb, values)] + siblings(verb, values, List.filled_by(6, n => "{n}")), answer)
+    :exported(verb, values, answer) =>
+      ([request_text(verb, values)] + siblings(verb, values, exports), answer)
     :files(verb, values, answer) =>
       ([request_text(verb, values)] + siblings(verb, values, file_names), answer)
     :stray_files(verb, values, answer) =>
