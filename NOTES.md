@@ -32,11 +32,12 @@
 - In a quoted request, the server's `\"`, `\\`, `\xHH`, `\b`, `\t`, `\n`, `\v` and `\r` are undone. An escaped space or control character is part of the address, which is then rejected.
 - An empty segment is never an identifier, and never fits a parameter.
 - Digits alone are a number, however many. An e-mail address has an `@` with something before it and a dot after it, so `logo@2x.png` passes for one. A hash is 16 or more hex digits. A token is 16 or more bytes that switch between letters and digits at least five times. A code is anything else with three or more digits.
-- Twenty or more plain words are names if their average number of requests is no more than the number of words. A word with a tenth of their requests stays a word, and numbers and codes beside names are identifiers too.
+- Twenty or more plain words are names if their average number of requests is no more than the number of words. A word with a tenth of their requests stays a word, and shaped values beside names are identifiers too.
 - Plain words in the first segment are names only under a documented parameter, so that a forgotten `/admin` doesn't vanish among a scanner's guesses.
 - Documented words don't count toward the variety at their place.
 - Under a documented parameter, plain words are stray if there are at least three shaped values for each. A stray word is listed as undocumented with a warning, unless it's joined into a `{file}`, and still counts as calling the route. Past the first segment, twenty or more stray words are judged as any other plain words are, and may be names.
-- A file's extension is kept after a value that has a shape, and values with different endings are judged apart.
+- A file's extension is kept after a value that has a shape. Such a value stands beside the plain words at its place, whatever extension it or they have, so it counts toward making them stray. The three shaped values that are identifiers on their own must share an extension.
+- Values with a documented ending, as in `{id}.json`, are judged apart from the others at their place. One that has several goes with the longest.
 - A static file is a template's last segment that's still a word once the other identifiers are found, and that, once decoded, has something before `.css`, `.js`, `.map`, `.png`, `.jpg`, `.jpeg`, `.gif`, `.svg`, `.ico`, `.webp`, `.woff`, `.woff2` or `.ttf`, in lower case.
 - Three or more templates that differ only in static files with the same ending are joined into one, such as `/static/{file}.js`. That holds in the first segment too, however often the files are called, and whatever their methods. The misses' files are joined among themselves.
 - A file isn't joined, and doesn't count toward the three, if that would absorb a documented word, or part of a documented ending such as that of `{id}.min.js`.

@@ -21,41 +21,51 @@ pub data Place {
   parameter_endings: List<List<u8>> = [],  // one for each documented parameter, and usually empty
 }
 
-// The shape is that of the segment without its ending.
-data Value { segment: read Segment, requests: Int, shape: Shape? }
+// Returns the longest of the parameters' endings that the segment has, which may be empty.
+fn Place.documented_ending(self, segment: Segment) -> [u8] {
+  var size = 0
+  for ending in @parameter_endings {
+    if has_ending(segment, ending) { size = max(size, ending.size) }
+  }
+
+  segment.last_items(size)
+}
+
+// The shape is that of the stem, which is the segment without its ending.
+data Value { segment: read Segment, requests: Int, stem_size: Size, shape: Shape? }
+
+// An ending is what a documented parameter has after it, or a file's extension. The longer wins.
+fn Value.new(segment: Segment, requests: Int, documented_ending_size: Size) -> Value {
+  stem_size = segment.size - max(documented_ending_size, shape.extension_size(segment))
+  Value { segment, requests, stem_size, shape: shape.of(segment[..stem_size]) }
+}
+
+fn Value.ending(self) -> [u8] { @segment[@stem_size..] }
 
 // Takes the requests for each value, and returns the values that are identifiers.
 pub fn among(requests_by_value: Map<Segment, Int>, place: Place) -> Map<Segment, Identifier> {
-  var by_ending = Map<List<u8>, List<Value>>()
+  // Only a documented ending sets values apart, so export.csv stands beside 1 and 2.json.
+  var by_documented_ending = Map<List<u8>, List<Value>>()
   for segment, requests in requests_by_value {
     if segment.is_empty() { continue }
-    stem_size = segment.size - ending_size(segment, place)
-    value = Value { segment, requests, shape: shape.of(segment[..stem_size]) }
-    by_ending.get_or_insert(segment[stem_size..], []).push(value)
+    documented = place.documented_ending(segment)
+    value = Value(segment, requests, documented.size)
+    by_documented_ending.get_or_insert(documented, []).push(value)
   }
 
   var found = Map<Segment, Identifier>()
-  for ending, values in by_ending {
-    is_parameter = place.parameter_endings.any(documented => ending.ends_with(documented))
-    chosen = choose(values, place, is_parameter)
-    identifier = Identifier { label: label_for(chosen), ending }
-    for value in chosen { found[value.segment] = identifier }
+  for documented, values in by_documented_ending {
+    chosen = choose(values, place, is_parameter: place.parameter_endings.has(documented))
+    for ending, alike in chosen.group_by(value => copy value.ending()) {
+      identifier = Identifier { label: label_for(alike), ending }
+      for value in alike { found[value.segment] = identifier }
+    }
   }
 
   found
 }
 
-// An ending is what a documented parameter has after it, or a file's extension. The longest wins.
-fn ending_size(segment: [u8], place: Place) -> Size {
-  var size = shape.extension_size(segment)
-  for ending in place.parameter_endings {
-    if has_ending(segment, ending) { size = max(size, ending.size) }
-  }
-
-  size
-}
-
-// Returns the identifiers among values that have the same ending.
+// Returns the identifiers among values that have the same documented ending, or none.
 fn choose(values: [Value], place: Place, is_parameter: Bool) -> List<Value> {
   shaped = values.filter(value => value.shape is not none)
   words = values.filter(value => value.shape is none)
@@ -65,11 +75,15 @@ fn choose(values: [Value], place: Place, is_parameter: Bool) -> List<Value> {
   if is_parameter and not are_words_stray { return shaped + words }
 
   names = names_among(words, place)
-  if is_parameter or shaped.size >= min_shaped_values or not names.is_empty() {
-    return shaped + names
-  }
+  if is_parameter or not names.is_empty() { return shaped + names }
 
-  shaped.filter(value => value.shape is some(found) and found.is_conclusive)
+  // With nothing else to go by, only values that share an extension are evidence for each other.
+  var count_by_ending = Map<List<u8>, Int>()
+  for value in shaped { count_by_ending.increment(value.ending()) }
+  shaped.filter(value => {
+    count_by_ending[value.ending()] >= min_shaped_values
+      or (value.shape is some(found) and found.is_conclusive)
+  })
 }
 
 fn names_among(take words: List<Value>, place: Place) -> List<Value> {

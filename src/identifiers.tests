@@ -44,7 +44,7 @@ test "each shape takes just as many values as README.md says" {
   }
 }
 
-test "values with different endings are judged apart" {
+test "three shaped values are identifiers on their own only if they share an extension" {
   expect judged(["1.pdf", "2.pdf", "3.csv", "4"]) == (["1.pdf", "2.pdf", "3.csv", "4"], none)
 }
 
