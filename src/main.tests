@@ -1126,3 +1126,62 @@ test "a number with an extension is an identifier beside names, but not alone" w
       == CommandResult { stdout: expected }
   })
 }
+
+test "a scanner's 404s under a parameter don't hide a stray word" with scenarios {
+  with_tool(() => {
+    write_file("routes.txt", "GET /users/\{id}\n")
+    users = List.filled_by(9, n => access_log(["GET /users/{n + 1}"])).join("")
+    rest = answered_log([
+      ("GET /users/export", "200 1"),
+      ("GET /users/.env", "404 1"),
+      ("GET /users/login", "404 1"),
+      ("GET /users/wp-admin", "404 1"),
+    ])
+    expected = """
+      Requests: 13 (13 in templates, 0 rejected)
+
+      Route templates
+        12  /users/\{name}
+         1  /users/export
+
+      Undocumented routes
+         1  /users/export  (or an odd value of a documented parameter)
+
+      Documented routes that nobody called
+        (none)
+
+      """
+    expect run_command("--routes routes.txt", input: users + rest)
+      == CommandResult { stdout: expected }
+  })
+}
+
+test "nor do twenty words that got 404, 405 or 410, but a 403 counts" with scenarios {
+  with_tool(() => {
+    write_file("routes.txt", "GET /users/\{id}\nGET /teams/\{id}\n")
+    var log = List.filled_by(63, n => "GET /users/{n + 1}\n").join("")
+    log += answered_log([("GET /users/export", "403 1")])
+    for at, guess in "abcdefghijklmnopqrst".char_list() {
+      log += answered_log([("GET /users/{guess}", ["404 1", "405 1", "410 1"][at % 3])])
+    }
+
+    log += "GET /teams/1\nGET /teams/2\nGET /teams/3\n"
+    log += answered_log([("GET /teams/red", "200 1"), ("GET /teams/blue", "403 1")])
+    expected = """
+      Requests: 89 (89 in templates, 0 rejected)
+
+      Route templates
+        83  /users/\{name}
+         5  /teams/\{name}
+         1  /users/export
+
+      Undocumented routes
+         1  /users/export  (or an odd value of a documented parameter)  (only 403)
+
+      Documented routes that nobody called
+        (none)
+
+      """
+    expect run_command("--routes routes.txt", input: log) == CommandResult { stdout: expected }
+  })
+}
