@@ -30,9 +30,10 @@ pub fn takes(route: Str, request: Str) -> Bool {
     and fits(path_of(route), path_of(request))
 }
 
+fn is_not_found(status: Int?) -> Bool { [404, 405, 410].any(each => status == each) }
+
 pub fn is_miss(logged: Logged, routes: [Text]) -> Bool {
-  [404, 405, 410].any(status => logged.status == status)
-    and not routes.any(route => takes(route, logged.request))
+  is_not_found(logged.status) and not routes.any(route => takes(route, logged.request))
 }
 
 // Puts a request with each method in place of an address alone. No route in the tests has TRACE.
@@ -61,9 +62,9 @@ fn shape_of(stem: Str) -> Text {
 }
 
 // One request's value at a place. Its `ending` is an extension, or else the documented ending.
-data Sighting { value: Text, documented_ending: Text, ending: Text, shape: Text }
+data Sighting { value: Text, status: Int?, documented_ending: Text, ending: Text, shape: Text }
 
-fn sighting_of(value: Str, endings: [Text]) -> Sighting {
+fn sighting_of(value: Str, status: Int?, endings: [Text]) -> Sighting {
   fitting = endings.filter(ending => segment_fits("\{id}{ending}", value))
   documented_ending = fitting.max_by(ending => ending.size) else ""
   var ending = copy documented_ending
@@ -73,7 +74,7 @@ fn sighting_of(value: Str, endings: [Text]) -> Sighting {
     }
   }
 
-  Sighting { value, documented_ending, ending, shape: shape_of(value.trim_suffix(ending)) }
+  Sighting { value, status, documented_ending, ending, shape: shape_of(value.trim_suffix(ending)) }
 }
 
 fn different(sightings: [Sighting]) -> List<Text> {
@@ -94,15 +95,22 @@ fn label_of(sightings: [Sighting]) -> Text {
   if shapes.has("name") { "name" } else if shapes is [shape] { shape } else { "id" }
 }
 
-// Takes a value for each request at one place, and returns what replaces those that aren't words.
-fn judge(values: [Text], documented: [Text], is_first: Bool) -> Map<Text, Text> {
+// Takes each request's value at one place, and its status. Returns what replaces the values that
+// aren't words.
+fn judge(values: [(Text, Int?)], documented: [Text], is_first: Bool) -> Map<Text, Text> {
   endings = documented.filter_map(segment => segment.cut('}').1.map(ending => copy ending))
-  open = values.filter(value => value != "" and not documented.has(value))
-  sightings = open.map(value => sighting_of(value, endings))
+  open = values.filter(((value, _)) => value != "" and not documented.has(value))
+  sightings = open.map(((value, status)) => sighting_of(value, status, endings))
   var replacements = Map<Text, Text>()
   for documented_ending, together in sightings.group_by(each => copy each.documented_ending) {
     is_parameter = endings.has(documented_ending)
-    names = names_in(together, is_parameter, is_first)
+    var names = names_in(together, is_parameter, is_first)
+    if is_parameter {
+      found = together.filter(each => not is_not_found(each.status))
+      (still_there, still_names) = (different(found), names_in(found, is_parameter, is_first))
+      names.retain(word => still_names.has(word) or not still_there.has(word))
+    }
+
     for ending, alike in together.group_by(each => copy each.ending) {
       shaped = different(alike.filter(each => each.shape != "name"))
       chosen = alike.filter(each => match each.shape {
@@ -124,7 +132,9 @@ data Request { method: Text, path: Text, status: Int?, template: Text = "", stra
 // Adds a segment to the templates of requests that have had the same template so far.
 fn advance(take group: List<Request>, routes: [Text], place: Size) -> List<Request> {
   documented = documented_at(routes, group[0].path, place)
-  values = group.filter_map(request => request.path.split('/').get(place).map(value => copy value))
+  values = group.filter_map(
+    request => request.path.split('/').get(place).map(value => (copy value, request.status))
+  )
   replacements = judge(values, documented, is_first: place == 1)
   for edit request in group {
     value = copy request.path.split('/').get(place) else continue

@@ -223,9 +223,13 @@ fn check_report(lines: [Line], routes: [Text]) {
     check_never_called(never_called, requests + misses, routes)
   }
 
+  check_with_model(output, accepted, routes, rejected: bad_lines)
+}
+
+fn check_with_model(output: Str, accepted: [Logged], routes: [Text], rejected: Int) {
   sections = output.split_text("\n\n").list()[1..].filter(text => not text.starts_with("Rejected"))
   expect sections.map(text => "\n{text.trim_suffix("\n")}\n").join("")
-    == model.sections(accepted, routes, rejected: bad_lines)
+    == model.sections(accepted, routes, rejected)
 }
 
 fn route_texts(routes: [(Verb, Pieces)]) -> List<Text> {
@@ -287,6 +291,56 @@ test "adding session ids never changes the report" (
   (requests, texts) = (lines.flat_map(requests_in), route_texts(routes))
   expect printed_report(with_sessions(requests, [some(first)] + rest).map(log_text), texts)
     == printed_report(requests.map(log_text), texts)
+}
+
+table Parameter | route: Str {
+  first         | `GET /{id}`
+  last          | `GET /users/{id}`
+  inner         | `GET /users/{id}/me`
+  with_ending   | `GET /users/{id}.json`
+}
+
+// One request for each of the first so many numbers and words, and `repeats` more for the first
+// word. The ranges reach past the limits for stray words, names and busy words.
+data Burst { numbers: NumberCount, words: WordCount, repeats: WordCount }
+type NumberCount = Int where 0 <= it <= 99
+type WordCount = Int where 0 <= it <= 30
+
+fn Burst.requests(self, parameter: Parameter, status: Int?) -> List<Logged> {
+  values = List.filled_by(@numbers, n => "{n}") + names(@words) + List.filled(@repeats, names(1)[0])
+  values.map(value => Logged { request: parameter.route.replace(`{id}`, value), status })
+}
+
+fn stray_templates(output: Str) -> List<Text> {
+  warned = section(output, "Undocumented routes").filter(words => words.has("(or"))
+  warned.map(words => copy words[1])
+}
+
+fn check_scanner(parameter: Parameter, visitors: Burst, answer: Answer, scanner: Burst) {
+  routes: List<Text> = [parameter.route]
+  requests = visitors.requests(parameter, answer.status)
+  found = requests.filter(logged => logged.status is not some(404 | 405 | 410))
+  strays = stray_templates(printed_report(found.map(log_text), routes))
+  for status in [404, 405, 410] {
+    all = scanner.requests(parameter, status) + requests
+    output = printed_report(all.map(log_text), routes)
+    expect Set.of(stray_templates(output)).has_all(Set.of(strays))
+    check_with_model(output, all, routes, rejected: 0)
+  }
+}
+
+test "no 404, 405 or 410 makes a name of a stray word" (
+  parameter: Parameter,
+  visitors: Burst,
+  answer: Answer,
+  scanner: Burst,
+) {
+  check_scanner(parameter, visitors, answer, scanner)
+}
+
+test "nor of a busy word among names, by making it seem quiet" {
+  visitors = Burst { numbers: 99, words: 20, repeats: 2 }
+  check_scanner(:last, visitors, :ok, scanner: Burst { numbers: 0, words: 30, repeats: 0 })
 }
 
 // Generated routes seldom come close enough to each other, and to a stray word, to interfere.
