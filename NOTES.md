@@ -13,6 +13,7 @@
 7. Adding misses to a log never changes a row of "Route templates" or of either undocumented list, apart from the padding of its count.
 8. I'm never told that a route or a row only failed when one of its requests didn't.
 9. Adding `;jsessionid=` and letters or digits to the end of a logged path's segment never changes the report.
+10. Requests answered with 404, 405 or 410 never make a name of a word that's stray among the other requests at its place.
 
 ## Other rules
 - A quoted request's status is the first word after its closing quote, if that's three digits from 100 to 599. Any other request has no status, and isn't rejected for that.
@@ -36,12 +37,13 @@
 - Plain words in the first segment are names only under a documented parameter, so that a forgotten `/admin` doesn't vanish among a scanner's guesses.
 - Documented words don't count toward the variety at their place.
 - Under a documented parameter, plain words are stray if there are at least three shaped values for each. A stray word is listed as undocumented with a warning, unless it's joined into a `{file}`, and still counts as calling the route. Past the first segment, twenty or more stray words are judged as any other plain words are, and may be names.
+- Under a documented parameter, a plain word isn't a name if, without that place's 404, 405 and 410 requests, it would still be there and not be a name. The other values are judged from all of the place's requests, that word's included. A place's requests include those whose paths go on past it.
 - A file's extension is kept after a value that has a shape. Such a value stands beside the plain words at its place, whatever extension it or they have, so it counts toward making them stray. The three shaped values that are identifiers on their own must share an extension.
 - Values with a documented ending, as in `{id}.json`, are judged apart from the others at their place. One that has several goes with the longest.
 - A static file is a template's last segment that's still a word once the other identifiers are found, and that, once decoded, has something before `.css`, `.js`, `.map`, `.png`, `.jpg`, `.jpeg`, `.gif`, `.svg`, `.ico`, `.webp`, `.woff`, `.woff2` or `.ttf`, in lower case.
 - Three or more templates that differ only in static files with the same ending are joined into one, such as `/static/{file}.js`. That holds in the first segment too, however often the files are called, and whatever their methods. The misses' files are joined among themselves.
 - A file isn't joined, and doesn't count toward the three, if that would absorb a documented word, or part of a documented ending such as that of `{id}.min.js`.
-- An identifier is labeled with its values' shape, with `id` if they have several, or with `name` if any is a plain word. Joined files are labeled `file`.
+- An identifier is labeled with the shape of the values that are left under it, with `id` if they have several, or with `name` if any is a plain word. Joined files are labeled `file`.
 - A route is its method, if it has one, and its path, and is printed so. The same path with two methods is two routes.
 - In the routes file, `ANY` and `ALL` mean no method, so `ANY /a`, `ALL /a` and `/a` are one route, printed `/a`. In a log they're ordinary methods.
 - A request fits a route when its path fits, and the route has no method or the request's method. A `HEAD` request also fits a `GET` route, but not the other way round.

@@ -31,11 +31,19 @@ fn Place.documented_ending(self, segment: Segment) -> [u8] {
   segment.last_items(size)
 }
 
+// The requests for a value. Those that weren't answered with 404, 405 or 410 are `found` too.
+pub data Requests { all: Int = 0, found: Int = 0 }
+
+pub fn Requests.add(edit self, count: Int, is_found: Bool) {
+  @all += count
+  if is_found { @found += count }
+}
+
 // The shape is that of the stem, which is the segment without its ending.
-data Value { segment: read Segment, requests: Int, stem_size: Size, shape: Shape? }
+data Value { segment: read Segment, requests: Requests, stem_size: Size, shape: Shape? }
 
 // An ending is what a documented parameter has after it, or a file's extension. The longer wins.
-fn Value.new(segment: Segment, requests: Int, documented_ending_size: Size) -> Value {
+fn Value.new(segment: Segment, requests: Requests, documented_ending_size: Size) -> Value {
   stem_size = segment.size - max(documented_ending_size, shape.extension_size(segment))
   Value { segment, requests, stem_size, shape: shape.of(segment[..stem_size]) }
 }
@@ -43,7 +51,7 @@ fn Value.new(segment: Segment, requests: Int, documented_ending_size: Size) -> V
 fn Value.ending(self) -> [u8] { @segment[@stem_size..] }
 
 // Takes the requests for each value, and returns the values that are identifiers.
-pub fn among(requests_by_value: Map<Segment, Int>, place: Place) -> Map<Segment, Identifier> {
+pub fn among(requests_by_value: Map<Segment, Requests>, place: Place) -> Map<Segment, Identifier> {
   // Only a documented ending sets values apart, so export.csv stands beside 1 and 2.json.
   var by_documented_ending = Map<List<u8>, List<Value>>()
   for segment, requests in requests_by_value {
@@ -65,16 +73,10 @@ pub fn among(requests_by_value: Map<Segment, Int>, place: Place) -> Map<Segment,
   found
 }
 
-// Returns the identifiers among values that have the same documented ending, or none.
+// Returns the identifiers among values that no documented ending sets apart from each other.
 fn choose(values: [Value], place: Place, is_parameter: Bool) -> List<Value> {
   shaped = values.filter(value => value.shape is not none)
-  words = values.filter(value => value.shape is none)
-
-  // /users/export fits /users/{id}, but among numbers it's likelier to be a forgotten route.
-  are_words_stray = shaped.size >= shaped_per_stray_word * words.size
-  if is_parameter and not are_words_stray { return shaped + words }
-
-  names = names_among(words, place)
+  names = names_among(values, place, is_parameter)
   if is_parameter or not names.is_empty() { return shaped + names }
 
   // With nothing else to go by, only values that share an extension are evidence for each other.
@@ -86,16 +88,57 @@ fn choose(values: [Value], place: Place, is_parameter: Bool) -> List<Value> {
   })
 }
 
-fn names_among(take words: List<Value>, place: Place) -> List<Value> {
+fn names_among(values: [Value], place: Place, is_parameter: Bool) -> List<Value> {
+  spec found_words = values.count(value => value.requests.found > 0 and value.shape is none)
+  spec found_shaped = values.count(value => value.requests.found > 0 and value.shape is not none)
+
+  // **No 404, 405 or 410 makes a name of a word that's stray among the other requests.** Twenty
+  // stray words may be names by themselves.
+  claim if is_parameter and found_shaped >= 3 * found_words and found_words < 20 {
+    every name in result { name.requests.found <= 0 }
+  }
+
+  by_all = judge_words(values, place, is_parameter, requests => requests.all)
+  var names = values.filter(value => value.shape is none and by_all.is_name(value.requests.all))
+  if not is_parameter { return names }
+
+  // A scanner's guesses fit the route here, so they aren't misses, but they mustn't hide a word.
+  by_found = judge_words(values, place, is_parameter, requests => requests.found)
+  names.retain(name => name.requests.found == 0 or by_found.is_name(name.requests.found))
+  names
+}
+
+// Which of the plain words are names.
+type Verdict = all_words | no_words | quiet_words(total_requests: Int)
+
+fn Verdict.is_name(self, word_requests: Int) -> Bool {
+  match self {
+    :all_words => true
+    :no_words => false
+    :quiet_words(total_requests) => word_requests * busy_share < total_requests
+  }
+}
+
+// Judges the plain words as if the requests that `counted` picks were the only ones.
+fn judge_words(
+  values: [Value],
+  place: Place,
+  is_parameter: Bool,
+  counted: fn(Requests) -> Int,
+) -> Verdict {
+  words = values.count(value => counted(value.requests) > 0 and value.shape is none)
+  shaped = values.count(value => counted(value.requests) > 0 and value.shape is not none)
+
+  // /users/export fits /users/{id}, but among numbers it's likelier to be a forgotten route.
+  are_words_stray = shaped >= shaped_per_stray_word * words
+  if is_parameter and not are_words_stray { return :all_words }
+
   // Scanners try hundreds of first segments, and a forgotten /admin mustn't vanish among them.
-  if place.is_first_segment { return [] }
+  if place.is_first_segment { return :no_words }
 
   // A fixed set of routes is called over and over, but more requests keep bringing more names.
-  requests = words.sum(word => word.requests)
-  if words.size < min_names or words.size * words.size < requests { return [] }
-
-  words.retain(word => word.requests * busy_share < requests)
-  words
+  requests = values.sum(value => if value.shape is none { counted(value.requests) } else { 0 })
+  if words < min_names or words * words < requests { :no_words } else { :quiet_words(requests) }
 }
 
 fn label_for(values: [Value]) -> Text {

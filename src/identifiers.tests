@@ -2,8 +2,11 @@ import ./helpers { names }
 
 // Returns the values that stay words, and the label of the rest. Each mention is one request.
 fn judged(values: [Text], place: Place = Place {}) -> (List<Text>, Text?) {
-  var requests = Map<Segment, Int>()
-  for value in values { requests.increment(value.bytes) }
+  var requests = Map<Segment, Requests>()
+  for value in values {
+    requests.get_or_insert(value.bytes, Requests {}).add(1, is_found: true)
+  }
+
   found = among(requests, place)
   words = requests.keys().filter(value => not found.has(value)).map(value => value.utf8_lossy())
   (words, found.values().first().map(identifier => identifier.label))
@@ -138,4 +141,16 @@ test "extensions never change which words are names, and numbers beside names ar
     expect words.map(word => kept.has(word)) == bare_words.map(word => bare_kept.has(word))
     if words.any(word => not kept.has(word)) { expect numbers.all(number => not kept.has(number)) }
   }
+}
+
+test "a label comes from the values that are left, once the found words are spared" {
+  var requests = Map<Segment, Requests>()
+  for value in List.filled_by(60, n => "{n}") + names(19) {
+    requests[value.bytes] = Requests { all: 1, found: 1 }
+  }
+
+  // This twentieth word would make names of the others, and is too busy to be one itself.
+  requests["wp-admin".bytes] = Requests { all: 9, found: 0 }
+  expect among(requests, Place { parameter_endings: [[]] }).values()
+    == List.filled(60, Identifier { label: "number" })
 }

@@ -14,7 +14,7 @@ pub fn is_miss(group: Group, routes: Routes) -> Bool {
       and group.kind.method is some(method)
       and not any route in routes.all { route.fits(method, group.path) })
 
-  group.kind.failure is some(404 | 405 | 410)
+  not group.kind.is_found()
     and group.kind.method is some(method)
     and not routes.fit(method, group.path)
 }

@@ -1,7 +1,7 @@
 // The tree of logged paths. The identifiers at a node share one branch, so whatever follows them is
 // judged together, as /users/1/posts/5 and /users/2/posts/6 should be.
 import ./address { RequestPath, Segment }
-import ./identifiers { Place }
+import ./identifiers { Place, Requests }
 import ./routes { Routes }
 import ./static_files
 import ./template { Identifier, Part, Template }
@@ -30,15 +30,16 @@ fn Node.part_for(self, segment: Segment) -> Part {
   }
 }
 
-data Visit { path: read RequestPath, requests: Int }
+data Visit { path: read RequestPath, requests: Int, is_found: Bool }
 
 // A node that's yet to be judged, with the paths and the documented routes that go on past it.
 data Branch { node: NodeId, depth: Size, visits: List<Visit>, routes: List<Template> }
 
 fn Branch.find_identifiers(self) -> Map<Segment, Identifier> {
-  var requests_by_value = Map<Segment, Int>()
+  var requests_by_value = Map<Segment, Requests>()
   for visit in @visits {
-    requests_by_value.get_or_insert(visit.path[@depth], 0) += visit.requests
+    edit requests = requests_by_value.get_or_insert(visit.path[@depth], Requests {})
+    requests.add(visit.requests, visit.is_found)
   }
 
   // Documented words are no evidence of variety: one forgotten word among thirty isn't a name.
@@ -83,7 +84,8 @@ pub fn PathTree.new(groups: [Group], routes: Routes) -> PathTree {
   var tree = PathTree {}, visits = List<Visit>()
   for group in groups {
     if not group.path.is_empty() {
-      visits.push(Visit { path: group.path, requests: group.requests })
+      is_found = group.kind.is_found()
+      visits.push(Visit { path: group.path, requests: group.requests, is_found })
     }
   }
 

@@ -24,6 +24,9 @@ fn Kind.of(found: Request) -> Kind {
   Kind { method: found.method, failure: if has_failed { found.status } else { none } }
 }
 
+// False if the server answered that it has no such path, or no such method for it.
+pub fn Kind.is_found(self) -> Bool { @failure is not some(404 | 405 | 410) }
+
 // The accepted requests that have one kind and one path.
 pub data Group { kind: read Kind, path: read RequestPath, requests: Int }
 
