@@ -1185,3 +1185,29 @@ test "nor do twenty words that got 404, 405 or 410, but a 403 counts" with scena
     expect run_command("--routes routes.txt", input: log) == CommandResult { stdout: expected }
   })
 }
+
+test "each stray word under a first parameter still meets all of its routes" with scenarios {
+  with_tool(() => {
+    routes = List.filled_by(3, n => "GET /\{account}/api/r{n + 1}/\{id}\n")
+    write_file("routes.txt", routes.join(""))
+    numbers = List.filled_by(6, n => "GET /{n + 1}/api/r1/7\n").join("")
+    log = numbers + "GET /acme/api/r2/7\nGET /zeta/api/old/7\n"
+    expected = """
+      Requests: 8 (8 in templates, 0 rejected)
+
+      Route templates
+        6  /\{number}/api/r1/\{number}
+        1  /acme/api/r2/\{number}
+        1  /zeta/api/old/7
+
+      Undocumented routes
+        1  /acme/api/r2/\{number}  (or an odd value of a documented parameter)
+        1  /zeta/api/old/7
+
+      Documented routes that nobody called
+        GET /\{account}/api/r3/\{id}
+
+      """
+    expect run_command("--routes routes.txt", input: log) == CommandResult { stdout: expected }
+  })
+}

@@ -1,5 +1,6 @@
 // Checks the rules in NOTES.md on generated logs, from their text to the printed report. Each rule
 // is checked by itself, and then the whole text is compared with a model's.
+import tasks
 import ./helpers { documented, names }
 import ./layout
 import ./model { Logged, beginning, fits, path_of, takes }
@@ -154,10 +155,15 @@ fn log_of(lines: [Line]) -> List<Text> {
   log
 }
 
-fn printed_report(log: [Text], routes: [Text]) -> Text {
+fn traffic_of(log: [Text]) -> Traffic {
   var traffic = Traffic.new()
   traffic.start_log("log")
   traffic.add_lines(1, log.map(line => copy line.bytes))
+  traffic
+}
+
+fn printed_report(log: [Text], routes: [Text]) -> Text {
+  traffic = traffic_of(log)
   layout.text(traffic, Report(traffic, documented(routes.join("\n"))), has_routes: true)
 }
 
@@ -433,4 +439,22 @@ test "so does the report for any two routes near files, whichever of the files a
   for at, route in routes_near_files {
     for other in routes_near_files[at..] { check_report(lines, [route, other]) }
   }
+}
+
+// Like `printed_report`, but the test fails if making it takes more memory than this.
+fn printed_within(max_bytes: Int, log: [Text], routes: [Text]) -> Text {
+  (traffic, parsed) = (traffic_of(log), documented(routes.join("\n")))
+  tasks.isolated(limits: tasks.Limits { memory: max_bytes }, () => {
+    layout.text(traffic, Report(traffic, parsed), has_routes: true)
+  })
+}
+
+test "a thousand routes that begin with a parameter take about the memory of one" {
+  accounts = List.filled_by(1800, n => "{n}") + names(600)
+  log = accounts.map(account => "GET /{account}/api/r1/7")
+  routes = List.filled_by(each(1, 1000), n => "GET /\{account}/api/r{n + 1}/\{id}")
+  output = printed_within(4 << 20, log, routes)
+  expect section(output, "Route templates")[0] == ["1800", `/{number}/api/r1/{number}`]
+  expect stray_templates(output).size == 600
+  expect section(output, "Documented routes that nobody called").size == routes.size - 1
 }
