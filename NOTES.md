@@ -14,6 +14,7 @@
 8. I'm never told that a route or a row only failed when one of its requests didn't.
 9. Adding `;jsessionid=` and letters or digits to the end of a logged path's segment never changes the report.
 10. Requests answered with 404, 405 or 410 never make a name of a word that's stray among the other requests at its place.
+11. Memory doesn't grow with the number of routes times the number of paths.
 
 ## Other rules
 - A quoted request's status is the first word after its closing quote, if that's three digits from 100 to 599. Any other request has no status, and isn't rejected for that.

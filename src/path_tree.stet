@@ -32,8 +32,18 @@ fn Node.part_for(self, segment: Segment) -> Part {
 
 data Visit { path: read RequestPath, requests: Int, is_found: Bool }
 
-// A node that's yet to be judged, with the paths and the documented routes that go on past it.
-data Branch { node: NodeId, depth: Size, visits: List<Visit>, routes: List<Template> }
+// A node that's yet to be judged, with the part that leads to it, unless it's the root. There can
+// be one of these for each path, so they mustn't hold routes.
+data Pending { node: NodeId, depth: Size, part: Part?, visits: List<Visit> }
+
+// Whether a route that led to the node's parent leads to the node too, and goes on past it.
+fn Pending.is_on(self, route: Template) -> Bool {
+  if route.parts.size <= @depth { return false }
+  if @part is some(part) { route.parts[@depth - 1].covers(part) } else { true }
+}
+
+// The paths and the documented routes that go on past the node that's being judged.
+data Branch { depth: Size, visits: [Visit], routes: [read Template] }
 
 fn Branch.find_identifiers(self) -> Map<Segment, Identifier> {
   var requests_by_value = Map<Segment, Requests>()
@@ -71,10 +81,6 @@ fn Branch.find_files(self, node: Node, routes: Routes) -> List<Identifier> {
   names_by_file.filter((_, names) => names.size == min_files).keys()
 }
 
-fn Branch.routes_past(self, part: Part) -> List<Template> {
-  @routes.filter(route => route.parts.size > @depth + 1 and route.parts[@depth].covers(part))
-}
-
 fn PathTree.add_node(edit self) -> NodeId {
   @nodes.push(Node {})
   NodeId.at(@nodes, @nodes.size - 1)
@@ -89,27 +95,29 @@ pub fn PathTree.new(groups: [Group], routes: Routes) -> PathTree {
     }
   }
 
-  all_routes = routes.paths.filter(route => not route.parts.is_empty())
-  var pending: List<Branch> = [
-    Branch { node: tree.add_node(), depth: 0, visits, routes: all_routes },
-  ]
-  while pending.pop() is some(branch) {
+  // All the routes, and then those of each node on the way to the one that's being judged. Nodes
+  // are judged depth first, so a pending node's parent is always among them.
+  var all_routes = List<read Template>()
+  for route in routes.paths { all_routes.push(route) }
+  var trail: List<List<read Template>> = [all_routes]
+
+  var pending: List<Pending> = [Pending { node: tree.add_node(), depth: 0, part: none, visits }]
+  while pending.pop() is some(next) {
+    trail.truncate(next.depth + 1)
+    trail.push(trail[next.depth].filter(route => next.is_on(route)))
+    branch = Branch { depth: next.depth, visits: next.visits, routes: trail[next.depth + 1] }
+
     var node = Node { identifiers: branch.find_identifiers() }
-    for file in branch.find_files(node, routes) { tree.joined_files.add((branch.node, file)) }
+    for file in branch.find_files(node, routes) { tree.joined_files.add((next.node, file)) }
 
     onward = branch.visits.filter(visit => visit.path.size > branch.depth + 1)
     for part, group in onward.group_by(visit => node.part_for(visit.path[branch.depth])) {
       child = tree.add_node()
       node.children[part] = child
-      pending.push(Branch {
-        node: child,
-        depth: branch.depth + 1,
-        visits: group,
-        routes: branch.routes_past(part),
-      })
+      pending.push(Pending { node: child, depth: branch.depth + 1, part, visits: group })
     }
 
-    tree.nodes[branch.node] = node
+    tree.nodes[next.node] = node
   }
 
   tree
