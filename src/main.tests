@@ -1211,3 +1211,32 @@ test "each stray word under a first parameter still meets all of its routes" wit
     expect run_command("--routes routes.txt", input: log) == CommandResult { stdout: expected }
   })
 }
+
+test "a handle is an e-mail address, and a picture for a sharp screen isn't" with scenarios {
+  with_tool(() => {
+    log = """
+      /@ann@example.org
+      /@bob@example.org
+      /@cy@example.org
+      /@example.org
+      /img/a@2x.png
+      /img/b@2x.png
+      /img/c@2x.png
+      /faces/ann@example.org.png
+      /faces/bob@example.org.png
+      /faces/cy@example.org.png
+
+      """
+    expected = """
+      Requests: 10 (10 in templates, 0 rejected)
+
+      Route templates
+         3  /faces/\{email}.png
+         3  /img/\{file}.png
+         3  /\{email}
+         1  /@example.org
+
+      """
+    expect run_command("", input: log) == CommandResult { stdout: expected }
+  })
+}
