@@ -119,3 +119,24 @@ test "a file isn't joined if that would absorb part of a documented ending" {
   expect templates(numbered + paths + ["/s/c.js"], `/s/{id}.min.js`)
     == [`/s/{number}.min.js`, "/s/vendor.min.js", `/s/{file}.js`]
 }
+
+table Piece | text: Str {
+  letters   | "ann"
+  at        | "@"
+  dot       | "."
+  scale     | "@2x"
+  host      | "@example.org"
+}
+
+test "static files keep their ending, whatever @s and dots their names have" (pieces: List<Piece>) {
+  (name, ending) = (pieces.map(piece => copy piece.text).join(""), each(".png", ".js", ".css"))
+  found = templates(["a", "b", "c"].map(first => "/s/{first}{name}{ending}"))
+  expect found.size == 1 and found[0].ends_with("}{ending}")
+}
+
+test "an address is one whatever comes before it" (pieces: List<Piece>) {
+  start = pieces.map(piece => copy piece.text).join("")
+  paths = ["ann", "bob", "cy"].map(user => "/{start}{user}@example.org")
+  expect templates(paths) == [`/{email}`]
+  expect templates(paths.map(each => "{each}.png")) == [`/{email}.png`]
+}

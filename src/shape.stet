@@ -1,4 +1,5 @@
 // Recognizes the shapes that identifiers tend to have.
+import ./static_files
 
 // One value of a conclusive shape is enough, since nobody names a route like that. The other shapes
 // are also those of fixed words, such as the 2 in /api/2, or sha256.
@@ -19,6 +20,13 @@ const max_extension_size = 5
 
 // Returns none for a plain word.
 pub fn of(value: [u8]) -> Shape? {
+  // **Any @ with something before it and a dot after it makes an address,** but not of a static
+  // file.
+  claim (result == :email)
+    == (static_files.identifier_for(value) is none and any at in 1..value.size {
+      value[at] == '@' and any dot in at + 1..value.size { value[dot] == '.' }
+    })
+
   if value.is_empty() { return none }
   if value.all(byte => byte.is_digit()) { return :number }
   if has_groups(value, [4, 2, 2], radix: 10) { return :date }
