@@ -33,7 +33,7 @@
 - A line's request is the quoted field after its first `] `, or else its first quoted field. So in a format that has no time in brackets, a later field in brackets can mislead it.
 - In a quoted request, the server's `\"`, `\\`, `\xHH`, `\b`, `\t`, `\n`, `\v` and `\r` are undone. An escaped space or control character is part of the address, which is then rejected.
 - An empty segment is never an identifier, and never fits a parameter.
-- Digits alone are a number, however many. An e-mail address has an `@` with something before it and a dot after it, so `logo@2x.png` passes for one. A hash is 16 or more hex digits. A token is 16 or more bytes that switch between letters and digits at least five times. A code is anything else with three or more digits.
+- Digits alone are a number, however many. An e-mail address has any `@` with something before it and a dot after it, and no static file's ending. So `@ann@example.org` is one, `logo@2x.png` isn't, and `ann@example.org.png` is one with an extension. A hash is 16 or more hex digits. A token is 16 or more bytes that switch between letters and digits at least five times. A code is anything else with three or more digits.
 - Twenty or more plain words are names if their average number of requests is no more than the number of words. A word with a tenth of their requests stays a word, and shaped values beside names are identifiers too.
 - Plain words in the first segment are names only under a documented parameter, so that a forgotten `/admin` doesn't vanish among a scanner's guesses.
 - Documented words don't count toward the variety at their place.

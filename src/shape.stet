@@ -28,13 +28,10 @@ pub fn of(value: [u8]) -> Shape? {
     })
 
   if value.is_empty() { return none }
+  if is_email(value) { return :email }
   if value.all(byte => byte.is_digit()) { return :number }
   if has_groups(value, [4, 2, 2], radix: 10) { return :date }
   if has_groups(value, [8, 4, 4, 4, 12], radix: 16) { return :uuid }
-  if value.cut('@') is (user, some(host)) and not user.is_empty() and host.has('.') {
-    return :email
-  }
-
   if value.size >= min_random_size {
     if is_digits(value, radix: 16) { return :hash }
     if letter_digit_switches(value) >= min_token_switches { return :token }
@@ -51,6 +48,14 @@ pub fn extension_size(value: [u8]) -> Size {
     and first.is_letter()
     and extension.all(byte => byte.is_letter() or byte.is_digit())
   if is_extension and of(stem) is not none and of(value) != :email { extension.size + 1 } else { 0 }
+}
+
+// An @ at the start is part of a handle, as in @ann@example.org, and logo@2x.png is a picture.
+fn is_email(value: [u8]) -> Bool {
+  require not value.is_empty()
+
+  (_, some(host)) = value[1..].cut('@') else return false
+  host.has('.') and static_files.identifier_for(value) is none
 }
 
 type Radix = Int where 10 <= it <= 16

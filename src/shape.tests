@@ -4,7 +4,7 @@ test "each shape is recognized" {
   expect of("123e4567-E89B-12d3-a456-426614174000") == :uuid
   expect of(each("507f1f77bcf86cd799439011", "0123456789abcdef")) == :hash
   expect of(each("cus_N3fA9xQ2mZ7kLp", "01ARZ3NDEK5TSV4RRFFQ69G5FAV")) == :token
-  expect of("ann@shop.example") == :email
+  expect of(each("ann@shop.example", "@ann@shop.example", "@@.", "ann@2x.PNG")) == :email
   expect of(each("ORD-123", "a1b2c3", "2027-1-006", "0123456789abcde")) == :code
 }
 
@@ -15,7 +15,7 @@ test "words that name routes have no shape" {
 }
 
 test "only a value with a shape has an extension" {
-  expect extension_size(each("1234.pdf", "main.3f2a1b.mp4")) == 4
+  expect extension_size(each("1234.pdf", "main.3f2a1b.mp4", "ann@shop.example.png")) == 4
   expect extension_size(each("ann.lee", "ann123@shop.com", "1.5", "7.", ".pdf", "7.backup")) == 0
 }
 
@@ -37,6 +37,7 @@ test "a near miss doesn't have the shape" {
     "ann@shop",
     "@shop.example",
     "ann.lee@shop",
+    "logo@2x.png",
   )
   expect of(word) is none
 }
