@@ -1,7 +1,7 @@
 # Notes
 
 ## Open questions
-- Should a documented file count toward the three that are joined? It keeps its own row, by rule 3, and for now it doesn't count, as no documented word counts toward variety. So with `/static/app.js` documented, `cart.js` and `vendor.js` beside it keep their rows too, until there's a third.
+None.
 
 ## Rules that must always hold
 1. No request is lost or counted twice: each is counted exactly once among "Route templates", the misses and the rejected lines, whether or not its file is joined with others.
