@@ -2,15 +2,40 @@
 import server/scenarios { CommandResult, run_command, start_command, write_file }
 import ./urllib_split { UrllibSplit }
 
-fn with_tool(scene: fn()) { scenarios.run(main, autostart: false, scene) }
+pub fn with_tool(scene: fn()) { scenarios.run(main, autostart: false, scene) }
+
+// Runs the command with `input` as standard input, and with `--routes routes.txt` if there are
+// routes. `files` are put on the disk first, and `logs` is the rest of the command line.
+pub fn outcome(
+  input: Str,
+  routes: Str? = none,
+  files: [(Str, Str)] = [],
+  logs: Str = "",
+) -> CommandResult {
+  var result = CommandResult {}
+  with_tool(() => {
+    for (name, text) in files { write_file(name, text) }
+    if routes is some(text) { write_file("routes.txt", text) }
+    result = run_command(if routes is none { logs } else { "--routes routes.txt {logs}" }, input)
+  })
+
+  result
+}
+
+// Returns what the command prints, and expects it to succeed with nothing on standard error.
+pub fn report(input: Str, routes: Str? = none, files: [(Str, Str)] = [], logs: Str = "") -> Text {
+  result = outcome(input, routes, files, logs)
+  expect result == CommandResult { stdout: result.stdout }
+  result.stdout
+}
 
 // Takes each request with what follows it in its line.
-fn answered_log(requests: [(Str, Str)]) -> Text {
+pub fn answered_log(requests: [(Str, Str)]) -> Text {
   start = "192.0.2.1 - - [06/Jan/2027:10:00:00 +0000]"
   requests.map(((request, answer)) => "{start} \"{request} HTTP/1.1\" {answer}\n").join("")
 }
 
-fn access_log(requests: [Str]) -> Text {
+pub fn access_log(requests: [Str]) -> Text {
   answered_log(requests.map(request => (request, `200 5 "-" "curl"`)))
 }
 
@@ -59,6 +84,13 @@ test "a log that can't be read gives no report" with scenarios {
     expect run_command("log x")
       == CommandResult { exit_code: 2, stderr: "endpoints: \"x\": no such file or folder\n" }
   })
+}
+
+test "a missing log is named, though the one before it was read" with scenarios {
+  expect outcome("", files: [("a.log", "GET /a\n")], logs: "a.log missing.log") == CommandResult {
+    exit_code: 2,
+    stderr: "endpoints: \"missing.log\": no such file or folder\n",
+  }
 }
 
 test "a reader that goes away ends the tool with 141" with scenarios {
