@@ -2,7 +2,9 @@
 import ./address { RequestPath }
 import ./log_line { Method, Status }
 import ./path_tree { PathTree }
-import ./routes { Call, Route, Routes, call_goes_with_request, is_total_of, requests_of }
+import ./routes {
+  Call, Route, Routes, call_goes_with_request, is_tally_of_calls, requests_in_calls,
+}
 import ./tally { Tally }
 import ./template { Template }
 import ./traffic { Group, Log }
@@ -23,7 +25,7 @@ pub spec fn stands_for(call: Call, group: Group, routes: Routes) -> Bool {
 }
 
 // Each call and each of its statuses is some group's, and each group's are there.
-pub spec fn stand_for(calls: Map<Call, Tally>, groups: [Group], routes: Routes) -> Bool {
+pub spec fn calls_mirror_groups(calls: Map<Call, Tally>, groups: [Group], routes: Routes) -> Bool {
   opaque
   (every call, tally in calls {
     (any group in groups { stands_for(call, group, routes) }) and every status in tally.statuses {
@@ -40,14 +42,18 @@ pub spec fn stand_for(calls: Map<Call, Tally>, groups: [Group], routes: Routes) 
 }
 
 // The tally has exactly the requests and the statuses of the chosen groups.
-pub spec fn is_tally_of(tally: Tally, groups: [Group], is_chosen: fn(Group) -> Bool) -> Bool {
-  tally.requests == requests_in(groups, is_chosen) and every status: Status? {
+pub spec fn is_tally_of_groups(
+  tally: Tally,
+  groups: [Group],
+  is_chosen: fn(Group) -> Bool,
+) -> Bool {
+  tally.requests == requests_in_groups(groups, is_chosen) and every status: Status? {
     tally.statuses.has(status)
       == any group in groups { is_chosen(group) and group.kind.failure == status }
   }
 }
 
-pub spec fn requests_in(groups: [Group], is_chosen: fn(Group) -> Bool) -> Int {
+pub spec fn requests_in_groups(groups: [Group], is_chosen: fn(Group) -> Bool) -> Int {
   groups.sum(group => if is_chosen(group) { group.requests } else { 0 })
 }
 
@@ -68,7 +74,7 @@ pub spec fn are_counts_of(
 ) -> Bool {
   opaque
   every call: Call {
-    is_tally_of(
+    is_tally_of_groups(
       counts.get(call) else Tally {},
       groups,
       group => has_call(group, call, tree, routes),
@@ -85,8 +91,8 @@ pub spec fn add_up_by_template(
 ) -> Bool {
   opaque
   every template: Template {
-    requests_of(counts.entry_list(), call => call.template == template)
-      == requests_in(groups, group => has_template(group, template, tree, routes))
+    requests_in_calls(counts.entry_list(), call => call.template == template)
+      == requests_in_groups(groups, group => has_template(group, template, tree, routes))
   }
 }
 
@@ -94,8 +100,8 @@ pub spec fn add_up_by_template(
 pub spec fn add_up_by_route(counts: Map<Call, Tally>, groups: [Group], routes: Routes) -> Bool {
   opaque
   every route in routes.all {
-    requests_of(counts.entry_list(), call => routes.send_call_to(route, call))
-      == requests_in(groups, group => went_to(route, group, routes))
+    requests_in_calls(counts.entry_list(), call => routes.send_call_to(route, call))
+      == requests_in_groups(groups, group => went_to(route, group, routes))
   }
 }
 
@@ -104,7 +110,7 @@ pub fn count_by_call(groups: [Group], routes: Routes) -> Map<Call, Tally> {
   // Callers' claims name the tree, and can only use it if they know that it gets built.
   claim PathTree(groups, routes) returns _
 
-  claim stand_for(result, groups, routes)
+  claim calls_mirror_groups(result, groups, routes)
   claim result.values().sum(tally => tally.requests) == groups.sum(group => group.requests)
   claim are_counts_of(result, groups, PathTree(groups, routes), routes)
   claim add_up_by_template(result, groups, PathTree(groups, routes), routes)
@@ -113,7 +119,7 @@ pub fn count_by_call(groups: [Group], routes: Routes) -> Map<Call, Tally> {
   tree = PathTree(groups, routes)
   var counts = Map<Call, Tally>()
   for at, group in groups {
-    invariant stand_for(counts, groups[..at], routes)
+    invariant calls_mirror_groups(counts, groups[..at], routes)
     invariant counts.values().sum(tally => tally.requests)
       == groups[..at].sum(done => done.requests)
     invariant are_counts_of(counts, groups[..at], tree, routes)
@@ -141,9 +147,10 @@ pub proof fn call_tally_is_right(
   tree: PathTree,
   routes: Routes,
 ) {
-  require stand_for(counts, groups, routes) and are_counts_of(counts, groups, tree, routes)
+  require calls_mirror_groups(counts, groups, routes)
+    and are_counts_of(counts, groups, tree, routes)
   require counts.get(call) == tally
-  claim is_tally_of(tally, groups, group => has_call(group, call, tree, routes))
+  claim is_tally_of_groups(tally, groups, group => has_call(group, call, tree, routes))
   claim any group in groups { stands_for(call, group, routes) }
 }
 
@@ -153,7 +160,7 @@ pub proof fn group_has_a_call(
   groups: [Group],
   routes: Routes,
 ) {
-  require stand_for(counts, groups, routes) and groups.has(group)
+  require calls_mirror_groups(counts, groups, routes) and groups.has(group)
   claim any call, _ in counts { stands_for(call, group, routes) }
 }
 
@@ -168,10 +175,11 @@ pub proof fn template_total_is_right(
 ) {
   require are_counts_of(counts, groups, tree, routes)
   require add_up_by_template(counts, groups, tree, routes)
-  require is_total_of(total, counts, call => call.template == template)
-  require stand_for(counts, groups, routes) and any call, _ in counts { call.template == template }
+  require is_tally_of_calls(total, counts, call => call.template == template)
+  require calls_mirror_groups(counts, groups, routes)
+    and any call, _ in counts { call.template == template }
   claim any group in groups { routes.are_kept_by(template, group.path) }
-  claim is_tally_of(total, groups, group => has_template(group, template, tree, routes))
+  claim is_tally_of_groups(total, groups, group => has_template(group, template, tree, routes))
 
   prove every group in groups {
     if has_template(group, template, tree, routes) {
@@ -194,34 +202,30 @@ pub proof fn method_follows_path(
   path: RequestPath,
 ) {
   require routes.are_kept_by(template, path)
-  claim has_undocumented_method(method, path, routes) == is_undocumented(method, template, routes)
-}
-
-pub fn is_undocumented(method: Str, template: Template, routes: Routes) -> Bool {
-  routes.cover(template) and not routes.cover_with(method, template)
+  claim has_undocumented_method(method, path, routes) == routes.lack_method(method, template)
 }
 
 pub fn undocumented_methods(counts: Map<Call, Tally>, routes: Routes) -> List<MethodRow> {
   claim every call, _ in counts {
-    if call.method is some(method) and is_undocumented(method, call.template, routes) {
+    if call.method is some(method) and routes.lack_method(method, call.template) {
       any row in result { row.method == method and row.template == call.template }
     }
   }
 
   claim every row in result {
     counts.get(Call { method: row.method, template: row.template }) == row.tally
-      and is_undocumented(row.method, row.template, routes)
+      and routes.lack_method(row.method, row.template)
   }
 
   method_rows(counts.filter((call, _) => {
-    call.method is some(method) and is_undocumented(method, call.template, routes)
+    call.method is some(method) and routes.lack_method(method, call.template)
   }))
 }
 
 // Returns a row for each call that has a method, with the busiest first.
 pub fn method_rows(take counts: Map<Call, Tally>) -> List<MethodRow> {
   claim result.sum(row => row.tally.requests)
-    == requests_of((old counts).entry_list(), call => call.method is not none)
+    == requests_in_calls((old counts).entry_list(), call => call.method is not none)
 
   claim every call, _ in old counts {
     call.method is none
@@ -266,9 +270,9 @@ pub proof fn route_total_is_right(
   routes: Routes,
 ) {
   require routes.all.has(row.route)
-  require stand_for(counts, groups, routes) and add_up_by_route(counts, groups, routes)
-  require is_total_of(row.tally, counts, call => routes.send_call_to(row.route, call))
-  claim is_tally_of(row.tally, groups, group => went_to(row.route, group, routes))
+  require calls_mirror_groups(counts, groups, routes) and add_up_by_route(counts, groups, routes)
+  require is_tally_of_calls(row.tally, counts, call => routes.send_call_to(row.route, call))
+  claim is_tally_of_groups(row.tally, groups, group => went_to(row.route, group, routes))
 
   prove every call, _ in counts {
     every group in groups {
@@ -286,7 +290,7 @@ pub proof fn tally_tells_of_route(row: RouteRow, groups: [Group], routes: Routes
   spec was_called = any group in groups { went_to(row.route, group, routes) }
 
   require every group in groups { group.requests > 0 }
-  require is_tally_of(row.tally, groups, group => went_to(row.route, group, routes))
+  require is_tally_of_groups(row.tally, groups, group => went_to(row.route, group, routes))
 
   claim (row.tally.requests == 0) == not was_called
   claim row.tally.has_only_failed()
@@ -299,7 +303,7 @@ pub proof fn tally_tells_of_route(row: RouteRow, groups: [Group], routes: Routes
 pub fn count_by_route(counts: Map<Call, Tally>, routes: Routes) -> List<RouteRow> {
   claim result.size == routes.all.size and every at, row in result { row.route == routes.all[at] }
   claim every row in result {
-    is_total_of(row.tally, counts, call => routes.send_call_to(row.route, call))
+    is_tally_of_calls(row.tally, counts, call => routes.send_call_to(row.route, call))
   }
 
   calls = counts.filter((call, _) => routes.cover(call.template))

@@ -1,10 +1,10 @@
 // Tells a scanner's guesses from other requests, by how the server answered them.
 import ./calls {
-  MethodRow, RouteRow, call_tally_is_right, count_by_call, group_has_a_call, has_call, is_tally_of,
-  method_rows, stands_for, went_to,
+  MethodRow, RouteRow, call_tally_is_right, count_by_call, group_has_a_call, has_call,
+  is_tally_of_groups, method_rows, stands_for, went_to,
 }
 import ./path_tree { PathTree }
-import ./routes { Call, Routes, requests_of }
+import ./routes { Call, Routes, requests_in_calls }
 import ./traffic { Group, Traffic }
 
 // A request that has a status was in quotes, so it has a method too.
@@ -46,7 +46,7 @@ pub fn miss_rows(misses: [Group], routes: Routes) -> List<MethodRow> {
   claim every row in result {
     call = Call { method: row.method, template: row.template }
     own_tree = PathTree(misses, routes)
-    is_tally_of(row.tally, misses, group => has_call(group, call, own_tree, routes))
+    is_tally_of_groups(row.tally, misses, group => has_call(group, call, own_tree, routes))
       and any group in misses { stands_for(call, group, routes) }
   }
 
@@ -54,7 +54,7 @@ pub fn miss_rows(misses: [Group], routes: Routes) -> List<MethodRow> {
   spec calls = counts
   spec tree = PathTree(misses, routes)
   prove every call, _ in calls { call.method is not none }
-  prove requests_of(calls.entry_list(), call => call.method is not none)
+  prove requests_in_calls(calls.entry_list(), call => call.method is not none)
     == misses.sum(group => group.requests)
 
   rows = method_rows(counts)
@@ -66,7 +66,7 @@ pub fn miss_rows(misses: [Group], routes: Routes) -> List<MethodRow> {
 
   prove every row in rows {
     call = Call { method: row.method, template: row.template }
-    is_tally_of(row.tally, misses, group => has_call(group, call, tree, routes))
+    is_tally_of_groups(row.tally, misses, group => has_call(group, call, tree, routes))
       and any group in misses { stands_for(call, group, routes) }
   } by {
     call_tally_is_right(
@@ -87,9 +87,9 @@ pub proof fn routes_lose_nothing(row: RouteRow, groups: [Group], routes: Routes)
   spec others = groups.filter(group => not is_miss(group, routes))
 
   require routes.all.has(row.route)
-  require is_tally_of(row.tally, others, group => went_to(row.route, group, routes))
+  require is_tally_of_groups(row.tally, others, group => went_to(row.route, group, routes))
 
-  claim is_tally_of(row.tally, groups, group => went_to(row.route, group, routes))
+  claim is_tally_of_groups(row.tally, groups, group => went_to(row.route, group, routes))
 
   prove every group in groups {
     not (is_miss(group, routes) and went_to(row.route, group, routes))

@@ -2,14 +2,14 @@
 import ./address { RequestPath }
 import ./calls {
   MethodRow, NeverCalled, RouteRow, call_tally_is_right, count_by_call, count_by_route,
-  group_has_a_call, has_call, has_template, has_undocumented_method, is_tally_of, is_undocumented,
+  group_has_a_call, has_call, has_template, has_undocumented_method, is_tally_of_groups,
   method_follows_path, never_called, route_total_is_right, stands_for, tally_tells_of_route,
   template_total_is_right, undocumented_methods, went_to,
 }
 import ./log_line { Status }
 import ./misses { all_but_misses, miss_rows, misses_in, routes_lose_nothing }
 import ./path_tree { PathTree }
-import ./routes { Call, Routes, fitting_request_is_sent, is_total_of, requests_of }
+import ./routes { Call, Routes, fitting_request_is_sent, is_tally_of_calls, requests_in_calls }
 import ./tally { Tally }
 import ./template { Template }
 import ./traffic { Traffic }
@@ -65,7 +65,11 @@ fn count_by_template(take calls: Map<Call, Tally>) -> Map<Template, Tally> {
     == (old calls).values().sum(tally => tally.requests)
 
   claim every template: Template {
-    is_total_of(result.get(template) else Tally {}, old calls, call => call.template == template)
+    is_tally_of_calls(
+      result.get(template) else Tally {},
+      old calls,
+      call => call.template == template,
+    )
   }
 
   claim every call, _ in old calls { result.has(call.template) }
@@ -81,7 +85,7 @@ fn count_by_template(take calls: Map<Call, Tally>) -> Map<Template, Tally> {
       == entries[..at].sum(done => done.value.requests)
     invariant every template: Template {
       (counts.get(template) else Tally {}).requests
-        == requests_of(entries[..at], done => done.template == template)
+        == requests_in_calls(entries[..at], done => done.template == template)
     }
 
     invariant every template: Template {
@@ -135,7 +139,7 @@ pub fn Report.new(traffic: Traffic, routes: Routes) -> Report {
 
   // **A row has exactly the requests and statuses of its template,** and no row is made up.
   claim every row in result.rows {
-    is_tally_of(row.tally, others, group => has_template(group, row.template, tree, routes))
+    is_tally_of_groups(row.tally, others, group => has_template(group, row.template, tree, routes))
   }
 
   claim every row in result.rows {
@@ -194,7 +198,7 @@ pub fn Report.new(traffic: Traffic, routes: Routes) -> Report {
   // **Its row has exactly the requests and statuses of that method and that template.**
   claim every row in result.undocumented_methods {
     call = Call { method: row.method, template: row.template }
-    is_tally_of(row.tally, others, group => has_call(group, call, tree, routes))
+    is_tally_of_groups(row.tally, others, group => has_call(group, call, tree, routes))
   }
 
   // **A row is never said to have only failed when one of its requests didn't.**
@@ -266,7 +270,11 @@ pub fn Report.new(traffic: Traffic, routes: Routes) -> Report {
   // **Its row has exactly those requests, and their statuses.**
   claim every row in result.only_failed {
     routes.all.has(row.route)
-      and is_tally_of(row.tally, traffic.groups(), group => went_to(row.route, group, routes))
+      and is_tally_of_groups(
+        row.tally,
+        traffic.groups(),
+        group => went_to(row.route, group, routes),
+      )
   }
 
   counts = count_by_call(all_but_misses(traffic, routes), routes)
@@ -275,7 +283,11 @@ pub fn Report.new(traffic: Traffic, routes: Routes) -> Report {
   route_rows = count_by_route(counts, routes)
   prove every row in route_rows {
     routes.all.has(row.route)
-      and is_tally_of(row.tally, traffic.groups(), group => went_to(row.route, group, routes))
+      and is_tally_of_groups(
+        row.tally,
+        traffic.groups(),
+        group => went_to(row.route, group, routes),
+      )
   } by {
     route_total_is_right(row, calls, others, routes)
     routes_lose_nothing(row, traffic.groups(), routes)
@@ -307,7 +319,7 @@ pub fn Report.new(traffic: Traffic, routes: Routes) -> Report {
     every group in others {
       if call.method is some(method) and routes.are_kept_by(call.template, group.path) {
         has_undocumented_method(method, group.path, routes)
-          == is_undocumented(method, call.template, routes)
+          == routes.lack_method(method, call.template)
       }
     }
   } by {
@@ -316,7 +328,7 @@ pub fn Report.new(traffic: Traffic, routes: Routes) -> Report {
 
   prove every row in wrong_methods {
     call = Call { method: row.method, template: row.template }
-    is_tally_of(row.tally, others, group => has_call(group, call, tree, routes))
+    is_tally_of_groups(row.tally, others, group => has_call(group, call, tree, routes))
       and any group in others { stands_for(call, group, routes) }
   } by {
     call_tally_is_right(
@@ -339,7 +351,7 @@ pub fn Report.new(traffic: Traffic, routes: Routes) -> Report {
 
   rows = sorted_rows(count_by_template(counts), routes)
   prove every row in rows {
-    is_tally_of(row.tally, others, group => has_template(group, row.template, tree, routes))
+    is_tally_of_groups(row.tally, others, group => has_template(group, row.template, tree, routes))
       and any group in others { routes.are_kept_by(row.template, group.path) }
   } by {
     template_total_is_right(row.template, row.tally, calls, others, tree, routes)

@@ -233,9 +233,9 @@ fn Route.covers(self, method: Str, template: Template) -> Bool {
   @takes(method) and @path.covers(template)
 }
 
-// Whether some route does.
-pub fn Routes.cover_with(self, method: Str, template: Template) -> Bool {
-  @all.any(route => route.covers(method, template))
+// Whether some routes cover the template, but none of those takes the method.
+pub fn Routes.lack_method(self, method: Str, template: Template) -> Bool {
+  @cover(template) and not @all.any(route => route.covers(method, template))
 }
 
 // An address alone could have had any method, so it's tried with one that the route takes, and that
@@ -273,30 +273,34 @@ pub proof fn call_goes_with_request(routes: Routes, route: Route, call: Call, pa
 }
 
 // The tally has exactly the requests and the statuses of the chosen calls.
-pub spec fn is_total_of(
+pub spec fn is_tally_of_calls(
   total: Tally,
   calls: Map<Call, Tally>,
   is_chosen: fn(Call) -> Bool,
 ) -> Bool {
-  total.requests == requests_of(calls.entry_list(), is_chosen) and every status: Status? {
+  total.requests == requests_in_calls(calls.entry_list(), is_chosen) and every status: Status? {
     total.statuses.has(status)
       == any call, tally in calls { is_chosen(call) and tally.statuses.has(status) }
   }
 }
 
-pub spec fn requests_of(entries: [MapEntry<Call, Tally>], is_chosen: fn(Call) -> Bool) -> Int {
+pub spec fn requests_in_calls(
+  entries: [MapEntry<Call, Tally>],
+  is_chosen: fn(Call) -> Bool,
+) -> Int {
   entries.sum(entry => if is_chosen(entry.key) { entry.value.requests } else { 0 })
 }
 
 // Adds up the calls that went to the route.
 pub fn Routes.tally_for(self, route: Route, calls: Map<Call, Tally>) -> Tally {
-  claim is_total_of(result, calls, call => @send_call_to(route, call))
+  claim is_tally_of_calls(result, calls, call => @send_call_to(route, call))
 
   narrower = @all.filter(other => other.is_narrower_than(route))
   var total = Tally {}
   for call, tally in calls {
-    invariant total.requests + requests_of(_rest.entry_list(), each => @send_call_to(route, each))
-      == requests_of(calls.entry_list(), each => @send_call_to(route, each))
+    invariant total.requests
+        + requests_in_calls(_rest.entry_list(), each => @send_call_to(route, each))
+      == requests_in_calls(calls.entry_list(), each => @send_call_to(route, each))
 
     invariant every status: Status? {
       total.statuses.has(status) == any done, its in calls {

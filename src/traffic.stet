@@ -62,7 +62,7 @@ pub fn Traffic.new() -> Traffic { Traffic {} }
 // The lines that are added from now on are this log's.
 pub fn Traffic.start_log(edit self, name: Str) { @logs.push(Log { name }) }
 
-pub spec fn Traffic.requests_for(self, kind: Kind, path: RequestPath) -> Int {
+pub spec fn Traffic.times_asked(self, kind: Kind, path: RequestPath) -> Int {
   opaque
   kind_at = @kinds.position(kind) else return 0
   path_at = @paths.position(Stored { path }) else return 0
@@ -75,12 +75,12 @@ pub fn Traffic.groups(self) -> List<Group> {
     == @requests
 
   claim every group in result {
-    group.requests > 0 and group.requests == @requests_for(group.kind, group.path)
+    group.requests > 0 and group.requests == @times_asked(group.kind, group.path)
   }
 
   claim every kind: Kind {
     every path: RequestPath {
-      if @requests_for(kind, path) > 0 {
+      if @times_asked(kind, path) > 0 {
         any group in result { group.kind == kind and group.path == path }
       }
     }
@@ -105,7 +105,7 @@ fn Traffic.accept(edit self, kind: Kind, take path: RequestPath) {
   require not @logs.is_empty()
   claim every other_kind: Kind {
     every other_path: RequestPath {
-      @requests_for(other_kind, other_path) - (old self).requests_for(other_kind, other_path)
+      @times_asked(other_kind, other_path) - (old self).times_asked(other_kind, other_path)
         == if other_kind == kind and other_path == old path { 1 } else { 0 }
     }
   }
@@ -124,7 +124,7 @@ fn Traffic.reject(edit self, reason: Reason, line_number: Int) {
   require not @logs.is_empty()
   claim every kind: Kind {
     every path: RequestPath {
-      @requests_for(kind, path) == (old self).requests_for(kind, path)
+      @times_asked(kind, path) == (old self).times_asked(kind, path)
     }
   }
 
@@ -190,7 +190,7 @@ pub fn Traffic.add_lines(edit self, first_line_number: Int, lines: [List<u8>]) {
     every kind: Kind {
       every path: RequestPath {
         lines.count(line => has_kind(line, kind) and plainly_asks_for(line, path))
-          <= @requests_for(kind, path) - (old self).requests_for(kind, path)
+          <= @times_asked(kind, path) - (old self).times_asked(kind, path)
           <= lines.count(line => has_kind(line, kind) and asks_for(line, path))
       }
     }
@@ -199,7 +199,7 @@ pub fn Traffic.add_lines(edit self, first_line_number: Int, lines: [List<u8>]) {
   claim if fails {
     every kind: Kind {
       every path: RequestPath {
-        @requests_for(kind, path) == (old self).requests_for(kind, path)
+        @times_asked(kind, path) == (old self).times_asked(kind, path)
       }
     }
   }
@@ -255,7 +255,7 @@ fn Traffic.add_requests(edit self, requests: [Request], line_numbers: [Int]) {
         requests.count(
           found => kind.is_that_of(found) and leads_to(found, path) and is_plain(found)
         )
-          <= @requests_for(kind, path) - (old self).requests_for(kind, path)
+          <= @times_asked(kind, path) - (old self).times_asked(kind, path)
           <= requests.count(found => kind.is_that_of(found) and leads_to(found, path))
       }
     }
@@ -272,7 +272,7 @@ fn Traffic.add_requests(edit self, requests: [Request], line_numbers: [Int]) {
         requests[..at].count(
           found => kind.is_that_of(found) and leads_to(found, path) and is_plain(found)
         )
-          <= @requests_for(kind, path) - (old self).requests_for(kind, path)
+          <= @times_asked(kind, path) - (old self).times_asked(kind, path)
           <= requests[..at].count(found => kind.is_that_of(found) and leads_to(found, path))
       }
     }
