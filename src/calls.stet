@@ -2,12 +2,13 @@
 import ./address { RequestPath }
 import ./log_line { Method, Status }
 import ./path_tree { PathTree }
-import ./routes {
-  Call, Route, Routes, call_goes_with_request, is_tally_of_calls, requests_in_calls,
-}
+import ./routes { Route, Routes, covers_just_what_matches }
 import ./tally { Tally }
 import ./template { Template }
 import ./traffic { Group, Log }
+
+// Stands for the logged requests that have this method and this template.
+pub data Call { method: Method?, template: Template }
 
 pub data MethodRow { method: Method, template: Template, tally: Tally }
 
@@ -57,6 +58,25 @@ pub spec fn requests_in_groups(groups: [Group], is_chosen: fn(Group) -> Bool) ->
   groups.sum(group => if is_chosen(group) { group.requests } else { 0 })
 }
 
+// The tally has exactly the requests and the statuses of the chosen calls.
+pub spec fn is_tally_of_calls(
+  total: Tally,
+  calls: Map<Call, Tally>,
+  is_chosen: fn(Call) -> Bool,
+) -> Bool {
+  total.requests == requests_in_calls(calls.entry_list(), is_chosen) and every status: Status? {
+    total.statuses.has(status)
+      == any call, tally in calls { is_chosen(call) and tally.statuses.has(status) }
+  }
+}
+
+pub spec fn requests_in_calls(
+  entries: [MapEntry<Call, Tally>],
+  is_chosen: fn(Call) -> Bool,
+) -> Int {
+  entries.sum(entry => if is_chosen(entry.key) { entry.value.requests } else { 0 })
+}
+
 pub spec fn has_template(group: Group, template: Template, tree: PathTree, routes: Routes) -> Bool {
   tree.template_of(group.path, routes) == template
 }
@@ -100,7 +120,7 @@ pub spec fn add_up_by_template(
 pub spec fn add_up_by_route(counts: Map<Call, Tally>, groups: [Group], routes: Routes) -> Bool {
   opaque
   every route in routes.all {
-    requests_in_calls(counts.entry_list(), call => routes.send_call_to(route, call))
+    requests_in_calls(counts.entry_list(), call => call.goes_to(route, routes))
       == requests_in_groups(groups, group => went_to(route, group, routes))
   }
 }
@@ -128,7 +148,7 @@ pub fn count_by_call(groups: [Group], routes: Routes) -> Map<Call, Tally> {
 
     call = Call { method: group.kind.method, template: tree.template_of(group.path, routes) }
     prove every route in routes.all {
-      routes.send_call_to(route, call) == went_to(route, group, routes)
+      call.goes_to(route, routes) == went_to(route, group, routes)
     } by {
       call_follows_group(routes, route, call, group)
     }
@@ -162,6 +182,52 @@ pub proof fn group_has_a_call(
 ) {
   require calls_mirror_groups(counts, groups, routes) and groups.has(group)
   claim any call, _ in counts { stands_for(call, group, routes) }
+}
+
+pub fn count_by_template(take calls: Map<Call, Tally>) -> Map<Template, Tally> {
+  claim result.values().sum(tally => tally.requests)
+    == (old calls).values().sum(tally => tally.requests)
+
+  claim every template: Template {
+    is_tally_of_calls(
+      result.get(template) else Tally {},
+      old calls,
+      call => call.template == template,
+    )
+  }
+
+  claim every call, _ in old calls { result.has(call.template) }
+  claim every template, _ in result {
+    any call, _ in old calls { call.template == template }
+  }
+
+  // Each call is dropped once it's counted, so that a scanner's many templates aren't held twice.
+  var counts = Map<Template, Tally>()
+  spec entries = calls.entry_list()
+  for at, (call, tally) in take calls.into_list() {
+    invariant counts.values().sum(each => each.requests)
+      == entries[..at].sum(done => done.value.requests)
+    invariant every template: Template {
+      (counts.get(template) else Tally {}).requests
+        == requests_in_calls(entries[..at], done => done.template == template)
+    }
+
+    invariant every template: Template {
+      every status: Status? {
+        (counts.get(template) else Tally {}).statuses.has(status) == any done in entries[..at] {
+          done.key.template == template and done.value.statuses.has(status)
+        }
+      }
+    }
+
+    invariant every template: Template {
+      counts.has(template) == any done in entries[..at] { done.key.template == template }
+    }
+
+    counts.get_or_insert(call.template, Tally {}).add(tally.requests, tally.statuses)
+  }
+
+  counts
 }
 
 // Adding up a template's calls gives the tally of its requests.
@@ -255,9 +321,46 @@ pub spec fn went_to(route: Route, group: Group, routes: Routes) -> Bool {
   }
 }
 
-pub proof fn call_follows_group(routes: Routes, route: Route, call: Call, group: Group) {
+// No route has this method, so only those that have none take it.
+const unnamed_method = ""
+
+// An address alone could have had any method, so it's tried with one that the route takes, and that
+// as few others do as can be.
+fn Call.method_for(self, route: Route) -> Str { @method else route.method else unnamed_method }
+
+spec fn Call.goes_to(self, route: Route, routes: Routes) -> Bool {
+  opaque
+  route.covers(@method_for(route), @template) and every other in routes.all {
+    not (other.covers(@method_for(route), @template) and other.is_narrower_than(route))
+  }
+}
+
+// So a call can stand in for its requests, and one method for all that an address could have had.
+proof fn call_goes_with_request(routes: Routes, route: Route, call: Call, path: RequestPath) {
+  require routes.all.has(route) and routes.are_kept_by(call.template, path)
+  claim call.goes_to(route, routes) == any method: Text {
+    (call.method is none or call.method == method) and routes.send_to(route, method, path)
+  }
+
+  // Each route covers the template just when it matches the path.
+  covers_just_what_matches(routes, call.template, path)
+
+  // The method that's tried is the one that the claim says exists.
+  prove call.goes_to(route, routes) == routes.send_to(route, call.method_for(route), path)
+
+  // No other method would get an address alone past more of the other routes.
+  prove every method: Text {
+    if call.method is none and route.takes(method) {
+      every other in routes.all {
+        if other.takes(call.method_for(route)) { other.takes(method) }
+      }
+    }
+  }
+}
+
+proof fn call_follows_group(routes: Routes, route: Route, call: Call, group: Group) {
   require routes.all.has(route) and stands_for(call, group, routes)
-  claim routes.send_call_to(route, call) == went_to(route, group, routes)
+  claim call.goes_to(route, routes) == went_to(route, group, routes)
 
   call_goes_with_request(routes, route, call, group.path)
 }
@@ -271,13 +374,13 @@ pub proof fn route_total_is_right(
 ) {
   require routes.all.has(row.route)
   require calls_mirror_groups(counts, groups, routes) and add_up_by_route(counts, groups, routes)
-  require is_tally_of_calls(row.tally, counts, call => routes.send_call_to(row.route, call))
+  require is_tally_of_calls(row.tally, counts, call => call.goes_to(row.route, routes))
   claim is_tally_of_groups(row.tally, groups, group => went_to(row.route, group, routes))
 
   prove every call, _ in counts {
     every group in groups {
       if stands_for(call, group, routes) {
-        routes.send_call_to(row.route, call) == went_to(row.route, group, routes)
+        call.goes_to(row.route, routes) == went_to(row.route, group, routes)
       }
     }
   } by {
@@ -299,15 +402,42 @@ pub proof fn tally_tells_of_route(row: RouteRow, groups: [Group], routes: Routes
     })
 }
 
+// Adds up the calls that went to the route.
+fn tally_for(route: Route, calls: Map<Call, Tally>, routes: Routes) -> Tally {
+  claim is_tally_of_calls(result, calls, call => call.goes_to(route, routes))
+
+  narrower = routes.all.filter(other => other.is_narrower_than(route))
+  var total = Tally {}
+  for call, tally in calls {
+    invariant total.requests
+        + requests_in_calls(_rest.entry_list(), each => each.goes_to(route, routes))
+      == requests_in_calls(calls.entry_list(), each => each.goes_to(route, routes))
+
+    invariant every status: Status? {
+      total.statuses.has(status) == any done, its in calls {
+        not _rest.has(done) and done.goes_to(route, routes) and its.statuses.has(status)
+      }
+    }
+
+    method = call.method_for(route)
+    is_sent = route.covers(method, call.template)
+      and not narrower.any(other => other.covers(method, call.template))
+    prove is_sent == call.goes_to(route, routes)
+    if is_sent { total.add(tally.requests, tally.statuses) }
+  }
+
+  total
+}
+
 // Returns a row for each route, in the file's order.
 pub fn count_by_route(counts: Map<Call, Tally>, routes: Routes) -> List<RouteRow> {
   claim result.size == routes.all.size and every at, row in result { row.route == routes.all[at] }
   claim every row in result {
-    is_tally_of_calls(row.tally, counts, call => routes.send_call_to(row.route, call))
+    is_tally_of_calls(row.tally, counts, call => call.goes_to(row.route, routes))
   }
 
   calls = counts.filter((call, _) => routes.cover(call.template))
-  routes.all.map(route => RouteRow { route, tally: routes.tally_for(route, calls) })
+  routes.all.map(route => RouteRow { route, tally: tally_for(route, calls, routes) })
 }
 
 pub fn never_called(logs: [Log], rows: [RouteRow]) -> NeverCalled {

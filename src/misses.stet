@@ -1,10 +1,10 @@
 // Tells a scanner's guesses from other requests, by how the server answered them.
 import ./calls {
-  MethodRow, RouteRow, call_tally_is_right, count_by_call, group_has_a_call, has_call,
-  is_tally_of_groups, method_rows, stands_for, went_to,
+  Call, requests_in_calls, MethodRow, RouteRow, call_tally_is_right, count_by_call,
+  group_has_a_call, has_call, is_tally_of_groups, method_rows, stands_for, went_to,
 }
 import ./path_tree { PathTree }
-import ./routes { Call, Routes, requests_in_calls }
+import ./routes { Routes }
 import ./traffic { Group, Traffic }
 
 // A request that has a status was in quotes, so it has a method too.

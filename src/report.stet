@@ -1,19 +1,17 @@
 // Works out what the report says.
 import ./address { RequestPath }
 import ./calls {
-  MethodRow, NeverCalled, RouteRow, call_tally_is_right, count_by_call, count_by_route,
-  group_has_a_call, has_call, has_template, has_undocumented_method, is_tally_of_groups,
-  method_follows_path, never_called, route_total_is_right, stands_for, tally_tells_of_route,
-  template_total_is_right, undocumented_methods, went_to,
+  Call, count_by_template, MethodRow, NeverCalled, RouteRow, call_tally_is_right, count_by_call,
+  count_by_route, group_has_a_call, has_call, has_template, has_undocumented_method,
+  is_tally_of_groups, method_follows_path, never_called, route_total_is_right, stands_for,
+  tally_tells_of_route, template_total_is_right, undocumented_methods, went_to,
 }
-import ./log_line { Status }
 import ./misses { all_but_misses, miss_rows, misses_in, routes_lose_nothing }
 import ./path_tree { PathTree }
-import ./routes { Call, Routes, fitting_request_is_sent, is_tally_of_calls, requests_in_calls }
+import ./routes { Routes, fitting_request_is_sent }
 import ./tally { Tally }
 import ./template { Template }
 import ./traffic { Traffic }
-import ./log_line
 
 pub type Standing =
   | documented
@@ -58,52 +56,6 @@ proof fn path_has_its_standing(rows: [Row], path: RequestPath, routes: Routes) {
     row.template.matches(path)
       and (row.standing is :undocumented) == not any route in routes.paths { route.matches(path) }
   }
-}
-
-fn count_by_template(take calls: Map<Call, Tally>) -> Map<Template, Tally> {
-  claim result.values().sum(tally => tally.requests)
-    == (old calls).values().sum(tally => tally.requests)
-
-  claim every template: Template {
-    is_tally_of_calls(
-      result.get(template) else Tally {},
-      old calls,
-      call => call.template == template,
-    )
-  }
-
-  claim every call, _ in old calls { result.has(call.template) }
-  claim every template, _ in result {
-    any call, _ in old calls { call.template == template }
-  }
-
-  // Each call is dropped once it's counted, so that a scanner's many templates aren't held twice.
-  var counts = Map<Template, Tally>()
-  spec entries = calls.entry_list()
-  for at, (call, tally) in take calls.into_list() {
-    invariant counts.values().sum(each => each.requests)
-      == entries[..at].sum(done => done.value.requests)
-    invariant every template: Template {
-      (counts.get(template) else Tally {}).requests
-        == requests_in_calls(entries[..at], done => done.template == template)
-    }
-
-    invariant every template: Template {
-      every status: Status? {
-        (counts.get(template) else Tally {}).statuses.has(status) == any done in entries[..at] {
-          done.key.template == template and done.value.statuses.has(status)
-        }
-      }
-    }
-
-    invariant every template: Template {
-      counts.has(template) == any done in entries[..at] { done.key.template == template }
-    }
-
-    counts.get_or_insert(call.template, Tally {}).add(tally.requests, tally.statuses)
-  }
-
-  counts
 }
 
 fn sorted_rows(counts: Map<Template, Tally>, routes: Routes) -> List<Row> {

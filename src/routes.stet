@@ -1,12 +1,11 @@
 // The documented routes, and what they say about the paths that were logged.
 import ./address { RequestPath, Segment }
-import ./log_line { Method, Status }
-import ./tally { Tally }
+import ./log_line { Method }
 import ./template { Identifier, Part, Template, has_ending }
 
 pub data Route { method: Method?, path: Template }
 
-fn Route.takes(self, method: Str) -> Bool {
+pub fn Route.takes(self, method: Str) -> Bool {
   own = @method else return true
   method == own or (method == "HEAD" and own == "GET")
 }
@@ -14,6 +13,11 @@ fn Route.takes(self, method: Str) -> Bool {
 pub spec fn Route.fits(self, method: Str, path: RequestPath) -> Bool {
   @path.matches(path)
     and (@method is none or @method == method or (@method == "GET" and method == "HEAD"))
+}
+
+// Whether the route takes every request that has this method and this template.
+pub fn Route.covers(self, method: Str, template: Template) -> Bool {
+  @takes(method) and @path.covers(template)
 }
 
 pub fn Route.text(self) -> Text {
@@ -156,6 +160,11 @@ pub fn Routes.cover(self, template: Template) -> Bool {
   @paths.any(route => route.covers(template))
 }
 
+// Whether some routes cover the template, but none of those takes the method.
+pub fn Routes.lack_method(self, method: Str, template: Template) -> Bool {
+  @cover(template) and not @all.any(route => route.covers(method, template))
+}
+
 // Whether the route leads to this place in the template, and has the same part there.
 fn shares_part(route: Template, template: Template, depth: Size) -> Bool {
   require depth < template.parts.size
@@ -180,7 +189,7 @@ pub spec fn Routes.is_stray_word(self, template: Template, path: RequestPath, de
 }
 
 // Methods don't make a route narrower.
-fn Route.is_narrower_than(self, other: Route) -> Bool {
+pub fn Route.is_narrower_than(self, other: Route) -> Bool {
   other.path.covers(@path) and not @path.covers(other.path)
 }
 
@@ -220,100 +229,4 @@ pub proof fn fitting_request_is_sent(routes: Routes, method: Str, path: RequestP
   }
 
   narrowest_is_found(routes.all, method, path)
-}
-
-// Stands for the logged requests that have this method and this template.
-pub data Call { method: Method?, template: Template }
-
-// No route has this method, so only those that have none take it.
-const unnamed_method = ""
-
-// Whether the route takes every request that has this method and this template.
-fn Route.covers(self, method: Str, template: Template) -> Bool {
-  @takes(method) and @path.covers(template)
-}
-
-// Whether some routes cover the template, but none of those takes the method.
-pub fn Routes.lack_method(self, method: Str, template: Template) -> Bool {
-  @cover(template) and not @all.any(route => route.covers(method, template))
-}
-
-// An address alone could have had any method, so it's tried with one that the route takes, and that
-// as few others do as can be.
-fn Call.method_for(self, route: Route) -> Str { @method else route.method else unnamed_method }
-
-pub spec fn Routes.send_call_to(self, route: Route, call: Call) -> Bool {
-  opaque
-  route.covers(call.method_for(route), call.template) and every other in @all {
-    not (other.covers(call.method_for(route), call.template) and other.is_narrower_than(route))
-  }
-}
-
-// So a call can stand in for its requests, and one method for all that an address could have had.
-pub proof fn call_goes_with_request(routes: Routes, route: Route, call: Call, path: RequestPath) {
-  require routes.all.has(route) and routes.are_kept_by(call.template, path)
-  claim routes.send_call_to(route, call) == any method: Text {
-    (call.method is none or call.method == method) and routes.send_to(route, method, path)
-  }
-
-  // Each route covers the template just when it matches the path.
-  covers_just_what_matches(routes, call.template, path)
-
-  // The method that's tried is the one that the claim says exists.
-  prove routes.send_call_to(route, call) == routes.send_to(route, call.method_for(route), path)
-
-  // No other method would get an address alone past more of the other routes.
-  prove every method: Text {
-    if call.method is none and route.takes(method) {
-      every other in routes.all {
-        if other.takes(call.method_for(route)) { other.takes(method) }
-      }
-    }
-  }
-}
-
-// The tally has exactly the requests and the statuses of the chosen calls.
-pub spec fn is_tally_of_calls(
-  total: Tally,
-  calls: Map<Call, Tally>,
-  is_chosen: fn(Call) -> Bool,
-) -> Bool {
-  total.requests == requests_in_calls(calls.entry_list(), is_chosen) and every status: Status? {
-    total.statuses.has(status)
-      == any call, tally in calls { is_chosen(call) and tally.statuses.has(status) }
-  }
-}
-
-pub spec fn requests_in_calls(
-  entries: [MapEntry<Call, Tally>],
-  is_chosen: fn(Call) -> Bool,
-) -> Int {
-  entries.sum(entry => if is_chosen(entry.key) { entry.value.requests } else { 0 })
-}
-
-// Adds up the calls that went to the route.
-pub fn Routes.tally_for(self, route: Route, calls: Map<Call, Tally>) -> Tally {
-  claim is_tally_of_calls(result, calls, call => @send_call_to(route, call))
-
-  narrower = @all.filter(other => other.is_narrower_than(route))
-  var total = Tally {}
-  for call, tally in calls {
-    invariant total.requests
-        + requests_in_calls(_rest.entry_list(), each => @send_call_to(route, each))
-      == requests_in_calls(calls.entry_list(), each => @send_call_to(route, each))
-
-    invariant every status: Status? {
-      total.statuses.has(status) == any done, its in calls {
-        not _rest.has(done) and @send_call_to(route, done) and its.statuses.has(status)
-      }
-    }
-
-    method = call.method_for(route)
-    is_sent = route.covers(method, call.template)
-      and not narrower.any(other => other.covers(method, call.template))
-    prove is_sent == @send_call_to(route, call)
-    if is_sent { total.add(tally.requests, tally.statuses) }
-  }
-
-  total
 }
