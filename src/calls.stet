@@ -5,7 +5,7 @@ import ./path_tree { PathTree }
 import ./routes { Route, Routes, covers_just_what_matches }
 import ./tally { Tally }
 import ./template { Template }
-import ./traffic { Group, Log }
+import ./traffic { Group }
 
 // Stands for the logged requests that have this method and this template.
 pub data Call { method: Method?, template: Template }
@@ -15,11 +15,6 @@ pub data MethodRow { method: Method, template: Template, tally: Tally }
 pub fn MethodRow.text(self) -> Text { "{@method} {@template.text()}" }
 
 pub data RouteRow { route: Route, tally: Tally }
-
-pub type NeverCalled =
-  | routes(List<Route>)
-  // Most of this log was rejected, so it may have called any route.
-  | unknown(log: Text)
 
 pub spec fn stands_for(call: Call, group: Group, routes: Routes) -> Bool {
   call.method == group.kind.method and routes.are_kept_by(call.template, group.path)
@@ -388,20 +383,6 @@ pub proof fn route_total_is_right(
   }
 }
 
-// What a route's tally says about the requests that went to it.
-pub proof fn tally_tells_of_route(row: RouteRow, groups: [Group], routes: Routes) {
-  spec was_called = any group in groups { went_to(row.route, group, routes) }
-
-  require every group in groups { group.requests > 0 }
-  require is_tally_of_groups(row.tally, groups, group => went_to(row.route, group, routes))
-
-  claim (row.tally.requests == 0) == not was_called
-  claim row.tally.has_only_failed()
-    == (was_called and every group in groups {
-      if went_to(row.route, group, routes) { group.kind.failure is not none }
-    })
-}
-
 // Adds up the calls that went to the route.
 fn tally_for(route: Route, calls: Map<Call, Tally>, routes: Routes) -> Tally {
   claim is_tally_of_calls(result, calls, call => call.goes_to(route, routes))
@@ -438,27 +419,4 @@ pub fn count_by_route(counts: Map<Call, Tally>, routes: Routes) -> List<RouteRow
 
   calls = counts.filter((call, _) => routes.cover(call.template))
   routes.all.map(route => RouteRow { route, tally: tally_for(route, calls, routes) })
-}
-
-pub fn never_called(logs: [Log], rows: [RouteRow]) -> NeverCalled {
-  claim match result {
-    :routes(_) => every log in logs { 2 * log.rejected <= log.requests }
-    :unknown(name) => any at, log in logs {
-      log.name == name
-        and 2 * log.rejected > log.requests
-        and every earlier in logs[..at] { 2 * earlier.rejected <= earlier.requests }
-    }
-  }
-
-  claim if result is :routes(listed) {
-    every route: Route {
-      listed.has(route) == any row in rows { row.route == route and row.tally.requests == 0 }
-    }
-  }
-
-  if logs.first_where(log => 2 * log.rejected > log.requests) is some(log) {
-    return :unknown(log.name)
-  }
-
-  :routes(rows.filter(row => row.tally.requests == 0).map(row => copy row.route))
 }

@@ -1,7 +1,8 @@
 // Lays the report out as text.
 import printf
-import ./calls { MethodRow, NeverCalled, RouteRow }
+import ./calls { MethodRow, RouteRow }
 import ./report { Report, Row }
+import ./route_lists { NeverCalled }
 import ./tally { Tally }
 import ./traffic { Reason, Traffic }
 

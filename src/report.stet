@@ -1,14 +1,14 @@
 // Works out what the report says.
 import ./address { RequestPath }
 import ./calls {
-  Call, count_by_template, MethodRow, NeverCalled, RouteRow, call_tally_is_right, count_by_call,
-  count_by_route, group_has_a_call, has_call, has_template, has_undocumented_method,
-  is_tally_of_groups, method_follows_path, never_called, route_total_is_right, stands_for,
-  tally_tells_of_route, template_total_is_right, undocumented_methods, went_to,
+  Call, count_by_template, MethodRow, RouteRow, call_tally_is_right, count_by_call,
+  group_has_a_call, has_call, has_template, has_undocumented_method, is_tally_of_groups,
+  method_follows_path, stands_for, template_total_is_right, undocumented_methods,
 }
-import ./misses { all_but_misses, miss_rows, misses_in, routes_lose_nothing }
+import ./misses { all_but_misses, miss_rows, misses_in }
 import ./path_tree { PathTree }
-import ./routes { Routes, fitting_request_is_sent }
+import ./route_lists { NeverCalled, never_called, only_failed, route_rows }
+import ./routes { Routes }
 import ./tally { Tally }
 import ./template { Template }
 import ./traffic { Traffic }
@@ -82,6 +82,7 @@ pub fn Report.new(traffic: Traffic, routes: Routes) -> Report {
   spec misses = misses_in(traffic, routes)
   spec others = all_but_misses(traffic, routes)
   spec tree = PathTree(others, routes)
+  spec by_route = route_rows(count_by_call(others, routes), traffic, routes)
 
   // **Template counts, misses and rejected lines add up to the number of requests.**
   claim result.rows.sum(row => row.tally.requests)
@@ -174,97 +175,14 @@ pub fn Report.new(traffic: Traffic, routes: Routes) -> Report {
   // The misses' rows come from the misses alone, and `miss_rows` claims what they are.
   claim result.misses == miss_rows(misses, routes)
 
-  // **No route is listed as never called if most of a log was rejected,** and the first is named.
-  claim match result.never_called {
-    :routes(_) => every log in traffic.logs { 2 * log.rejected <= log.requests }
-    :unknown(name) => any at, log in traffic.logs {
-      log.name == name
-        and 2 * log.rejected > log.requests
-        and every earlier in traffic.logs[..at] { 2 * earlier.rejected <= earlier.requests }
-    }
-  }
-
-  // **Otherwise a route is listed just when no request can have gone to it.**
-  claim if result.never_called is :routes(listed) {
-    every route in routes.all {
-      listed.has(route) == not any group in traffic.groups() { went_to(route, group, routes) }
-    }
-  }
-
-  claim if result.never_called is :routes(listed) {
-    every route in listed { routes.all.has(route) }
-  }
-
-  // **Deleting every route that's listed as never called breaks no logged request.**
-  claim every group in traffic.groups() {
-    every method: Text {
-      if result.never_called is :routes(listed)
-          and (group.kind.method is none or group.kind.method == method)
-          and any route in routes.all { route.fits(method, group.path) } {
-        any route in routes.all { route.fits(method, group.path) and not listed.has(route) }
-      }
-    }
-  } by {
-    fitting_request_is_sent(routes, method, group.path)
-  }
-
-  // **A route is said to have only failed just when it was called, and all its requests failed,**
-  // unless most of a log was rejected.
-  claim every route in routes.all {
-    (any row in result.only_failed { row.route == route })
-      == (result.never_called is :routes(_)
-        and (any group in traffic.groups() { went_to(route, group, routes) })
-        and every group in traffic.groups() {
-          if went_to(route, group, routes) { group.kind.failure is not none }
-        })
-  }
-
-  // **Its row has exactly those requests, and their statuses.**
-  claim every row in result.only_failed {
-    routes.all.has(row.route)
-      and is_tally_of_groups(
-        row.tally,
-        traffic.groups(),
-        group => went_to(row.route, group, routes),
-      )
-  }
+  claim result.never_called == never_called(by_route, traffic, routes)
+  claim result.only_failed == only_failed(by_route, result.never_called, traffic, routes)
 
   counts = count_by_call(all_but_misses(traffic, routes), routes)
   spec calls = counts
 
-  route_rows = count_by_route(counts, routes)
-  prove every row in route_rows {
-    routes.all.has(row.route)
-      and is_tally_of_groups(
-        row.tally,
-        traffic.groups(),
-        group => went_to(row.route, group, routes),
-      )
-  } by {
-    route_total_is_right(row, calls, others, routes)
-    routes_lose_nothing(row, traffic.groups(), routes)
-  }
-
-  prove every row in route_rows {
-    was_called = any group in traffic.groups() { went_to(row.route, group, routes) }
-    (row.tally.requests == 0) == (not was_called)
-      and row.tally.has_only_failed()
-        == (was_called and every group in traffic.groups() {
-          if went_to(row.route, group, routes) { group.kind.failure is not none }
-        })
-  } by {
-    tally_tells_of_route(row, traffic.groups(), routes)
-  }
-
-  prove every route in routes.all {
-    any row in route_rows { row.route == route }
-  }
-
-  unused = never_called(traffic.logs, route_rows)
-  only_failed: List<RouteRow> = match unused {
-    :routes(_) => route_rows.filter(row => row.tally.has_only_failed())
-    :unknown(_) => []
-  }
+  rows_by_route = route_rows(counts, proof_only(traffic), routes)
+  unused = never_called(rows_by_route, traffic, proof_only(routes))
 
   wrong_methods = undocumented_methods(counts, routes)
   prove every call, _ in calls {
@@ -332,7 +250,7 @@ pub fn Report.new(traffic: Traffic, routes: Routes) -> Report {
     rows,
     undocumented_methods: wrong_methods,
     never_called: unused,
-    only_failed,
+    only_failed: only_failed(rows_by_route, unused, proof_only(traffic), proof_only(routes)),
     misses: miss_rows(misses_in(traffic, routes), routes),
   }
 }
