@@ -10,10 +10,6 @@ import ./traffic { Group }
 // Stands for the logged requests that have this method and this template.
 pub data Call { method: Method?, template: Template }
 
-pub data MethodRow { method: Method, template: Template, tally: Tally }
-
-pub fn MethodRow.text(self) -> Text { "{@method} {@template.text()}" }
-
 pub data RouteRow { route: Route, tally: Tally }
 
 pub spec fn stands_for(call: Call, group: Group, routes: Routes) -> Bool {
@@ -120,16 +116,30 @@ pub spec fn add_up_by_route(counts: Map<Call, Tally>, groups: [Group], routes: R
   }
 }
 
+// The tally of each call. The other fields cost nothing, and let a list's claims speak of the
+// requests that were counted, and of the tree that gave them their templates.
+pub data Counts {
+  calls: Map<Call, Tally>,
+  groups: ProofOnly<List<Group>>,
+  tree: ProofOnly<PathTree>,
+}
+
+// All that the lists rely on.
+pub spec fn Counts.are_right(self, routes: Routes) -> Bool {
+  calls_mirror_groups(@calls, @groups, routes)
+    and @calls.values().sum(tally => tally.requests) == @groups.sum(group => group.requests)
+    and are_counts_of(@calls, @groups, @tree, routes)
+    and add_up_by_template(@calls, @groups, @tree, routes)
+    and add_up_by_route(@calls, @groups, routes)
+}
+
 // Finds the templates of these requests, as if there were no others.
-pub fn count_by_call(groups: [Group], routes: Routes) -> Map<Call, Tally> {
+pub fn count_by_call(groups: [Group], routes: Routes) -> Counts {
   // Callers' claims name the tree, and can only use it if they know that it gets built.
   claim PathTree(groups, routes) returns _
 
-  claim calls_mirror_groups(result, groups, routes)
-  claim result.values().sum(tally => tally.requests) == groups.sum(group => group.requests)
-  claim are_counts_of(result, groups, PathTree(groups, routes), routes)
-  claim add_up_by_template(result, groups, PathTree(groups, routes), routes)
-  claim add_up_by_route(result, groups, routes)
+  claim identical(result.groups, groups) and identical(result.tree, PathTree(groups, routes))
+  claim result.are_right(routes)
 
   tree = PathTree(groups, routes)
   var counts = Map<Call, Tally>()
@@ -151,7 +161,7 @@ pub fn count_by_call(groups: [Group], routes: Routes) -> Map<Call, Tally> {
     counts.get_or_insert(call, Tally {}).add(group.requests, [group.kind.failure])
   }
 
-  counts
+  Counts { calls: counts, groups: proof_only(groups), tree: proof_only(tree) }
 }
 
 pub proof fn call_tally_is_right(
@@ -248,63 +258,6 @@ pub proof fn template_total_is_right(
       counts.get(call) is some(tally) and tally.statuses.has(group.kind.failure)
     }
   }
-}
-
-// The request's path fits some route, but its method fits none of those.
-pub spec fn has_undocumented_method(method: Str, path: RequestPath, routes: Routes) -> Bool {
-  (any route in routes.all { route.path.matches(path) })
-    and not any route in routes.all { route.fits(method, path) }
-}
-
-pub proof fn method_follows_path(
-  routes: Routes,
-  method: Str,
-  template: Template,
-  path: RequestPath,
-) {
-  require routes.are_kept_by(template, path)
-  claim has_undocumented_method(method, path, routes) == routes.lack_method(method, template)
-}
-
-pub fn undocumented_methods(counts: Map<Call, Tally>, routes: Routes) -> List<MethodRow> {
-  claim every call, _ in counts {
-    if call.method is some(method) and routes.lack_method(method, call.template) {
-      any row in result { row.method == method and row.template == call.template }
-    }
-  }
-
-  claim every row in result {
-    counts.get(Call { method: row.method, template: row.template }) == row.tally
-      and routes.lack_method(row.method, row.template)
-  }
-
-  method_rows(counts.filter((call, _) => {
-    call.method is some(method) and routes.lack_method(method, call.template)
-  }))
-}
-
-// Returns a row for each call that has a method, with the busiest first.
-pub fn method_rows(take counts: Map<Call, Tally>) -> List<MethodRow> {
-  claim result.sum(row => row.tally.requests)
-    == requests_in_calls((old counts).entry_list(), call => call.method is not none)
-
-  claim every call, _ in old counts {
-    call.method is none
-      or any row in result { call.method == row.method and call.template == row.template }
-  }
-
-  claim every row in result {
-    (old counts).get(Call { method: row.method, template: row.template }) == row.tally
-  }
-
-  var rows = List<MethodRow>()
-  for (call, tally) in take counts.into_list() {
-    Call { method, template } = take call
-    if take method is some(sent) { rows.push(MethodRow { method: sent, template, tally }) }
-  }
-
-  rows.sort_by(row => (-row.tally.requests, row.text()))
-  rows
 }
 
 // The requests went to the route, or are addresses alone that could have.

@@ -1,6 +1,7 @@
 // Lays the report out as text.
 import printf
-import ./calls { MethodRow, RouteRow }
+import ./calls { RouteRow }
+import ./method_list { MethodRow }
 import ./report { Report, Row }
 import ./route_lists { NeverCalled }
 import ./tally { Tally }

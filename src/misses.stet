@@ -1,8 +1,9 @@
 // Tells a scanner's guesses from other requests, by how the server answered them.
 import ./calls {
-  Call, requests_in_calls, MethodRow, RouteRow, call_tally_is_right, count_by_call,
-  group_has_a_call, has_call, is_tally_of_groups, method_rows, stands_for, went_to,
+  requests_in_calls, RouteRow, count_by_call, group_has_a_call, has_call, is_tally_of_groups,
+  stands_for, went_to,
 }
+import ./method_list { MethodRow, method_rows, method_rows_are_right }
 import ./path_tree { PathTree }
 import ./routes { Routes }
 import ./traffic { Group, Traffic }
@@ -32,6 +33,8 @@ pub fn all_but_misses(traffic: Traffic, routes: Routes) -> List<Group> {
 }
 
 pub fn miss_rows(misses: [Group], routes: Routes) -> List<MethodRow> {
+  spec tree = PathTree(misses, routes)
+
   proved require every group in misses { group.kind.method is not none }
   claim result.sum(row => row.tally.requests) == misses.sum(group => group.requests)
 
@@ -44,39 +47,22 @@ pub fn miss_rows(misses: [Group], routes: Routes) -> List<MethodRow> {
 
   // **A row counts exactly the misses that have its method and template,** and none is made up.
   claim every row in result {
-    call = Call { method: row.method, template: row.template }
-    own_tree = PathTree(misses, routes)
-    is_tally_of_groups(row.tally, misses, group => has_call(group, call, own_tree, routes))
-      and any group in misses { stands_for(call, group, routes) }
+    is_tally_of_groups(row.tally, misses, group => has_call(group, row.call(), tree, routes))
+      and any group in misses { stands_for(row.call(), group, routes) }
   }
 
   counts = count_by_call(misses, routes)
-  spec calls = counts
-  spec tree = PathTree(misses, routes)
+  spec calls = counts.calls
   prove every call, _ in calls { call.method is not none }
   prove requests_in_calls(calls.entry_list(), call => call.method is not none)
     == misses.sum(group => group.requests)
 
-  rows = method_rows(counts)
+  rows = method_rows(take counts.calls)
+  proof method_rows_are_right(rows, calls, misses, tree, routes)
   prove every group in misses {
     any call, _ in calls { stands_for(call, group, routes) }
   } by {
     group_has_a_call(group, calls, misses, routes)
-  }
-
-  prove every row in rows {
-    call = Call { method: row.method, template: row.template }
-    is_tally_of_groups(row.tally, misses, group => has_call(group, call, tree, routes))
-      and any group in misses { stands_for(call, group, routes) }
-  } by {
-    call_tally_is_right(
-      Call { method: row.method, template: row.template },
-      row.tally,
-      calls,
-      misses,
-      tree,
-      routes,
-    )
   }
 
   rows

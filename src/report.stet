@@ -1,10 +1,10 @@
 // Works out what the report says.
 import ./address { RequestPath }
 import ./calls {
-  Call, count_by_template, MethodRow, RouteRow, call_tally_is_right, count_by_call,
-  group_has_a_call, has_call, has_template, has_undocumented_method, is_tally_of_groups,
-  method_follows_path, stands_for, template_total_is_right, undocumented_methods,
+  Call, count_by_template, RouteRow, count_by_call, group_has_a_call, has_template,
+  is_tally_of_groups, template_total_is_right,
 }
+import ./method_list { MethodRow, undocumented_methods }
 import ./misses { all_but_misses, miss_rows, misses_in }
 import ./path_tree { PathTree }
 import ./route_lists { NeverCalled, never_called, only_failed, route_rows }
@@ -139,21 +139,6 @@ pub fn Report.new(traffic: Traffic, routes: Routes) -> Report {
     }
   }
 
-  // **A method is listed only for a request whose path fits a route, and whose method doesn't.**
-  claim every row in result.undocumented_methods {
-    any group in others {
-      group.kind.method == row.method
-        and routes.are_kept_by(row.template, group.path)
-        and has_undocumented_method(row.method, group.path, routes)
-    }
-  }
-
-  // **Its row has exactly the requests and statuses of that method and that template.**
-  claim every row in result.undocumented_methods {
-    call = Call { method: row.method, template: row.template }
-    is_tally_of_groups(row.tally, others, group => has_call(group, call, tree, routes))
-  }
-
   // **A row is never said to have only failed when one of its requests didn't.**
   claim every row in result.rows {
     every group in others {
@@ -163,63 +148,21 @@ pub fn Report.new(traffic: Traffic, routes: Routes) -> Report {
     }
   }
 
-  claim every row in result.undocumented_methods {
-    every group in others {
-      call = Call { method: row.method, template: row.template }
-      if group.kind.failure is none and has_call(group, call, tree, routes) {
-        not row.tally.has_only_failed()
-      }
-    }
-  }
-
   // The misses' rows come from the misses alone, and `miss_rows` claims what they are.
   claim result.misses == miss_rows(misses, routes)
 
+  claim result.undocumented_methods == undocumented_methods(count_by_call(others, routes), routes)
   claim result.never_called == never_called(by_route, traffic, routes)
   claim result.only_failed == only_failed(by_route, result.never_called, traffic, routes)
 
   counts = count_by_call(all_but_misses(traffic, routes), routes)
-  spec calls = counts
+  spec calls = counts.calls
 
   rows_by_route = route_rows(counts, proof_only(traffic), routes)
   unused = never_called(rows_by_route, traffic, proof_only(routes))
 
   wrong_methods = undocumented_methods(counts, routes)
-  prove every call, _ in calls {
-    every group in others {
-      if call.method is some(method) and routes.are_kept_by(call.template, group.path) {
-        has_undocumented_method(method, group.path, routes)
-          == routes.lack_method(method, call.template)
-      }
-    }
-  } by {
-    if call.method is some(sent) { method_follows_path(routes, sent, call.template, group.path) }
-  }
-
-  prove every row in wrong_methods {
-    call = Call { method: row.method, template: row.template }
-    is_tally_of_groups(row.tally, others, group => has_call(group, call, tree, routes))
-      and any group in others { stands_for(call, group, routes) }
-  } by {
-    call_tally_is_right(
-      Call { method: row.method, template: row.template },
-      row.tally,
-      calls,
-      others,
-      tree,
-      routes,
-    )
-  }
-
-  prove every group in others {
-    if group.kind.method is some(method) and has_undocumented_method(method, group.path, routes) {
-      any row in wrong_methods { row.method == method and row.template.matches(group.path) }
-    }
-  } by {
-    group_has_a_call(group, calls, others, routes)
-  }
-
-  rows = sorted_rows(count_by_template(counts), routes)
+  rows = sorted_rows(count_by_template(take counts.calls), routes)
   prove every row in rows {
     is_tally_of_groups(row.tally, others, group => has_template(group, row.template, tree, routes))
       and any group in others { routes.are_kept_by(row.template, group.path) }

@@ -1,11 +1,9 @@
 // Makes the two lists of documented routes: those that nobody called, and those that only failed.
 import ./calls {
-  Call, RouteRow, add_up_by_route, calls_mirror_groups, count_by_route, is_tally_of_groups,
-  route_total_is_right, went_to,
+  Counts, RouteRow, count_by_route, is_tally_of_groups, route_total_is_right, went_to,
 }
 import ./misses { all_but_misses, routes_lose_nothing }
 import ./routes { Route, Routes, fitting_request_is_sent }
-import ./tally { Tally }
 import ./traffic { Group, Traffic }
 
 pub type NeverCalled =
@@ -24,19 +22,13 @@ pub spec fn are_route_rows(rows: [RouteRow], groups: [Group], routes: Routes) ->
     }
 }
 
-// Returns the rows that both lists are picked from. The calls leave out the misses.
-pub fn route_rows(
-  calls: Map<Call, Tally>,
-  traffic: ProofOnly<Traffic>,
-  routes: Routes,
-) -> List<RouteRow> {
-  spec others = all_but_misses(traffic, routes)
-
-  proved require calls_mirror_groups(calls, others, routes)
-    and add_up_by_route(calls, others, routes)
+// Returns the rows that both lists are picked from.
+pub fn route_rows(counts: Counts, traffic: ProofOnly<Traffic>, routes: Routes) -> List<RouteRow> {
+  proved require counts.are_right(routes)
+    and identical(counts.groups, all_but_misses(traffic, routes))
   claim are_route_rows(result, traffic.groups(), routes)
 
-  rows = count_by_route(calls, routes)
+  rows = count_by_route(counts.calls, routes)
   prove every row in rows {
     routes.all.has(row.route)
       and is_tally_of_groups(
@@ -45,7 +37,7 @@ pub fn route_rows(
         group => went_to(row.route, group, routes),
       )
   } by {
-    route_total_is_right(row, calls, others, routes)
+    route_total_is_right(row, counts.calls, counts.groups, routes)
     routes_lose_nothing(row, traffic.groups(), routes)
   }
 
