@@ -2,9 +2,10 @@
 import printf
 import ./calls { RouteRow }
 import ./method_list { MethodRow }
-import ./report { Report, Row }
+import ./report { Report }
 import ./route_lists { NeverCalled }
 import ./tally { Tally }
+import ./template_list { Row }
 import ./traffic { Reason, Traffic }
 
 fn section(title: Str, lines: [Text]) -> Text {
