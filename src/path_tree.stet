@@ -32,14 +32,44 @@ fn Node.part_for(self, segment: Segment) -> Part {
 
 data Visit { path: read RequestPath, requests: Int, is_found: Bool }
 
+fn visits_of(groups: [Group]) -> List<Visit> {
+  var visits = List<Visit>()
+  for group in groups {
+    if group.path.is_empty() { continue }
+    visits.push(Visit {
+      path: group.path,
+      requests: group.requests,
+      is_found: group.kind.is_found(),
+    })
+  }
+
+  visits
+}
+
 // A node that's yet to be judged, with the part that leads to it, unless it's the root. There can
 // be one of these for each path, so they mustn't hold routes.
 data Pending { node: NodeId, depth: Size, part: Part?, visits: List<Visit> }
 
-// Whether a route that led to the node's parent leads to the node too, and goes on past it.
-fn Pending.is_on(self, route: Template) -> Bool {
+// Takes a route that goes on past the node's parent, and says whether it goes on past the node too.
+fn Pending.is_passed_through_by(self, route: Template) -> Bool {
   if route.parts.size <= @depth { return false }
   if @part is some(part) { route.parts[@depth - 1].covers(part) } else { true }
+}
+
+// The routes that go on past each node, from the root down to the node that's being judged.
+data Trail { all: List<read Template>, by_depth: List<List<read Template>> = [] }
+
+fn Trail.new(routes: Routes) -> Trail {
+  var all = List<read Template>()
+  for route in routes.paths { all.push(route) }
+  Trail { all }
+}
+
+// Nodes are judged depth first, so the next one's parent is always on the trail.
+fn Trail.move_to(edit self, node: Pending) {
+  @by_depth.truncate(node.depth)
+  parent_routes = if node.depth == 0 { @all } else { @by_depth[node.depth - 1] }
+  @by_depth.push(parent_routes.filter(route => node.is_passed_through_by(route)))
 }
 
 // The paths and the documented routes that go on past the node that's being judged.
@@ -86,38 +116,32 @@ fn PathTree.add_node(edit self) -> NodeId {
   NodeId.at(@nodes, @nodes.size - 1)
 }
 
-pub fn PathTree.new(groups: [Group], routes: Routes) -> PathTree {
-  var tree = PathTree {}, visits = List<Visit>()
-  for group in groups {
-    if not group.path.is_empty() {
-      is_found = group.kind.is_found()
-      visits.push(Visit { path: group.path, requests: group.requests, is_found })
-    }
+// Decides which of the node's values are identifiers, and which of its files are joined.
+fn PathTree.judge(edit self, node: NodeId, branch: Branch, routes: Routes) {
+  @nodes[node].identifiers = branch.find_identifiers()
+  for file in branch.find_files(@nodes[node], routes) { @joined_files.add((node, file)) }
+}
+
+// Gives a judged node a child for each part that some path goes on past.
+fn PathTree.add_children(edit self, take parent: Pending, edit pending: List<Pending>) {
+  (node, depth) = (parent.node, parent.depth)
+  onward = parent.visits.filter(visit => visit.path.size > depth + 1)
+  for part, visits in onward.group_by(visit => @nodes[node].part_for(visit.path[depth])) {
+    child = @add_node()
+    @nodes[node].children[part] = child
+    pending.push(Pending { node: child, depth: depth + 1, part, visits })
   }
+}
 
-  // All the routes, and then those of each node on the way to the one that's being judged. Nodes
-  // are judged depth first, so a pending node's parent is always among them.
-  var all_routes = List<read Template>()
-  for route in routes.paths { all_routes.push(route) }
-  var trail: List<List<read Template>> = [all_routes]
-
-  var pending: List<Pending> = [Pending { node: tree.add_node(), depth: 0, part: none, visits }]
+pub fn PathTree.new(groups: [Group], routes: Routes) -> PathTree {
+  var tree = PathTree {}, trail = Trail(routes)
+  root = Pending { node: tree.add_node(), depth: 0, part: none, visits: visits_of(groups) }
+  var pending: List<Pending> = [root]
   while pending.pop() is some(next) {
-    trail.truncate(next.depth + 1)
-    trail.push(trail[next.depth].filter(route => next.is_on(route)))
-    branch = Branch { depth: next.depth, visits: next.visits, routes: trail[next.depth + 1] }
-
-    var node = Node { identifiers: branch.find_identifiers() }
-    for file in branch.find_files(node, routes) { tree.joined_files.add((next.node, file)) }
-
-    onward = branch.visits.filter(visit => visit.path.size > branch.depth + 1)
-    for part, group in onward.group_by(visit => node.part_for(visit.path[branch.depth])) {
-      child = tree.add_node()
-      node.children[part] = child
-      pending.push(Pending { node: child, depth: branch.depth + 1, part, visits: group })
-    }
-
-    tree.nodes[next.node] = node
+    trail.move_to(next)
+    branch = Branch { depth: next.depth, visits: next.visits, routes: trail.by_depth[next.depth] }
+    tree.judge(next.node, branch, routes)
+    tree.add_children(next, edit pending)
   }
 
   tree
