@@ -33,8 +33,6 @@ pub fn all_but_misses(traffic: Traffic, routes: Routes) -> List<Group> {
 }
 
 pub fn miss_rows(misses: [Group], routes: Routes) -> List<MethodRow> {
-  spec tree = PathTree(misses, routes)
-
   proved require every group in misses { group.kind.method is not none }
   claim result.sum(row => row.tally.requests) == misses.sum(group => group.requests)
 
@@ -46,19 +44,25 @@ pub fn miss_rows(misses: [Group], routes: Routes) -> List<MethodRow> {
   }
 
   // **A row counts exactly the misses that have its method and template,** and none is made up.
+  claim if PathTree(misses, routes) returns tree {
+    every row in result {
+      is_tally_of_groups(row.tally, misses, group => has_call(group, row.call(), tree, routes))
+    }
+  }
+
   claim every row in result {
-    is_tally_of_groups(row.tally, misses, group => has_call(group, row.call(), tree, routes))
-      and any group in misses { stands_for(row.call(), group, routes) }
+    any group in misses { stands_for(row.call(), group, routes) }
   }
 
   counts = count_by_call(misses, routes)
   spec calls = counts.calls
+  spec own_tree = counts.tree
   prove every call, _ in calls { call.method is not none }
   prove requests_in_calls(calls.entry_list(), call => call.method is not none)
     == misses.sum(group => group.requests)
 
   rows = method_rows(take counts.calls)
-  proof method_rows_are_right(rows, calls, misses, tree, routes)
+  proof method_rows_are_right(rows, calls, misses, own_tree, routes)
   prove every group in misses {
     any call, _ in calls { stands_for(call, group, routes) }
   } by {

@@ -16,11 +16,15 @@ type Node { identifiers: Map<Segment, Identifier> = Map(), children: Map<Part, N
 
 // The first node is the root. Nothing here recurses, since a stranger chooses a path's depth.
 pub type PathTree {
-  nodes: List<Node> = [],
+  nodes: List<Node> = [Node {}],
 
   // Such as {file}.js, with the node whose files it joins. A field in each Node would cost more.
   joined_files: Set<(NodeId, Identifier)> = Set(),
 }
+  claim not @nodes.is_empty()
+  claim every node in @nodes {
+    every _, child in node.children { 0 <= Int(child) < @nodes.size }
+  }
 
 fn Node.part_for(self, segment: Segment) -> Part {
   if @identifiers.get(segment) is some(identifier) {
@@ -135,7 +139,7 @@ fn PathTree.add_children(edit self, take parent: Pending, edit pending: List<Pen
 
 pub fn PathTree.new(groups: [Group], routes: Routes) -> PathTree {
   var tree = PathTree {}, trail = Trail(routes)
-  root = Pending { node: tree.add_node(), depth: 0, part: none, visits: visits_of(groups) }
+  root = Pending { node: NodeId.at(tree.nodes, 0), depth: 0, part: none, visits: visits_of(groups) }
   var pending: List<Pending> = [root]
   while pending.pop() is some(next) {
     trail.move_to(next)
@@ -158,6 +162,9 @@ fn PathTree.propose(self, node: NodeId, segment: Segment, is_last: Bool) -> Iden
 // change freely, and never absorb a fixed word. Where a path leaves the tree, the rest is words.
 pub fn PathTree.template_of(self, path: RequestPath, routes: Routes) -> Template {
   claim routes.are_kept_by(result, path)
+
+  // The lists' requirements call this, so otherwise nearly every proof would have to assume it.
+  claim never panics
 
   var parts = List<Part>(), at: NodeId? = NodeId.at(@nodes, 0)
   for depth, segment in path {
