@@ -31,12 +31,12 @@ fn Place.documented_ending(self, segment: Segment) -> [u8] {
   segment.last_items(size)
 }
 
-// The requests for a value. Those that weren't answered with 404, 405 or 410 are `found` too.
-pub data Requests { all: Int = 0, found: Int = 0 }
+// The requests for a value. The server recognized those that it didn't answer with 404, 405 or 410.
+pub data Requests { all: Int = 0, recognized: Int = 0 }
 
-pub fn Requests.add(edit self, count: Int, is_found: Bool) {
+pub fn Requests.add(edit self, count: Int, is_recognized: Bool) {
   @all += count
-  if is_found { @found += count }
+  if is_recognized { @recognized += count }
 }
 
 // The shape is that of the stem, which is the segment without its ending.
@@ -61,16 +61,16 @@ pub fn among(requests_by_value: Map<Segment, Requests>, place: Place) -> Map<Seg
     by_documented_ending.get_or_insert(documented, []).push(value)
   }
 
-  var found = Map<Segment, Identifier>()
+  var identifiers = Map<Segment, Identifier>()
   for documented, values in by_documented_ending {
     chosen = choose(values, place, is_parameter: place.parameter_endings.has(documented))
     for ending, alike in chosen.group_by(value => copy value.ending()) {
       identifier = Identifier { label: label_for(alike), ending }
-      for value in alike { found[value.segment] = identifier }
+      for value in alike { identifiers[value.segment] = identifier }
     }
   }
 
-  found
+  identifiers
 }
 
 // Returns the identifiers among values that no documented ending sets apart from each other.
@@ -83,19 +83,20 @@ fn choose(values: [Value], place: Place, is_parameter: Bool) -> List<Value> {
   var count_by_ending = Map<List<u8>, Int>()
   for value in shaped { count_by_ending.increment(value.ending()) }
   shaped.filter(value => {
-    count_by_ending[value.ending()] >= min_shaped_values
-      or (value.shape is some(found) and found.is_conclusive)
+    count_by_ending[value.ending()] >= min_shaped_values or value.shape?.is_conclusive == true
   })
 }
 
 fn names_among(values: [Value], place: Place, is_parameter: Bool) -> List<Value> {
-  spec found_words = values.count(value => value.requests.found > 0 and value.shape is none)
-  spec found_shaped = values.count(value => value.requests.found > 0 and value.shape is not none)
+  spec recognized_words =
+    values.count(value => value.requests.recognized > 0 and value.shape is none)
+  spec recognized_shaped =
+    values.count(value => value.requests.recognized > 0 and value.shape is not none)
 
   // **No 404, 405 or 410 makes a name of a word that's stray among the other requests.** Twenty
   // stray words may be names by themselves.
-  claim if is_parameter and found_shaped >= 3 * found_words and found_words < 20 {
-    every name in result { name.requests.found <= 0 }
+  claim if is_parameter and recognized_shaped >= 3 * recognized_words and recognized_words < 20 {
+    every name in result { name.requests.recognized <= 0 }
   }
 
   by_all = judge_words(values, place, is_parameter, requests => requests.all)
@@ -103,8 +104,10 @@ fn names_among(values: [Value], place: Place, is_parameter: Bool) -> List<Value>
   if not is_parameter { return names }
 
   // A scanner's guesses fit the route here, so they aren't misses, but they mustn't hide a word.
-  by_found = judge_words(values, place, is_parameter, requests => requests.found)
-  names.retain(name => name.requests.found == 0 or by_found.is_name(name.requests.found))
+  by_recognized = judge_words(values, place, is_parameter, requests => requests.recognized)
+  names.retain(
+    name => name.requests.recognized == 0 or by_recognized.is_name(name.requests.recognized)
+  )
   names
 }
 

@@ -4,12 +4,13 @@ import ./helpers { names }
 fn judged(values: [Text], place: Place = Place {}) -> (List<Text>, Text?) {
   var requests = Map<Segment, Requests>()
   for value in values {
-    requests.get_or_insert(value.bytes, Requests {}).add(1, is_found: true)
+    requests.get_or_insert(value.bytes, Requests {}).add(1, is_recognized: true)
   }
 
-  found = among(requests, place)
-  words = requests.keys().filter(value => not found.has(value)).map(value => value.utf8_lossy())
-  (words, found.values().first().map(identifier => identifier.label))
+  identifiers = among(requests, place)
+  words =
+    requests.keys().filter(value => not identifiers.has(value)).map(value => value.utf8_lossy())
+  (words, identifiers.values().first().map(identifier => identifier.label))
 }
 
 const a_uuid = "123e4567-e89b-12d3-a456-426614174000"
@@ -143,14 +144,14 @@ test "extensions never change which words are names, and numbers beside names ar
   }
 }
 
-test "a label comes from the values that are left, once the found words are spared" {
+test "a label comes from the values that are left, once the recognized words are spared" {
   var requests = Map<Segment, Requests>()
   for value in List.filled_by(60, n => "{n}") + names(19) {
-    requests[value.bytes] = Requests { all: 1, found: 1 }
+    requests[value.bytes] = Requests { all: 1, recognized: 1 }
   }
 
   // This twentieth word would make names of the others, and is too busy to be one itself.
-  requests["wp-admin".bytes] = Requests { all: 9, found: 0 }
+  requests["wp-admin".bytes] = Requests { all: 9, recognized: 0 }
   expect among(requests, Place { parameter_endings: [[]] }).values()
     == List.filled(60, Identifier { label: "number" })
 }

@@ -15,7 +15,7 @@ pub fn is_miss(group: Group, routes: Routes) -> Bool {
       and group.kind.method is some(method)
       and not any route in routes.all { route.fits(method, group.path) })
 
-  not group.kind.is_found()
+  not group.kind.is_recognized()
     and group.kind.method is some(method)
     and not routes.fit(method, group.path)
 }

@@ -106,8 +106,9 @@ fn judge(values: [(Text, Int?)], documented: [Text], is_first: Bool) -> Map<Text
     is_parameter = endings.has(documented_ending)
     var names = names_in(together, is_parameter, is_first)
     if is_parameter {
-      found = together.filter(each => not is_not_found(each.status))
-      (still_there, still_names) = (different(found), names_in(found, is_parameter, is_first))
+      recognized = together.filter(each => not is_not_found(each.status))
+      (still_there, still_names) =
+        (different(recognized), names_in(recognized, is_parameter, is_first))
       names.retain(word => still_names.has(word) or not still_there.has(word))
     }
 

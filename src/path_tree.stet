@@ -34,7 +34,7 @@ fn Node.part_for(self, segment: Segment) -> Part {
   }
 }
 
-data Visit { path: read RequestPath, requests: Int, is_found: Bool }
+data Visit { path: read RequestPath, requests: Int, is_recognized: Bool }
 
 fn visits_of(groups: [Group]) -> List<Visit> {
   var visits = List<Visit>()
@@ -43,7 +43,7 @@ fn visits_of(groups: [Group]) -> List<Visit> {
     visits.push(Visit {
       path: group.path,
       requests: group.requests,
-      is_found: group.kind.is_found(),
+      is_recognized: group.kind.is_recognized(),
     })
   }
 
@@ -83,7 +83,7 @@ fn Branch.find_identifiers(self) -> Map<Segment, Identifier> {
   var requests_by_value = Map<Segment, Requests>()
   for visit in @visits {
     edit requests = requests_by_value.get_or_insert(visit.path[@depth], Requests {})
-    requests.add(visit.requests, visit.is_found)
+    requests.add(visit.requests, visit.is_recognized)
   }
 
   // Documented words are no evidence of variety: one forgotten word among thirty isn't a name.

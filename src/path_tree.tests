@@ -130,8 +130,8 @@ table Piece | text: Str {
 
 test "static files keep their ending, whatever @s and dots their names have" (pieces: List<Piece>) {
   (name, ending) = (pieces.map(piece => copy piece.text).join(""), each(".png", ".js", ".css"))
-  found = templates(["a", "b", "c"].map(first => "/s/{first}{name}{ending}"))
-  expect found.size == 1 and found[0].ends_with("}{ending}")
+  rows = templates(["a", "b", "c"].map(first => "/s/{first}{name}{ending}"))
+  expect rows.size == 1 and rows[0].ends_with("}{ending}")
 }
 
 test "an address is one whatever comes before it" (pieces: List<Piece>) {

@@ -326,8 +326,8 @@ fn stray_templates(output: Str) -> List<Text> {
 fn check_scanner(parameter: Parameter, visitors: Burst, answer: Answer, scanner: Burst) {
   routes: List<Text> = [parameter.route]
   requests = visitors.requests(parameter, answer.status)
-  found = requests.filter(logged => logged.status is not some(404 | 405 | 410))
-  strays = stray_templates(printed_report(found.map(log_text), routes))
+  recognized = requests.filter(logged => logged.status is not some(404 | 405 | 410))
+  strays = stray_templates(printed_report(recognized.map(log_text), routes))
   for status in [404, 405, 410] {
     all = scanner.requests(parameter, status) + requests
     output = printed_report(all.map(log_text), routes)

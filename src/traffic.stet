@@ -17,15 +17,15 @@ pub data Log { name: Text, requests: Int = 0, rejected: Int = 0 }
 // The report needs no other status, and leaving them out makes fewer groups.
 pub data Kind { method: Method?, failure: Status? }
 
-fn Kind.of(found: Request) -> Kind {
-  claim result.is_that_of(found)
+fn Kind.of(request: Request) -> Kind {
+  claim result.is_that_of(request)
 
-  has_failed = found.status is some(400..=599)
-  Kind { method: found.method, failure: if has_failed { found.status } else { none } }
+  has_failed = request.status is some(400..=599)
+  Kind { method: request.method, failure: if has_failed { request.status } else { none } }
 }
 
 // False if the server answered that it has no such path, or no such method for it.
-pub fn Kind.is_found(self) -> Bool { @failure is not some(404 | 405 | 410) }
+pub fn Kind.is_recognized(self) -> Bool { @failure is not some(404 | 405 | 410) }
 
 // The accepted requests that have one kind and one path.
 pub data Group { kind: read Kind, path: read RequestPath, requests: Int }
@@ -137,27 +137,27 @@ fn Traffic.reject(edit self, reason: Reason, line_number: Int) {
   @requests += 1
 }
 
-spec fn leads_to(found: Request, path: RequestPath) -> Bool {
-  as_written(found.address) is some(written) and written.decodes_to(path)
+spec fn leads_to(request: Request, path: RequestPath) -> Bool {
+  as_written(request.address) is some(written) and written.decodes_to(path)
 }
 
 // Whether the line is a request for this path.
 spec fn asks_for(line: [u8], path: RequestPath) -> Bool {
-  not line.trim().is_empty() and request_in(line) is some(found) and leads_to(found, path)
+  not line.trim().is_empty() and request_in(line) is some(request) and leads_to(request, path)
 }
 
 // Python can't reject such an address for its host.
-spec fn is_plain(found: Request) -> Bool {
-  as_written(found.address) is some(written) and written.has_plain_host()
+spec fn is_plain(request: Request) -> Bool {
+  as_written(request.address) is some(written) and written.has_plain_host()
 }
 
 spec fn plainly_asks_for(line: [u8], path: RequestPath) -> Bool {
-  asks_for(line, path) and request_in(line) is some(found) and is_plain(found)
+  asks_for(line, path) and request_in(line) is some(request) and is_plain(request)
 }
 
-spec fn Kind.is_that_of(self, found: Request) -> Bool {
-  @method == found.method
-    and if found.status is some(status) and status >= 400 {
+spec fn Kind.is_that_of(self, request: Request) -> Bool {
+  @method == request.method
+    and if request.status is some(status) and status >= 400 {
       @failure == status
     } else {
       @failure is none
@@ -165,7 +165,7 @@ spec fn Kind.is_that_of(self, found: Request) -> Bool {
 }
 
 spec fn has_kind(line: [u8], kind: Kind) -> Bool {
-  request_in(line) is some(found) and kind.is_that_of(found)
+  request_in(line) is some(request) and kind.is_that_of(request)
 }
 
 // Nothing has changed in `logs` but the last one's counts.
@@ -214,7 +214,7 @@ pub fn Traffic.add_lines(edit self, first_line_number: Int, lines: [List<u8>]) {
 
     invariant every kind: Kind {
       every path: RequestPath {
-        requests.count(found => kind.is_that_of(found) and leads_to(found, path))
+        requests.count(request => kind.is_that_of(request) and leads_to(request, path))
           == lines[..at].count(done => has_kind(done, kind) and asks_for(done, path))
       }
     }
@@ -222,7 +222,7 @@ pub fn Traffic.add_lines(edit self, first_line_number: Int, lines: [List<u8>]) {
     invariant every kind: Kind {
       every path: RequestPath {
         requests.count(
-          found => kind.is_that_of(found) and leads_to(found, path) and is_plain(found)
+          request => kind.is_that_of(request) and leads_to(request, path) and is_plain(request)
         ) == lines[..at].count(done => has_kind(done, kind) and plainly_asks_for(done, path))
       }
     }
@@ -233,8 +233,8 @@ pub fn Traffic.add_lines(edit self, first_line_number: Int, lines: [List<u8>]) {
     invariant identical(@accepted, old @accepted)
 
     if line.trim().is_empty() { continue }
-    if request_in(line) is some(found) {
-      requests.push(found)
+    if request_in(line) is some(request) {
+      requests.push(request)
       line_numbers.push(first_line_number + at)
     } else {
       @reject(:no_request, first_line_number + at)
@@ -253,10 +253,10 @@ fn Traffic.add_requests(edit self, requests: [Request], line_numbers: [Int]) {
     every kind: Kind {
       every path: RequestPath {
         requests.count(
-          found => kind.is_that_of(found) and leads_to(found, path) and is_plain(found)
+          request => kind.is_that_of(request) and leads_to(request, path) and is_plain(request)
         )
           <= @times_asked(kind, path) - (old self).times_asked(kind, path)
-          <= requests.count(found => kind.is_that_of(found) and leads_to(found, path))
+          <= requests.count(request => kind.is_that_of(request) and leads_to(request, path))
       }
     }
   }
@@ -270,10 +270,10 @@ fn Traffic.add_requests(edit self, requests: [Request], line_numbers: [Int]) {
     invariant every kind: Kind {
       every path: RequestPath {
         requests[..at].count(
-          found => kind.is_that_of(found) and leads_to(found, path) and is_plain(found)
+          request => kind.is_that_of(request) and leads_to(request, path) and is_plain(request)
         )
           <= @times_asked(kind, path) - (old self).times_asked(kind, path)
-          <= requests[..at].count(found => kind.is_that_of(found) and leads_to(found, path))
+          <= requests[..at].count(request => kind.is_that_of(request) and leads_to(request, path))
       }
     }
 
