@@ -63,8 +63,13 @@ pub fn among(requests_by_value: Map<Segment, Requests>, place: Place) -> Map<Seg
 
   var identifiers = Map<Segment, Identifier>()
   for documented, values in by_documented_ending {
-    chosen = choose(values, place, is_parameter: place.parameter_endings.has(documented))
-    for ending, alike in chosen.group_by(value => copy value.ending()) {
+    peers = Peers {
+      values,
+      is_first_segment: place.is_first_segment,
+      is_parameter: place.parameter_endings.has(documented),
+    }
+
+    for ending, alike in peers.identifiers().group_by(value => copy value.ending()) {
       identifier = Identifier { label: label_for(alike), ending }
       for value in alike { identifiers[value.segment] = identifier }
     }
@@ -73,11 +78,17 @@ pub fn among(requests_by_value: Map<Segment, Requests>, place: Place) -> Map<Seg
   identifiers
 }
 
-// Returns the identifiers among values that no documented ending sets apart from each other.
-fn choose(values: [Value], place: Place, is_parameter: Bool) -> List<Value> {
-  shaped = values.filter(value => value.shape is not none)
-  names = names_among(values, place, is_parameter)
-  if is_parameter or not names.is_empty() { return shaped + names }
+// Values that are judged together, since no documented ending sets them apart from each other.
+data Peers {
+  values: [Value],
+  is_first_segment: Bool,
+  is_parameter: Bool,  // whether they fit a documented parameter
+}
+
+fn Peers.identifiers(self) -> List<Value> {
+  shaped = @values.filter(value => value.shape is not none)
+  names = @names()
+  if @is_parameter or not names.is_empty() { return shaped + names }
 
   // With nothing else to go by, only values that share an extension are evidence for each other.
   var count_by_ending = Map<List<u8>, Int>()
@@ -87,24 +98,24 @@ fn choose(values: [Value], place: Place, is_parameter: Bool) -> List<Value> {
   })
 }
 
-fn names_among(values: [Value], place: Place, is_parameter: Bool) -> List<Value> {
+fn Peers.names(self) -> List<Value> {
   spec recognized_words =
-    values.count(value => value.requests.recognized > 0 and value.shape is none)
+    @values.count(value => value.requests.recognized > 0 and value.shape is none)
   spec recognized_shaped =
-    values.count(value => value.requests.recognized > 0 and value.shape is not none)
+    @values.count(value => value.requests.recognized > 0 and value.shape is not none)
 
   // **No 404, 405 or 410 makes a name of a word that's stray among the other requests.** Twenty
   // stray words may be names by themselves.
-  claim if is_parameter and recognized_shaped >= 3 * recognized_words and recognized_words < 20 {
+  claim if @is_parameter and recognized_shaped >= 3 * recognized_words and recognized_words < 20 {
     every name in result { name.requests.recognized <= 0 }
   }
 
-  by_all = judge_words(values, place, is_parameter, requests => requests.all)
-  var names = values.filter(value => value.shape is none and by_all.is_name(value.requests.all))
-  if not is_parameter { return names }
+  by_all = @judge_words(requests => requests.all)
+  var names = @values.filter(value => value.shape is none and by_all.is_name(value.requests.all))
+  if not @is_parameter { return names }
 
   // A scanner's guesses fit the route here, so they aren't misses, but they mustn't hide a word.
-  by_recognized = judge_words(values, place, is_parameter, requests => requests.recognized)
+  by_recognized = @judge_words(requests => requests.recognized)
   names.retain(
     name => name.requests.recognized == 0 or by_recognized.is_name(name.requests.recognized)
   )
@@ -123,24 +134,19 @@ fn Verdict.is_name(self, word_requests: Int) -> Bool {
 }
 
 // Judges the plain words as if the requests that `counted` picks were the only ones.
-fn judge_words(
-  values: [Value],
-  place: Place,
-  is_parameter: Bool,
-  counted: fn(Requests) -> Int,
-) -> Verdict {
-  words = values.count(value => counted(value.requests) > 0 and value.shape is none)
-  shaped = values.count(value => counted(value.requests) > 0 and value.shape is not none)
+fn Peers.judge_words(self, counted: fn(Requests) -> Int) -> Verdict {
+  words = @values.count(value => counted(value.requests) > 0 and value.shape is none)
+  shaped = @values.count(value => counted(value.requests) > 0 and value.shape is not none)
 
   // /users/export fits /users/{id}, but among numbers it's likelier to be a forgotten route.
   are_words_stray = shaped >= shaped_per_stray_word * words
-  if is_parameter and not are_words_stray { return :all_words }
+  if @is_parameter and not are_words_stray { return :all_words }
 
   // Scanners try hundreds of first segments, and a forgotten /admin mustn't vanish among them.
-  if place.is_first_segment { return :no_words }
+  if @is_first_segment { return :no_words }
 
   // A fixed set of routes is called over and over, but more requests keep bringing more names.
-  requests = values.sum(value => if value.shape is none { counted(value.requests) } else { 0 })
+  requests = @values.sum(value => if value.shape is none { counted(value.requests) } else { 0 })
   if words < min_names or words * words < requests { :no_words } else { :quiet_words(requests) }
 }
 
