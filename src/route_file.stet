@@ -18,6 +18,7 @@ pub data BadLine { line_number: Int, problem: Problem }
 
 // Returns each different route once, in the file's order.
 pub fn parse(text: Str) -> List<Route> {
+  // `lines` drops one byte order mark. This drops the second that some tools put in front of it.
   lines = text.trim_prefix("\u{feff}").lines().map(line => words_before_comment(line))
   uses_colons = lines.any(words => words.any(word => word.contains("/:")))
 
@@ -108,13 +109,13 @@ fn is_pattern(text: Str) -> Bool {
 fn has_inner_parameter(text: [u8], uses_colons: Bool) -> Bool {
   any at in 1..text.size - 1 {
     text[at] == ':'
-      and (is_letter(text[at + 1]) or text[at + 1] == '_')
-      and (uses_colons or not (is_letter(text[at - 1]) or text[at - 1].is_digit()))
+      and (is_letter_or_not_ascii(text[at + 1]) or text[at + 1] == '_')
+      and (uses_colons or not (is_letter_or_not_ascii(text[at - 1]) or text[at - 1].is_digit()))
   }
 }
 
-// Whatever isn't ASCII is taken for part of a letter.
-fn is_letter(byte: u8) -> Bool { byte.is_letter() or byte >= 0x80 }
+// A byte that isn't ASCII may be part of a letter, as in :année.
+fn is_letter_or_not_ascii(byte: u8) -> Bool { byte.is_letter() or byte >= 0x80 }
 
 fn parse_word(text: Str, uses_colons: Bool) -> List<u8> {
   if text.find_in(braces) is not none { fail Problem.bad_parameter }

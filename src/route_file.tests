@@ -13,7 +13,6 @@ test "ANY and ALL mean no method" {
   expect parse(each("any /a", "ANY", "ALL GET /a")) fails BadLine { problem: :not_a_route, .. }
 }
 
-// `lines` drops one mark by itself, so only a second shows whether `parse` drops one too.
 test "a byte order mark is skipped, even if a tool added one to a file that had one" {
   expect texts("\u{feff}".repeat(each(1, 2)) + "GET /a\nPOST /a") == ["GET /a", "POST /a"]
 }

@@ -139,7 +139,9 @@ pub fn Routes.allow(self, identifier: Identifier, path: RequestPath, depth: Size
   @paths.all(route => not route.matches_through(path, depth) or route.parts[depth].covers(part))
 }
 
-// This is what keeping a word comes to.
+// Backs the promise that **a documented word is never absorbed into an identifier.** The lists
+// claim `are_kept_by`, and this shows that the word is then in the template. Like any lemma, it's
+// proved without being called.
 pub proof fn fixed_word_stays(routes: Routes, template: Template, path: RequestPath, depth: Size) {
   require routes.are_kept_by(template, path)
   claim every route in routes.paths {

@@ -48,13 +48,17 @@ pub fn Template.covers(self, other: Template) -> Bool {
   @parts.size == other.parts.size and every i in 0..@parts.size { @parts[i].covers(other.parts[i]) }
 }
 
+// This lemma and the next back the promise that **a request calls each route that it fits, unless
+// it also fits a narrower one.** The claims say "narrower" by `covers`, and these two, which
+// nothing needs to call, show that `covers` means what it should.
+//
 // Whatever a covered template matches, so does the one that covers it.
 pub proof fn covering_matches(wide: Template, narrow: Template, path: RequestPath) {
   claim if wide.covers(narrow) and narrow.matches(path) { wide.matches(path) }
 }
 
-// And a part that doesn't cover another misses a segment that the other matches. Two stems are
-// tried, since a word or a longer ending may happen to match one of them.
+// A part that doesn't cover another misses a segment that the other matches, so no narrower segment
+// is overlooked. Two stems are tried, since a word or a longer ending may happen to match one.
 pub proof fn uncovered_part_is_missed(wide: Part, narrow: Part) {
   claim if not wide.covers(narrow) {
     match narrow {
