@@ -1,4 +1,5 @@
-// Counts requests by method and template, and makes the lists that go by both.
+// Does all the counting that the report's lists are made from. Requests are first counted by call,
+// which is a method and a template. The calls are then added up by template, and by route.
 import ./address { RequestPath }
 import ./log_line { Method, Status }
 import ./path_tree { PathTree }
@@ -10,8 +11,7 @@ import ./traffic { Group }
 // Stands for the logged requests that have this method and this template.
 pub data Call { method: Method?, template: Template }
 
-pub data RouteRow { route: Route, tally: Tally }
-
+// The call has the group's method, and a template that's right for the group's path.
 pub spec fn stands_for(call: Call, group: Group, routes: Routes) -> Bool {
   call.method == group.kind.method and routes.are_kept_by(call.template, group.path)
 }
@@ -78,7 +78,7 @@ pub spec fn has_call(group: Group, call: Call, tree: PathTree, routes: Routes) -
 
 // **A request is only counted under its own template,** which `template_of` claims that it fits.
 pub spec fn are_counts_of(
-  counts: Map<Call, Tally>,
+  calls: Map<Call, Tally>,
   groups: [Group],
   tree: PathTree,
   routes: Routes,
@@ -86,7 +86,7 @@ pub spec fn are_counts_of(
   opaque
   every call: Call {
     is_tally_of_groups(
-      counts.get(call) else Tally {},
+      calls.get(call) else Tally {},
       groups,
       group => has_call(group, call, tree, routes),
     )
@@ -94,24 +94,24 @@ pub spec fn are_counts_of(
 }
 
 // So a template's calls have just its requests.
-pub spec fn add_up_by_template(
-  counts: Map<Call, Tally>,
+spec fn add_up_by_template(
+  calls: Map<Call, Tally>,
   groups: [Group],
   tree: PathTree,
   routes: Routes,
 ) -> Bool {
   opaque
   every template: Template {
-    requests_in_calls(counts.entry_list(), call => call.template == template)
+    requests_in_calls(calls.entry_list(), call => call.template == template)
       == requests_in_groups(groups, group => has_template(group, template, tree, routes))
   }
 }
 
 // And so have a route's.
-pub spec fn add_up_by_route(counts: Map<Call, Tally>, groups: [Group], routes: Routes) -> Bool {
+spec fn add_up_by_route(calls: Map<Call, Tally>, groups: [Group], routes: Routes) -> Bool {
   opaque
   every route in routes.all {
-    requests_in_calls(counts.entry_list(), call => call.goes_to(route, routes))
+    requests_in_calls(calls.entry_list(), call => call.goes_to(route, routes))
       == requests_in_groups(groups, group => went_to(route, group, routes))
   }
 }
@@ -142,14 +142,13 @@ pub fn count_by_call(groups: [Group], routes: Routes) -> Counts {
   claim result.are_right(routes)
 
   tree = PathTree(groups, routes)
-  var counts = Map<Call, Tally>()
+  var calls = Map<Call, Tally>()
   for at, group in groups {
-    invariant calls_mirror_groups(counts, groups[..at], routes)
-    invariant counts.values().sum(tally => tally.requests)
-      == groups[..at].sum(done => done.requests)
-    invariant are_counts_of(counts, groups[..at], tree, routes)
-    invariant add_up_by_template(counts, groups[..at], tree, routes)
-    invariant add_up_by_route(counts, groups[..at], routes)
+    invariant calls_mirror_groups(calls, groups[..at], routes)
+    invariant calls.values().sum(tally => tally.requests) == groups[..at].sum(done => done.requests)
+    invariant are_counts_of(calls, groups[..at], tree, routes)
+    invariant add_up_by_template(calls, groups[..at], tree, routes)
+    invariant add_up_by_route(calls, groups[..at], routes)
 
     call = Call { method: group.kind.method, template: tree.template_of(group.path, routes) }
     prove every route in routes.all {
@@ -158,37 +157,37 @@ pub fn count_by_call(groups: [Group], routes: Routes) -> Counts {
       call_follows_group(routes, route, call, group)
     }
 
-    counts.get_or_insert(call, Tally {}).add(group.requests, [group.kind.failure])
+    calls.get_or_insert(call, Tally {}).add(group.requests, [group.kind.failure])
   }
 
-  Counts { calls: counts, groups: proof_only(groups), tree: proof_only(tree) }
+  Counts { calls, groups: proof_only(groups), tree: proof_only(tree) }
 }
 
 pub proof fn call_tally_is_right(
   call: Call,
   tally: Tally,
-  counts: Map<Call, Tally>,
+  calls: Map<Call, Tally>,
   groups: [Group],
   tree: PathTree,
   routes: Routes,
 ) {
-  require calls_mirror_groups(counts, groups, routes)
-    and are_counts_of(counts, groups, tree, routes)
-  require counts.get(call) == tally
+  require calls_mirror_groups(calls, groups, routes) and are_counts_of(calls, groups, tree, routes)
+  require calls.get(call) == tally
   claim is_tally_of_groups(tally, groups, group => has_call(group, call, tree, routes))
   claim any group in groups { stands_for(call, group, routes) }
 }
 
 pub proof fn group_has_a_call(
   group: Group,
-  counts: Map<Call, Tally>,
+  calls: Map<Call, Tally>,
   groups: [Group],
   routes: Routes,
 ) {
-  require calls_mirror_groups(counts, groups, routes) and groups.has(group)
-  claim any call, _ in counts { stands_for(call, group, routes) }
+  require calls_mirror_groups(calls, groups, routes) and groups.has(group)
+  claim any call, _ in calls { stands_for(call, group, routes) }
 }
 
+// Adds up each template's calls.
 pub fn count_by_template(take calls: Map<Call, Tally>) -> Map<Template, Tally> {
   claim result.values().sum(tally => tally.requests)
     == (old calls).values().sum(tally => tally.requests)
@@ -207,55 +206,55 @@ pub fn count_by_template(take calls: Map<Call, Tally>) -> Map<Template, Tally> {
   }
 
   // Each call is dropped once it's counted, so that a scanner's many templates aren't held twice.
-  var counts = Map<Template, Tally>()
+  var totals = Map<Template, Tally>()
   spec entries = calls.entry_list()
   for at, (call, tally) in take calls.into_list() {
-    invariant counts.values().sum(each => each.requests)
+    invariant totals.values().sum(each => each.requests)
       == entries[..at].sum(done => done.value.requests)
     invariant every template: Template {
-      (counts.get(template) else Tally {}).requests
+      (totals.get(template) else Tally {}).requests
         == requests_in_calls(entries[..at], done => done.template == template)
     }
 
     invariant every template: Template {
       every status: Status? {
-        (counts.get(template) else Tally {}).statuses.has(status) == any done in entries[..at] {
+        (totals.get(template) else Tally {}).statuses.has(status) == any done in entries[..at] {
           done.key.template == template and done.value.statuses.has(status)
         }
       }
     }
 
     invariant every template: Template {
-      counts.has(template) == any done in entries[..at] { done.key.template == template }
+      totals.has(template) == any done in entries[..at] { done.key.template == template }
     }
 
-    counts.get_or_insert(call.template, Tally {}).add(tally.requests, tally.statuses)
+    totals.get_or_insert(call.template, Tally {}).add(tally.requests, tally.statuses)
   }
 
-  counts
+  totals
 }
 
 // Adding up a template's calls gives the tally of its requests.
 pub proof fn template_total_is_right(
   template: Template,
   total: Tally,
-  counts: Map<Call, Tally>,
+  calls: Map<Call, Tally>,
   groups: [Group],
   tree: PathTree,
   routes: Routes,
 ) {
-  require are_counts_of(counts, groups, tree, routes)
-  require add_up_by_template(counts, groups, tree, routes)
-  require is_tally_of_calls(total, counts, call => call.template == template)
-  require calls_mirror_groups(counts, groups, routes)
-    and any call, _ in counts { call.template == template }
+  require are_counts_of(calls, groups, tree, routes)
+  require add_up_by_template(calls, groups, tree, routes)
+  require is_tally_of_calls(total, calls, call => call.template == template)
+  require calls_mirror_groups(calls, groups, routes)
+    and any call, _ in calls { call.template == template }
   claim any group in groups { routes.are_kept_by(template, group.path) }
   claim is_tally_of_groups(total, groups, group => has_template(group, template, tree, routes))
 
   prove every group in groups {
     if has_template(group, template, tree, routes) {
       call = Call { method: group.kind.method, template }
-      counts.get(call) is some(tally) and tally.statuses.has(group.kind.failure)
+      calls.get(call) is some(tally) and tally.statuses.has(group.kind.failure)
     }
   }
 }
@@ -276,6 +275,7 @@ const unnamed_method = ""
 // as few others do as can be.
 fn Call.method_for(self, route: Route) -> Str { @method else route.method else unnamed_method }
 
+// The same as `went_to`, but judged from a call, as the code does it.
 spec fn Call.goes_to(self, route: Route, routes: Routes) -> Bool {
   opaque
   route.covers(@method_for(route), @template) and every other in routes.all {
@@ -316,16 +316,16 @@ proof fn call_follows_group(routes: Routes, route: Route, call: Call, group: Gro
 // Adding up the calls that went to a route gives the tally of the requests that did.
 pub proof fn route_total_is_right(
   row: RouteRow,
-  counts: Map<Call, Tally>,
+  calls: Map<Call, Tally>,
   groups: [Group],
   routes: Routes,
 ) {
   require routes.all.has(row.route)
-  require calls_mirror_groups(counts, groups, routes) and add_up_by_route(counts, groups, routes)
-  require is_tally_of_calls(row.tally, counts, call => call.goes_to(row.route, routes))
+  require calls_mirror_groups(calls, groups, routes) and add_up_by_route(calls, groups, routes)
+  require is_tally_of_calls(row.tally, calls, call => call.goes_to(row.route, routes))
   claim is_tally_of_groups(row.tally, groups, group => went_to(row.route, group, routes))
 
-  prove every call, _ in counts {
+  prove every call, _ in calls {
     every group in groups {
       if stands_for(call, group, routes) {
         call.goes_to(row.route, routes) == went_to(row.route, group, routes)
@@ -363,13 +363,15 @@ fn tally_for(route: Route, calls: Map<Call, Tally>, routes: Routes) -> Tally {
   total
 }
 
+pub data RouteRow { route: Route, tally: Tally }
+
 // Returns a row for each route, in the file's order.
-pub fn count_by_route(counts: Map<Call, Tally>, routes: Routes) -> List<RouteRow> {
+pub fn count_by_route(calls: Map<Call, Tally>, routes: Routes) -> List<RouteRow> {
   claim result.size == routes.all.size and every at, row in result { row.route == routes.all[at] }
   claim every row in result {
-    is_tally_of_calls(row.tally, counts, call => call.goes_to(row.route, routes))
+    is_tally_of_calls(row.tally, calls, call => call.goes_to(row.route, routes))
   }
 
-  calls = counts.filter((call, _) => routes.cover(call.template))
-  routes.all.map(route => RouteRow { route, tally: tally_for(route, calls, routes) })
+  covered = calls.filter((call, _) => routes.cover(call.template))
+  routes.all.map(route => RouteRow { route, tally: tally_for(route, covered, routes) })
 }

@@ -18,19 +18,19 @@ pub fn MethodRow.text(self) -> Text { "{@method} {@template.text()}" }
 pub spec fn MethodRow.call(self) -> Call { Call { method: @method, template: @template } }
 
 // Returns a row for each call that has a method, with the busiest first.
-pub fn method_rows(take counts: Map<Call, Tally>) -> List<MethodRow> {
+pub fn method_rows(take calls: Map<Call, Tally>) -> List<MethodRow> {
   claim result.sum(row => row.tally.requests)
-    == requests_in_calls((old counts).entry_list(), call => call.method is not none)
+    == requests_in_calls((old calls).entry_list(), call => call.method is not none)
 
-  claim every call, _ in old counts {
+  claim every call, _ in old calls {
     call.method is none
       or any row in result { call.method == row.method and call.template == row.template }
   }
 
-  claim every row in result { (old counts).get(row.call()) == row.tally }
+  claim every row in result { (old calls).get(row.call()) == row.tally }
 
   var rows = List<MethodRow>()
-  for (call, tally) in take counts.into_list() {
+  for (call, tally) in take calls.into_list() {
     Call { method, template } = take call
     if take method is some(sent) { rows.push(MethodRow { method: sent, template, tally }) }
   }

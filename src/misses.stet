@@ -1,6 +1,6 @@
-// Tells a scanner's guesses from other requests, by how the server answered them.
+// Tells a scanner's guesses from other requests by how the server answered them, and lists them.
 import ./calls {
-  requests_in_calls, RouteRow, count_by_call, group_has_a_call, has_call, is_tally_of_groups,
+  RouteRow, count_by_call, group_has_a_call, has_call, is_tally_of_groups, requests_in_calls,
   stands_for, went_to,
 }
 import ./method_list { MethodRow, method_rows, method_rows_are_right }
