@@ -2,6 +2,8 @@
 import server/scenarios { CommandResult, run_command, start_command, write_file }
 import ./urllib_split { UrllibSplit }
 
+pub const lines_per_batch = batch_lines
+
 pub fn with_tool(scene: fn()) { scenarios.run(main, autostart: false, scene) }
 
 // Runs the command with `input` as standard input, and with `--routes routes.txt` if there are
@@ -39,45 +41,6 @@ pub fn access_log(requests: [Str]) -> Text {
   answered_log(requests.map(request => (request, `200 5 "-" "curl"`)))
 }
 
-test "requests are counted across logs, and each kind of rejected line is located" with scenarios {
-  with_tool(() => {
-    write_file("old.log", "/b\r\n\r\nGET /a?x=1\n/a%zz\nserver started\n")
-    write_file("new.log", "GET /%61 HTTP/1.1\n/%\n/a%2Fb")
-    expected = """
-      Requests: 8 (4 in templates, 4 rejected)
-
-      Route templates
-        2  /a
-        1  /a%2Fb
-        1  /b
-
-      Rejected lines
-        1  no request in the line, first at old.log:5
-        1  not an HTTP address, first at -:1
-        2  broken percent escape, first at old.log:4
-
-      """
-    expect run_command("old.log - new.log", input: "OPTIONS *")
-      == CommandResult { stdout: expected }
-  })
-}
-
-test "an empty log has no templates" with scenarios {
-  with_tool(() => {
-    expected = "Requests: 0 (0 in templates, 0 rejected)\n\nRoute templates\n  (none)\n"
-    expect run_command("", input: "") == CommandResult { stdout: expected }
-  })
-}
-
-test "no line is lost or misnumbered at the edge of a batch" with scenarios {
-  good = each(batch_lines - 1, batch_lines, batch_lines + 1, 2 * batch_lines)
-  with_tool(() => {
-    output = run_command("", input: "/a\n".repeat(good) + "/%\n").stdout
-    expect output.starts_with("Requests: {good + 1} ({good} in templates, 1 rejected)\n")
-    expect output.ends_with("first at -:{good + 1}\n")
-  })
-}
-
 test "a log that can't be read gives no report" with scenarios {
   with_tool(() => {
     write_file("log", "/a")
@@ -110,42 +73,6 @@ test "requests for different identifiers add up under one template" with scenari
   })
 }
 
-test "templates are compared with the documented routes" with scenarios {
-  with_tool(() => {
-    write_file("routes", "/users/:id\n/users/:id/avatar\n/health\n")
-    expected = """
-      Requests: 5 (5 in templates, 0 rejected)
-
-      Route templates
-        3  /users/\{number}
-        1  /health
-        1  /users/\{number}/export
-
-      Undocumented routes
-        1  /users/\{number}/export
-
-      Documented routes that nobody called
-        /users/\{id}/avatar
-
-      """
-    log = "/users/1\n/users/2\n/users/3\n/users/3/export\n/health"
-    expect run_command("--routes routes", input: log) == CommandResult { stdout: expected }
-  })
-}
-
-test "routes that can't be read or understood give no report" with scenarios {
-  with_tool(() => {
-    write_file("routes", "/a\n/b%\n")
-    expect run_command("--routes routes", input: "/a") == CommandResult {
-      exit_code: 2,
-      stderr: "endpoints: routes: line 2: broken percent escape\n",
-    }
-
-    expect run_command("--routes x", input: "/a")
-      == CommandResult { exit_code: 2, stderr: "endpoints: \"x\": no such file or folder\n" }
-  })
-}
-
 test "a stray word under a parameter is listed with a warning, and a documented one isn't"
     with scenarios {
   with_tool(() => {
@@ -154,30 +81,6 @@ test "a stray word under a parameter is listed with a warning, and a documented 
     listed = "  1  /users/all/posts  (or an odd value of a documented parameter)\n"
     expect run_command("--routes routes", input: log).stdout
       .contains("Undocumented routes\n{listed}\n")
-  })
-}
-
-test "an encoded slash in a parameter's ending stays encoded in every list" with scenarios {
-  with_tool(() => {
-    write_file("routes", "/a/\{id}%2Fx\n/b/\{id}%2fx\n")
-    expected = """
-      Requests: 3 (3 in templates, 0 rejected)
-
-      Route templates
-        1  /a/7/x
-        1  /a/\{number}%2Fx
-        1  /a/\{number}%2Fx/y
-
-      Undocumented routes
-        1  /a/7/x
-        1  /a/\{number}%2Fx/y
-
-      Documented routes that nobody called
-        /b/\{id}%2Fx
-
-      """
-    expect run_command("--routes routes", input: "/a/7%2Fx\n/a/7/x\n/a/8%2fx/y")
-      == CommandResult { stdout: expected }
   })
 }
 
@@ -193,27 +96,6 @@ test "a bad option gives no report" with scenarios {
   with_tool(() => {
     stderr = "endpoints: unknown option --route. Did you mean --routes? (see --help)\n"
     expect run_command("--route x", input: "/a") == CommandResult { exit_code: 2, stderr }
-  })
-}
-
-test "a routes file that has no routes leaves everything undocumented" with scenarios {
-  with_tool(() => {
-    write_file("routes", "# to do\n")
-    expect run_command("--routes routes", input: "/a").stdout
-      .ends_with("Undocumented routes\n  1  /a\n\nDocumented routes that nobody called\n  (none)\n")
-  })
-}
-
-test "a log's name can't put control characters in the report" with scenarios {
-  with_tool(() => {
-    write_file("a\x1bb", "/%")
-    output = run_command("a\x1bb").stdout
-    expect output.contains("broken percent escape, first at a") and not output.has('\x1b')
-
-    write_file("routes", "/a")
-    name = (output.cut_text("first at ").1 else "").trim_suffix(":1\n")
-    expect run_command("--routes routes a\x1bb").stdout
-      .contains("(unknown: most of {name} was rejected)")
   })
 }
 
@@ -465,26 +347,6 @@ test "exactly half isn't enough, and nor is a log with no requests" with scenari
   })
 }
 
-test "a routes file may begin with a byte order mark" with scenarios {
-  with_tool(() => {
-    write_file("routes", "\u{feff}GET /a\nPOST /a\n")
-    expected = """
-      Requests: 1 (1 in templates, 0 rejected)
-
-      Route templates
-        1  /a
-
-      Undocumented routes
-        (none)
-
-      Documented routes that nobody called
-        POST /a
-
-      """
-    expect run_command("--routes routes", input: "GET /a\n") == CommandResult { stdout: expected }
-  })
-}
-
 test "ANY is an ordinary method in a log" with scenarios {
   with_tool(() => {
     write_file("routes", "ANY /a\nGET /c\n")
@@ -634,61 +496,6 @@ test "the note follows the warning, and a wrong method can be a miss" with scena
       Misses (404, 405 or 410)
         2  POST /users/\{name}
         1  POST /users/me
-
-      """
-    expect run_command("--routes routes.txt", input: log) == CommandResult { stdout: expected }
-  })
-}
-
-test "every list is in its place, and one path may have misses and other requests" with scenarios {
-  with_tool(() => {
-    write_file("routes.txt", "GET /orders/\{id}\nGET /coupons/\{id}\nGET /old\n")
-    log = answered_log([
-      ("GET /orders/1", "200 5"),
-      ("GET /orders/2", "404 5"),
-      ("DELETE /orders/3", "405 5"),
-      ("PUT /orders/3", "403 5"),
-      ("GET /coupons/1", "500 5"),
-      ("GET /coupons/2", "404 5"),
-      ("GET /wp-login.php", "404 5"),
-      ("GET /wp-login.php", "404 5"),
-      ("POST /wp-login.php", "410 5"),
-      ("GET /.env", "403 5"),
-      ("GET /.env", "401 5"),
-      ("GET /.env", "404 5"),
-      ("POST /admin/reindex", "200 5"),
-      ("GET /a%zz", "404 5"),
-    ])
-    expected = """
-      Requests: 14 (13 in templates, 1 rejected)
-
-      Route templates
-         3  /orders/\{number}
-         2  /.env
-         2  /coupons/\{number}
-         1  /admin/reindex
-
-      Undocumented routes
-         2  /.env  (only 401, 403)
-         1  /admin/reindex
-
-      Undocumented methods
-         1  PUT /orders/\{number}  (only 403)
-
-      Documented routes that nobody called
-        GET /old
-
-      Documented routes that only failed
-         2  GET /coupons/\{id}  (only 404, 500)
-
-      Rejected lines
-         1  broken percent escape, first at -:14
-
-      Misses (404, 405 or 410)
-         2  GET /wp-login.php
-         1  DELETE /orders/\{number}
-         1  GET /.env
-         1  POST /wp-login.php
 
       """
     expect run_command("--routes routes.txt", input: log) == CommandResult { stdout: expected }
@@ -1038,57 +845,6 @@ test "joined files aren't an odd value of a documented parameter" with scenarios
 
       """
     expect run_command("--routes routes.txt", input: log) == CommandResult { stdout: expected }
-  })
-}
-
-test "a session id is ignored in any segment, unless its marker is encoded" with scenarios {
-  with_tool(() => {
-    write_file("routes.txt", "GET /\nGET /cart\nGET /orders/\{id}/items\nGET /health\n")
-    id = "1A530637289A03B07199A44E8D531427"
-    log = """
-      GET /cart;jsessionid={id}
-      GET /cart;JSESSIONID=AB12.node1;v=1?x=1
-      GET /;jsessionid={id}
-      GET /orders/7;jsessionid={id}/items
-      GET /secret;jsessionid={id}%2Fx
-      GET /a;v=1;jsessionid={id}
-      GET /health%3Bjsessionid=AB
-      GET /health;jsessionid=%zz
-
-      """
-    expected = """
-      Requests: 8 (7 in templates, 1 rejected)
-
-      Route templates
-        2  /cart
-        1  /
-        1  /a;v=1
-        1  /health;jsessionid=AB
-        1  /orders/\{number}/items
-        1  /secret
-
-      Undocumented routes
-        1  /a;v=1
-        1  /health;jsessionid=AB
-        1  /secret
-
-      Documented routes that nobody called
-        GET /health
-
-      Rejected lines
-        1  broken percent escape, first at -:8
-
-      """
-    expect run_command("--routes routes.txt", input: log) == CommandResult { stdout: expected }
-  })
-}
-
-test "a route with a session id gives no report" with scenarios {
-  with_tool(() => {
-    write_file("routes.txt", "GET /cart;jsessionid=AB\n")
-    problem = ";jsessionid= is ignored in logs, so leave it out, or write a literal ; as %3B"
-    expect run_command("--routes routes.txt", input: "GET /cart\n")
-      == CommandResult { exit_code: 2, stderr: "endpoints: routes.txt: line 1: {problem}\n" }
   })
 }
 

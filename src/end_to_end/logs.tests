@@ -1,6 +1,53 @@
 // How the lines of logs are read, counted and rejected.
-import server/scenarios
-import ../main { report }
+import server/scenarios { run_command, write_file }
+import ../main { lines_per_batch, report, with_tool }
+
+test "an empty log has no templates" with scenarios {
+  expect report("") == "Requests: 0 (0 in templates, 0 rejected)\n\nRoute templates\n  (none)\n"
+}
+
+test "requests are counted across logs, and each kind of rejected line is located" with scenarios {
+  old_log = "/b\r\n\r\nGET /a?x=1\n/a%zz\nserver started\n"
+  new_log = "GET /%61 HTTP/1.1\n/%\n/a%2Fb"
+  expect report(
+    "OPTIONS *",
+    files: [("old.log", old_log), ("new.log", new_log)],
+    logs: "old.log - new.log",
+  ) == """
+    Requests: 8 (4 in templates, 4 rejected)
+
+    Route templates
+      2  /a
+      1  /a%2Fb
+      1  /b
+
+    Rejected lines
+      1  no request in the line, first at old.log:5
+      1  not an HTTP address, first at -:1
+      2  broken percent escape, first at old.log:4
+
+    """
+}
+
+test "no line is lost or misnumbered at the edge of a batch" with scenarios {
+  good = each(lines_per_batch - 1, lines_per_batch, lines_per_batch + 1, 2 * lines_per_batch)
+  output = report("/a\n".repeat(good) + "/%\n")
+  expect output.starts_with("Requests: {good + 1} ({good} in templates, 1 rejected)\n")
+  expect output.ends_with("first at -:{good + 1}\n")
+}
+
+test "a log's name can't put control characters in the report" with scenarios {
+  with_tool(() => {
+    write_file("a\x1bb", "/%")
+    output = run_command("a\x1bb").stdout
+    expect output.contains("broken percent escape, first at a") and not output.has('\x1b')
+
+    write_file("routes", "/a")
+    name = (output.cut_text("first at ").1 else "").trim_suffix(":1\n")
+    expect run_command("--routes routes a\x1bb").stdout
+      .contains("(unknown: most of {name} was rejected)")
+  })
+}
 
 test "a path is decoded once, compared exactly and printed encoded, or else rejected"
     with scenarios {

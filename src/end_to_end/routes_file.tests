@@ -1,6 +1,42 @@
 // How the file of documented routes is read, or refused.
-import server/scenarios
-import ../main { outcome, report }
+import server/scenarios { CommandResult, run_command, write_file }
+import ../main { outcome, report, with_tool }
+
+test "a routes file may begin with a byte order mark" with scenarios {
+  routes = "\u{feff}GET /a\nPOST /a\n"
+  expect report("GET /a\n", routes) == """
+    Requests: 1 (1 in templates, 0 rejected)
+
+    Route templates
+      1  /a
+
+    Undocumented routes
+      (none)
+
+    Documented routes that nobody called
+      POST /a
+
+    """
+}
+
+test "a routes file that has no routes leaves everything undocumented" with scenarios {
+  routes = "# to do\n"
+  expect report("/a", routes)
+    .ends_with("Undocumented routes\n  1  /a\n\nDocumented routes that nobody called\n  (none)\n")
+}
+
+test "routes that can't be read or understood give no report" with scenarios {
+  with_tool(() => {
+    write_file("routes", "/a\n/b%\n")
+    expect run_command("--routes routes", input: "/a") == CommandResult {
+      exit_code: 2,
+      stderr: "endpoints: routes: line 2: broken percent escape\n",
+    }
+
+    expect run_command("--routes x", input: "/a")
+      == CommandResult { exit_code: 2, stderr: "endpoints: \"x\": no such file or folder\n" }
+  })
+}
 
 test "a routes file may have comments, repeats and punctuation in its words" with scenarios {
   routes = "\u{feff}\u{feff}# Users\r\n\r\nGET /users/:id  # one user\r\n GET\t/users/\{id}\r\n"
