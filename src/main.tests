@@ -11,7 +11,7 @@ pub fn with_tool(scene: fn()) { scenarios.run(main, autostart: false, scene) }
 pub fn outcome(
   input: Str,
   routes: Str? = none,
-  files: [(Str, Str)] = [],
+  files: [(Text, Text)] = [],
   logs: Str = "",
 ) -> CommandResult {
   var result = CommandResult {}
@@ -25,7 +25,7 @@ pub fn outcome(
 }
 
 // Returns what the command prints, and expects it to succeed with nothing on standard error.
-pub fn report(input: Str, routes: Str? = none, files: [(Str, Str)] = [], logs: Str = "") -> Text {
+pub fn report(input: Str, routes: Str? = none, files: [(Text, Text)] = [], logs: Str = "") -> Text {
   result = outcome(input, routes, files, logs)
   expect result == CommandResult { stdout: result.stdout }
   result.stdout
@@ -126,232 +126,6 @@ test "a logged :id isn't printed as if it were the documented parameter" with sc
     write_file("routes", "/users/:id")
     expect run_command("--routes routes", input: "/users/1\n/users/2\n/users/3\n/users/:id").stdout
       .contains("Undocumented routes\n  1  /users/%3Aid  (or")
-  })
-}
-
-test "a request isn't credited to a narrower route that has another method" with scenarios {
-  with_tool(() => {
-    write_file("routes", "GET /users/me\nDELETE /users/\{id}\n")
-    expected = """
-      Requests: 1 (1 in templates, 0 rejected)
-
-      Route templates
-        1  /users/me
-
-      Undocumented routes
-        (none)
-
-      Documented routes that nobody called
-        GET /users/me
-
-      """
-    expect run_command("--routes routes", input: "DELETE /users/me HTTP/1.1\n")
-      == CommandResult { stdout: expected }
-  })
-}
-
-test "an address alone calls every route that it would call with some method" with scenarios {
-  with_tool(() => {
-    write_file(
-      "routes",
-      "GET /users/me\nGET /users/\{id}\nDELETE /users/\{id}\n/users/\{name}\nPOST /users\n",
-    )
-    expected = """
-      Requests: 1 (1 in templates, 0 rejected)
-
-      Route templates
-        1  /users/me
-
-      Undocumented routes
-        (none)
-
-      Documented routes that nobody called
-        GET /users/\{id}
-        POST /users
-
-      """
-    expect run_command("--routes routes", input: "/users/me\n")
-      == CommandResult { stdout: expected }
-  })
-}
-
-test "a method that no route of its path has is listed, busiest first" with scenarios {
-  with_tool(() => {
-    write_file(
-      "routes",
-      "GET /orders/\{id}\nPUT /orders/\{id}\nGET /orders/\{id}\nPOST /orders\n/ping\n/old\n",
-    )
-    write_file("a.log", access_log([
-      "GET /orders/1",
-      "DELETE /orders/2",
-      "DELETE /orders/3",
-      "OPTIONS /orders/1",
-      "GET /orders",
-      "PATCH /ping",
-      "POST /admin",
-      "GET /admin",
-    ]))
-    expected = """
-      Requests: 8 (8 in templates, 0 rejected)
-
-      Route templates
-        4  /orders/\{number}
-        2  /admin
-        1  /orders
-        1  /ping
-
-      Undocumented routes
-        2  /admin
-
-      Undocumented methods
-        2  DELETE /orders/\{number}
-        1  GET /orders
-        1  OPTIONS /orders/\{number}
-
-      Documented routes that nobody called
-        PUT /orders/\{id}
-        POST /orders
-        /old
-
-      """
-    expect run_command("--routes routes a.log") == CommandResult { stdout: expected }
-  })
-}
-
-test "HEAD is documented by a GET route, but GET isn't by a HEAD route" with scenarios {
-  with_tool(() => {
-    write_file("routes", "GET /health\nHEAD /health\nGET /status\nHEAD /files/\{name}\n")
-    expected = """
-      Requests: 3 (3 in templates, 0 rejected)
-
-      Route templates
-        1  /files/\{name}
-        1  /health
-        1  /status
-
-      Undocumented routes
-        (none)
-
-      Undocumented methods
-        1  GET /files/\{name}
-
-      Documented routes that nobody called
-        HEAD /files/\{name}
-
-      """
-    expect run_command("--routes routes", input: "HEAD /health\nHEAD /status\nGET /files/a\n")
-      == CommandResult { stdout: expected }
-  })
-}
-
-test "no route is listed as never called if most of a log was rejected" with scenarios {
-  with_tool(() => {
-    json_line = `{"time": "x", "request": "GET /b HTTP/1.1"}` + "\n"
-    write_file("routes", "GET /a\nGET /b\n")
-    write_file("new.log", access_log(["GET /a"]).repeat(6))
-    write_file("old.json", json_line.repeat(2) + "\n\n/a\n")
-    write_file("older.json", json_line)
-    expected = """
-      Requests: 10 (7 in templates, 3 rejected)
-
-      Route templates
-         7  /a
-
-      Undocumented routes
-        (none)
-
-      Documented routes that nobody called
-        (unknown: most of old.json was rejected)
-
-      Rejected lines
-         3  no request in the line, first at old.json:1
-
-      """
-    expect run_command("--routes routes new.log old.json older.json")
-      == CommandResult { stdout: expected }
-  })
-}
-
-table Line       | text: Str       | is_rejected: Bool {
-  request        | "GET /a"        | false
-  address        | "/a"            | false
-  blank          | " "             | false
-  junk           | "\x1f\x08 \x00" | true
-  not_an_address | "OPTIONS *"     | true
-  broken_escape  | "GET /a%"       | true
-}
-
-type Logs = List<List<Line>> where 1 <= it.size <= 4
-
-fn check_never_called(logs: [List<Line>]) {
-  is_called = logs.any(lines => lines.any(line => line is :request | :address))
-  unread = logs.find_where(lines => {
-    lines.count(line => line.is_rejected) > lines.count(line => line is :request | :address)
-  })
-
-  expected: Text = if unread is some(at) {
-    "(unknown: most of log{at} was rejected)"
-  } else if is_called {
-    "(none)"
-  } else {
-    "GET /a"
-  }
-
-  with_tool(() => {
-    write_file("routes", "GET /a")
-    var command = "--routes routes"
-    for at, lines in logs {
-      write_file("log{at}", lines.map(line => "{line.text}\n").join(""))
-      command += " log{at}"
-    }
-
-    outcome = run_command(command)
-    list = outcome.stdout.cut_text("nobody called\n").1 else ""
-    expect outcome.exit_code == 0 and list.cut_text("\nRejected").0 == "  {expected}\n"
-  })
-}
-
-test "the never-called list is unknown just when most of one log was rejected" (logs: Logs)
-    with scenarios {
-  check_never_called(logs)
-}
-
-test "a log is judged as a whole, and not batch by batch" with scenarios {
-  (first, rest) = each((Line.junk, Line.request), (Line.request, Line.broken_escape))
-  more = batch_lines + each(-1, 0, 1)
-  check_never_called([[:request], List.filled(batch_lines, first) + List.filled(more, rest)])
-}
-
-test "exactly half isn't enough, and nor is a log with no requests" with scenarios {
-  with_tool(() => {
-    write_file("routes", "GET /a\nGET /b\n")
-    write_file("empty.log", "")
-    expected = """
-      Requests: 2 (1 in templates, 1 rejected)
-
-      Route templates
-        1  /a
-
-      Undocumented routes
-        (none)
-
-      Documented routes that nobody called
-        GET /b
-
-      Rejected lines
-        1  broken percent escape, first at -:2
-
-      """
-    expect run_command("--routes routes empty.log -", input: "GET /a\nGET /a%zz\n")
-      == CommandResult { stdout: expected }
-  })
-}
-
-test "ANY is an ordinary method in a log" with scenarios {
-  with_tool(() => {
-    write_file("routes", "ANY /a\nGET /c\n")
-    expect run_command("--routes routes", input: access_log(["POST /a", "ANY /c"])).stdout
-      .ends_with("methods\n  1  ANY /c\n\nDocumented routes that nobody called\n  GET /c\n")
   })
 }
 

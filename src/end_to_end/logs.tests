@@ -7,13 +7,11 @@ test "an empty log has no templates" with scenarios {
 }
 
 test "requests are counted across logs, and each kind of rejected line is located" with scenarios {
-  old_log = "/b\r\n\r\nGET /a?x=1\n/a%zz\nserver started\n"
-  new_log = "GET /%61 HTTP/1.1\n/%\n/a%2Fb"
-  expect report(
-    "OPTIONS *",
-    files: [("old.log", old_log), ("new.log", new_log)],
-    logs: "old.log - new.log",
-  ) == """
+  files: List<(Text, Text)> = [
+    ("old.log", "/b\r\n\r\nGET /a?x=1\n/a%zz\nserver started\n"),
+    ("new.log", "GET /%61 HTTP/1.1\n/%\n/a%2Fb"),
+  ]
+  expect report("OPTIONS *", files: files, logs: "old.log - new.log") == """
     Requests: 8 (4 in templates, 4 rejected)
 
     Route templates
