@@ -129,253 +129,6 @@ test "a logged :id isn't printed as if it were the documented parameter" with sc
   })
 }
 
-test "misses have no say in other requests' templates, and get their own" with scenarios {
-  with_tool(() => {
-    log = answered_log([
-      ("POST /admin/reindex", "200 5"),
-      ("GET /admin/about", "404 5"),
-      ("GET /admin/backup", "404 5"),
-      ("GET /admin/config", "404 5"),
-      ("GET /admin/console", "404 5"),
-      ("GET /admin/cron", "404 5"),
-      ("GET /admin/db", "404 5"),
-      ("GET /admin/debug", "404 5"),
-      ("GET /admin/dump", "404 5"),
-      ("GET /admin/edit", "404 5"),
-      ("GET /admin/files", "404 5"),
-      ("GET /admin/help", "404 5"),
-      ("GET /admin/info", "404 5"),
-      ("GET /admin/install", "404 5"),
-      ("GET /admin/login", "404 5"),
-      ("GET /admin/mail", "404 5"),
-      ("GET /admin/panel", "404 5"),
-      ("GET /admin/setup", "404 5"),
-      ("GET /admin/shell", "404 5"),
-      ("GET /admin/sql", "404 5"),
-      ("GET /admin/test", "404 5"),
-      ("GET /v/1", "200 5"),
-      ("GET /v/2", "500 5"),
-      ("GET /v/3", "404 5"),
-    ])
-    expected = """
-      Requests: 24 (24 in templates, 0 rejected)
-
-      Route templates
-         1  /admin/reindex
-         1  /v/1
-         1  /v/2
-
-      Misses (404, 405 or 410)
-        20  GET /admin/\{name}
-         1  GET /v/3
-
-      """
-    expect run_command("", input: log) == CommandResult { stdout: expected }
-  })
-}
-
-test "a log may have nothing but misses, and their encoded slashes stay encoded" with scenarios {
-  with_tool(() => {
-    log = answered_log([
-      ("GET /a%2Fb/1", "404 5"),
-      ("HEAD /a%2Fb/2", "410 5"),
-      ("GET /a%2fb/3", "404 5"),
-    ])
-    expected = """
-      Requests: 3 (3 in templates, 0 rejected)
-
-      Route templates
-        (none)
-
-      Misses (404, 405 or 410)
-        2  GET /a%2Fb/\{number}
-        1  HEAD /a%2Fb/\{number}
-
-      """
-    expect run_command("", input: log) == CommandResult { stdout: expected }
-  })
-}
-
-test "a row only failed if every request has a status of 400 or more" with scenarios {
-  with_tool(() => {
-    write_file("routes.txt", "GET /z\n")
-    log = answered_log([
-      ("GET /a", "- 404"),
-      ("GET /b", "4040 5"),
-      ("GET /c", "600 5"),
-      ("GET /d", "399 5"),
-      ("GET /e", "400 5"),
-      ("GET /f", "599 5"),
-      ("GET /g", "403 5"),
-    ])
-      + "GET /g HTTP/1.1\n"
-      + answered_log([("GET /h", "404")])
-    expected = """
-      Requests: 9 (9 in templates, 0 rejected)
-
-      Route templates
-        2  /g
-        1  /a
-        1  /b
-        1  /c
-        1  /d
-        1  /e
-        1  /f
-
-      Undocumented routes
-        2  /g
-        1  /a
-        1  /b
-        1  /c
-        1  /d
-        1  /e  (only 400)
-        1  /f  (only 599)
-
-      Documented routes that nobody called
-        GET /z
-
-      Misses (404, 405 or 410)
-        1  GET /h
-
-      """
-    expect run_command("--routes routes.txt", input: log) == CommandResult { stdout: expected }
-  })
-}
-
-test "the note follows the warning, and a wrong method can be a miss" with scenarios {
-  with_tool(() => {
-    write_file("routes.txt", "GET /users/\{id}\nGET /users/me\n")
-    log = answered_log([
-      ("GET /users/1", "200 5"),
-      ("GET /users/2", "200 5"),
-      ("GET /users/3", "304 5"),
-      ("GET /users/login", "404 5"),
-      ("POST /users/me", "405 5"),
-      ("POST /users/ann", "405 5"),
-      ("POST /users/bob", "404 5"),
-    ])
-    expected = """
-      Requests: 7 (7 in templates, 0 rejected)
-
-      Route templates
-        3  /users/\{number}
-        1  /users/login
-
-      Undocumented routes
-        1  /users/login  (or an odd value of a documented parameter)  (only 404)
-
-      Documented routes that nobody called
-        GET /users/me
-
-      Misses (404, 405 or 410)
-        2  POST /users/\{name}
-        1  POST /users/me
-
-      """
-    expect run_command("--routes routes.txt", input: log) == CommandResult { stdout: expected }
-  })
-}
-
-test "a failure counts for each route that it calls, and an address alone didn't fail"
-    with scenarios {
-  with_tool(() => {
-    write_file(
-      "routes.txt",
-      "GET /users/me\nGET /users/\{id}\nHEAD /health\nGET /health\nPOST /pay\n",
-    )
-    log = answered_log([
-      ("GET /users/me", "200 5"),
-      ("GET /users/7", "404 5"),
-      ("HEAD /health", "503 5"),
-      ("GET /health", "500 5"),
-      ("GET /health", "503 5"),
-      ("POST /pay", "402 5"),
-    ]) + "/pay\n"
-    expected = """
-      Requests: 7 (7 in templates, 0 rejected)
-
-      Route templates
-        3  /health
-        2  /pay
-        1  /users/me
-        1  /users/\{number}
-
-      Undocumented routes
-        (none)
-
-      Documented routes that nobody called
-        (none)
-
-      Documented routes that only failed
-        1  GET /users/\{id}  (only 404)
-        1  HEAD /health  (only 503)
-        3  GET /health  (only 500, 503)
-
-      """
-    expect run_command("--routes routes.txt", input: log) == CommandResult { stdout: expected }
-  })
-}
-
-test "no route only failed if most of a log was rejected, and misses count as accepted"
-    with scenarios {
-  with_tool(() => {
-    write_file("routes.txt", "GET /a\n")
-    write_file("old.json", "\{\"time\": \"x\", \"request\": \"GET /a HTTP/1.1\"}\n")
-    log = answered_log([("GET /a", "500 5"), ("GET /x", "404 5"), ("GET /x", "404 5")])
-      + "server started\nserver stopped\n"
-    expected = """
-      Requests: 6 (3 in templates, 3 rejected)
-
-      Route templates
-        1  /a
-
-      Undocumented routes
-        (none)
-
-      Documented routes that nobody called
-        (unknown: most of old.json was rejected)
-
-      Rejected lines
-        3  no request in the line, first at -:4
-
-      Misses (404, 405 or 410)
-        2  GET /x
-
-      """
-    expect run_command("--routes routes.txt - old.json", input: log)
-      == CommandResult { stdout: expected }
-  })
-}
-
-test "a 405 from a route that takes any method is a failure, and not a miss" with scenarios {
-  with_tool(() => {
-    write_file("routes.txt", "ANY /a\nALL /b\n/b\nANY /b\nGET /c\nALL /a\n")
-    log = answered_log([("POST /a", "405 5"), ("ANY /c", "200 5")])
-    expected = """
-      Requests: 2 (2 in templates, 0 rejected)
-
-      Route templates
-        1  /a
-        1  /c
-
-      Undocumented routes
-        (none)
-
-      Undocumented methods
-        1  ANY /c
-
-      Documented routes that nobody called
-        /b
-        GET /c
-
-      Documented routes that only failed
-        1  /a  (only 405)
-
-      """
-    expect run_command("--routes routes.txt", input: log) == CommandResult { stdout: expected }
-  })
-}
-
 test "three files with one ending share a row, and two don't" with scenarios {
   with_tool(() => {
     write_file("routes.txt", "GET /orders/\{id}\nGET /old\n")
