@@ -2,6 +2,54 @@
 import server/scenarios
 import ../main { report }
 
+test "requests for different identifiers add up under one template" with scenarios {
+  log = "/files/1\n/files/2\n/files/1\n/files/2027%2F01\n/files/new"
+  output = report(log)
+  expect output.ends_with("Route templates\n  4  /files/\{id}\n  1  /files/new\n")
+}
+
+test "a number with an extension is an identifier beside names, but not alone" with scenarios {
+  names = "abcdefghijklmnopqrst".char_list().map(name => "/u/{name}.json\n").join("")
+  log = names + "/u/123.json\n/v/1.json\n/v/2.xml\n/v/3\n"
+  expect report(log) == """
+    Requests: 24 (24 in templates, 0 rejected)
+
+    Route templates
+      20  /u/\{name}
+       1  /u/\{number}.json
+       1  /v/1.json
+       1  /v/2.xml
+       1  /v/3
+
+    """
+}
+
+test "a handle is an e-mail address, and a picture for a sharp screen isn't" with scenarios {
+  log = """
+    /@ann@example.org
+    /@bob@example.org
+    /@cy@example.org
+    /@example.org
+    /img/a@2x.png
+    /img/b@2x.png
+    /img/c@2x.png
+    /faces/ann@example.org.png
+    /faces/bob@example.org.png
+    /faces/cy@example.org.png
+
+    """
+  expect report(log) == """
+    Requests: 10 (10 in templates, 0 rejected)
+
+    Route templates
+       3  /faces/\{email}.png
+       3  /img/\{file}.png
+       3  /\{email}
+       1  /@example.org
+
+    """
+}
+
 test "each shape has its label, and a value just short of one stays a word" with scenarios {
   log = """
     /u/123e4567-e89b-12d3-a456-426614174000
