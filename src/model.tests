@@ -2,7 +2,7 @@
 // calls none of the code that it checks. Paths and routes are spelled as the report spells them.
 // A request or a route is a path, after a method and a space if it has one.
 //
-// It knows only the values in report.tests: short numbers, one hash, plain words, `.json`,
+// It knows only the values in drawn_logs.tests: short numbers, one hash, plain words, `.json`,
 // `.js` and `.css`.
 
 pub const hash = "0123456789abcdef"

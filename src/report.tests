@@ -1,82 +1,11 @@
 // Checks the rules in NOTES.md on generated logs, from their text to the printed report. Each rule
 // is checked by itself, and then the whole text is compared with a model's.
-import sim
-import tasks
-import ./helpers { documented, names }
-import ./layout
+import ./drawn_logs {
+  Answer, Burst, Line, Parameter, Pieces, Session, Verb, log_of, log_text, route_texts,
+  with_sessions,
+}
 import ./model { Logged, beginning, fits, path_of, takes }
-
-// With so few choices, paths and routes often meet. Each is spelled as the report would spell it.
-table Value | text: Str {
-  me        | "me"
-  users     | "users"
-  one       | "1"
-  two       | "2"
-  three     | "3"
-  json      | "1.json"
-  slash     | "a%2Fb"
-  one_slash | "1%2Fb"
-  hash      | model.hash
-  empty     | ""
-  script    | "app.js"
-}
-
-// What comes before the path, in a request or a route.
-table Verb | prefix: Str {
-  get      | "GET "
-  head     | "HEAD "
-  delete   | "DELETE "
-  omitted  | ""
-}
-
-table Answer      | status: Int? {
-  unlogged        | none
-  ok              | 200
-  highest_success | 399
-  bad_request     | 400
-  not_found       | 404
-  wrong_method    | 405
-  gone            | 410
-  broken          | 500
-}
-
-type Piece = value(Value) | parameter | json_parameter | slash_parameter
-type Values = List<Value> where 1 <= it.size <= 3
-type Pieces = List<Piece> where 1 <= it.size <= 3
-
-// `crowd` is twenty requests, with a different name in place of the last value. `numbered` is
-// the request and six more, with numbers in place of its last value, which may then be stray.
-// `exported` is the same, but most of the numbers have one extension or another.
-// `files` is the request and five more, with three scripts and two style sheets there.
-// `stray_files` is those five and twenty numbers, among which the files may be stray.
-type Line =
-  | request(Verb, Values, Answer)
-  | crowd(Verb, Values, Answer)
-  | numbered(Verb, Values, Answer)
-  | exported(Verb, Values, Answer)
-  | files(Verb, Values, Answer)
-  | stray_files(Verb, Values, Answer)
-  | blank
-  | broken
-  | junk
-
-const exports: List<Text> = ["4.json", "5.json", "6.json", "4.js", "5.css", "6"]
-const file_names: List<Text> = ["b.min.js", "c.js", "7.js", "a.css", "b.css"]
-
-fn request_text(verb: Verb, values: [Value]) -> Text {
-  verb.prefix + values.map(value => "/{value.text}").join("")
-}
-
-fn route_text(pieces: [Piece]) -> Text {
-  pieces
-    .map(piece => match piece {
-      :value(value) => "/{value.text}"
-      :parameter => "/\{id}"
-      :json_parameter => "/\{id}.json"
-      :slash_parameter => "/\{id}%2Fb"
-    })
-    .join("")
-}
+import ./printed { printed_report, section, stray_templates }
 
 // Whether the template has each word that a route fixes for this path.
 fn keeps_words(template: Str, path: Str, routes: [Text]) -> Bool {
@@ -88,13 +17,6 @@ fn keeps_words(template: Str, path: Str, routes: [Text]) -> Bool {
   }
 
   true
-}
-
-// Returns the words of each line under the title.
-fn section(output: Str, title: Str) -> List<List<Text>> {
-  (_, some(rest)) = output.cut_text("\n{title}\n") else return []
-  lines = rest.cut_text("\n\n").0.lines().filter(line => line != "  (none)")
-  lines.map(line => line.words().map(word => copy word))
 }
 
 fn total(lines: [List<Text>]) -> Int { lines.sum(words => words[0].to_int() else panic("a count")) }
@@ -113,61 +35,6 @@ fn check_never_called(never_called: [Text], requests: [Text], routes: [Text]) {
   }
 }
 
-// An address alone can't have a status.
-fn requests_in(line: Line) -> List<Logged> {
-  (texts, given) = match line {
-    :request(verb, values, answer) => (List.filled(1, request_text(verb, values)), answer)
-    :crowd(verb, values, answer) => (siblings(verb, values, names(20)), answer)
-    :numbered(verb, values, answer) =>
-      ([request_text(verb, values)] + siblings(verb, values, List.filled_by(6, n => "{n}")), answer)
-    :exported(verb, values, answer) =>
-      ([request_text(verb, values)] + siblings(verb, values, exports), answer)
-    :files(verb, values, answer) =>
-      ([request_text(verb, values)] + siblings(verb, values, file_names), answer)
-    :stray_files(verb, values, answer) =>
-      (siblings(verb, values, file_names + List.filled_by(20, n => "{n}")), answer)
-    :blank | :broken | :junk => return []
-  }
-
-  texts.map(request => Logged {
-    request,
-    status: if request.has(' ') { given.status } else { none },
-  })
-}
-
-fn siblings(verb: Verb, values: [Value], last_values: [Text]) -> List<Text> {
-  last_values.map(last => "{request_text(verb, values[..values.size - 1])}/{last}")
-}
-
-fn log_text(logged: Logged) -> Text {
-  text = "{logged.request}?next=/a" + if logged.request.has(' ') { " HTTP/1.1" } else { "" }
-  if logged.status is some(status) { "- [now] \"{text}\" {status} 5" } else { text }
-}
-
-fn log_of(lines: [Line]) -> List<Text> {
-  var log = List<Text>()
-  for line in lines {
-    log += requests_in(line).map(log_text)
-    if line is :blank { log.push(" ") }
-    if line is :broken { log.push("/users/%2") }
-    if line is :junk { log.push("server started") }
-  }
-
-  log
-}
-
-fn traffic_of(log: [Text]) -> Traffic {
-  var traffic = Traffic.new()
-  traffic.start_log("log")
-  traffic.add_lines(1, log.map(line => copy line.bytes))
-  traffic
-}
-
-fn printed_report(log: [Text], routes: [Text]) -> Text {
-  traffic = traffic_of(log)
-  layout.text(traffic, Report(traffic, documented(routes.join("\n"))), has_routes: true)
-}
-
 // Whether a row such as `2  GET /users/{number}` could be the request's.
 fn is_row_for(words: [Text], request: Str, route_paths: [Text]) -> Bool {
   request.starts_with("{words[1]} ")
@@ -177,7 +44,7 @@ fn is_row_for(words: [Text], request: Str, route_paths: [Text]) -> Bool {
 
 fn check_report(lines: [Line], routes: [Text]) {
   output = printed_report(log_of(lines), routes)
-  accepted = lines.flat_map(requests_in)
+  accepted = lines.flat_map(line => line.requests())
   bad_lines = lines.count(line => line is :broken | :junk)
   misses = accepted.filter(each => model.is_miss(each, routes)).map(each => copy each.request)
   requests = accepted.filter(each => not model.is_miss(each, routes)).map(each => copy each.request)
@@ -239,10 +106,6 @@ fn check_with_model(output: Str, accepted: [Logged], routes: [Text], rejected: I
     == model.sections(accepted, routes, rejected)
 }
 
-fn route_texts(routes: [(Verb, Pieces)]) -> List<Text> {
-  routes.map(((verb, pieces)) => verb.prefix + route_text(pieces))
-}
-
 test "the printed report keeps every rule" (lines: List<Line>, routes: List<(Verb, Pieces)>) {
   set_time_limit(120s)
   check_report(lines, route_texts(routes))
@@ -250,43 +113,11 @@ test "the printed report keeps every rule" (lines: List<Line>, routes: List<(Ver
 
 test "adding misses changes no other row" (lines: List<Line>, routes: List<(Verb, Pieces)>) {
   texts = route_texts(routes)
-  fewer = lines.filter(line => requests_in(line).any(each => not model.is_miss(each, texts)))
+  fewer = lines.filter(line => line.requests().any(each => not model.is_miss(each, texts)))
   (before, after) = (printed_report(log_of(fewer), texts), printed_report(log_of(lines), texts))
   for title in ["Route templates", "Undocumented routes", "Undocumented methods"] {
     expect section(after, title) == section(before, title)
   }
-}
-
-// Each bit of `capitals` puts one of the marker's characters in upper case.
-data Session { capitals: u16, id: List<u8> }
-
-fn Session.text(self) -> Text {
-  var text = ""
-  for at, character in ";jsessionid=".char_list() {
-    text.push_char(if ((@capitals >> at) & 1) == 1 { character.upper_ascii() } else { character })
-  }
-
-  for byte in @id {
-    text += if byte.is_letter() { "{Char(byte)}" } else { Int(byte).hex(2) }
-  }
-
-  text
-}
-
-// Adds the sessions, in turn, to the ends of the paths' segments.
-fn with_sessions(take requests: List<Logged>, sessions: [Session?]) -> List<Logged> {
-  var turn = 0
-  for edit logged in requests {
-    var pieces = logged.request.split('/').map(piece => copy piece)
-    for edit segment in pieces[1..] {
-      if sessions[turn % sessions.size] is some(session) { segment += session.text() }
-      turn += 1
-    }
-
-    logged.request = pieces.join("/")
-  }
-
-  requests
 }
 
 test "adding session ids never changes the report" (
@@ -295,32 +126,9 @@ test "adding session ids never changes the report" (
   first: Session,
   rest: List<Session?>,
 ) {
-  (requests, texts) = (lines.flat_map(requests_in), route_texts(routes))
+  (requests, texts) = (lines.flat_map(line => line.requests()), route_texts(routes))
   expect printed_report(with_sessions(requests, [some(first)] + rest).map(log_text), texts)
     == printed_report(requests.map(log_text), texts)
-}
-
-table Parameter | route: Str {
-  first         | `GET /{id}`
-  last          | `GET /users/{id}`
-  inner         | `GET /users/{id}/me`
-  with_ending   | `GET /users/{id}.json`
-}
-
-// One request for each of the first so many numbers and words, and `repeats` more for the first
-// word. The ranges reach past the limits for stray words, names and busy words.
-data Burst { numbers: NumberCount, words: WordCount, repeats: WordCount }
-type NumberCount = Int where 0 <= it <= 99
-type WordCount = Int where 0 <= it <= 30
-
-fn Burst.requests(self, parameter: Parameter, status: Int?) -> List<Logged> {
-  values = List.filled_by(@numbers, n => "{n}") + names(@words) + List.filled(@repeats, names(1)[0])
-  values.map(value => Logged { request: parameter.route.replace(`{id}`, value), status })
-}
-
-fn stray_templates(output: Str) -> List<Text> {
-  warned = section(output, "Undocumented routes").filter(words => words.has("(or"))
-  warned.map(words => copy words[1])
 }
 
 fn check_scanner(parameter: Parameter, visitors: Burst, answer: Answer, scanner: Burst) {
@@ -440,91 +248,4 @@ test "so does the report for any two routes near files, whichever of the files a
   for at, route in routes_near_files {
     for other in routes_near_files[at..] { check_report(lines, [route, other]) }
   }
-}
-
-// Like `printed_report`, but fails if making the report takes more memory than this.
-fn printed_within(max_bytes: Int, log: [Text], routes: [Text]) -> Text {
-  (traffic, parsed) = (traffic_of(log), documented(routes.join("\n")))
-  tasks.isolated(limits: tasks.Limits { memory: max_bytes }, () => {
-    layout.text(traffic, Report(traffic, parsed), has_routes: true)
-  })
-}
-
-test "a thousand routes that begin with a parameter take about the memory of one" {
-  accounts = List.filled_by(1800, n => "{n}") + names(600)
-  log = accounts.map(account => "GET /{account}/api/r1/7")
-  routes = List.filled_by(each(1, 1000), n => "GET /\{account}/api/r{n + 1}/\{id}")
-  output = printed_within(4 << 20, log, routes)
-  expect section(output, "Route templates")[0] == ["1800", `/{number}/api/r1/{number}`]
-  expect stray_templates(output).size == 600
-  expect section(output, "Documented routes that nobody called").size == routes.size - 1
-}
-
-// What many paths have at one place. All but numbers and names can give each path its own branch.
-type Variety = numbers | names | stray_words | documented_words | extensions
-
-fn Variety.values(self, count: Size) -> List<Text> {
-  match self {
-    :numbers => List.filled_by(count, n => "{n}")
-    :names | :documented_words => names(count)
-    :stray_words => List.filled_by(3 * count, n => "{n}") + names(count)
-    :extensions => List.filled_by(count, n => "7.x{n}")
-  }
-}
-
-// How the routes differ from each other, once they're past that place.
-type Difference = word | ending | method
-
-fn Difference.route(self, start: Str, name: Str) -> Text {
-  match self {
-    :word => "GET {start}/{name}"
-    :ending => "GET {start}/\{id}.{name}"
-    :method => "{name.replace("-", "").upper_ascii()} {start}/\{id}"
-  }
-}
-
-// Segments that the routes and the paths share, as a word or a parameter.
-type Shared = List<Value?> where it.size <= 2
-
-fn shared_text(shared: Shared, parameter: Str) -> Text {
-  shared.map(value => "/{value?.text else parameter}").join("")
-}
-
-fn fits_within(max_bytes: Int, log: [Text], routes: [Text]) -> Bool {
-  _ = printed_within(max_bytes, log, routes) catch tasks.StopReport { reason: :memory, .. } {
-    return false
-  }
-
-  true
-}
-
-// Returns what making the report takes, or up to half as much again.
-fn memory_for(log: [Text], routes: [Text]) -> Int {
-  var max_bytes = 64 << 10
-  while not fits_within(max_bytes, log, routes) { max_bytes += max_bytes / 2 }
-  max_bytes
-}
-
-test "memory grows with the routes plus the paths, and not with their product" (
-  before: Shared,
-  variety: Variety,
-  after: Shared,
-  difference: Difference,
-  verb: Verb,
-  answer: Answer,
-) {
-  values = variety.values(200)
-  (start, rest) = (shared_text(before, "7"), shared_text(after, "7"))
-  log = values.map(value => log_text(Logged {
-    request: "{verb.prefix}{start}/{value}{rest}/{names(1)[0]}",
-    status: if verb is :omitted { none } else { answer.status },
-  }))
-
-  (route_start, route_rest) = (shared_text(before, `{id}`), shared_text(after, `{id}`))
-  var routes = names(600).map(name => difference.route("{route_start}/\{id}{route_rest}", name))
-  if variety is :documented_words { routes += values.map(word => "{route_start}/{word}") }
-
-  sim.allow_panics(1000)  // Each try that runs out of memory counts as one.
-  apart = memory_for(log, routes[..1]) + memory_for(log[..1], routes)
-  expect fits_within(2 * apart, log, routes)
 }
