@@ -31,7 +31,7 @@ test "a session id is dropped with the rest of its segment" {
   expect split(each("/a;jsessionid=%", "/a%4;jsessionid=1")) == :broken_escape
 }
 
-test "nothing else is taken for a session id" {
+test "only the whole marker, as written in the path, begins a session id" {
   expect split(each("/a%3Bjsessionid=1", "/a;%6Asessionid=1", "/a;jsessionid%3D1"))
     == segments(["a;jsessionid=1"])
   word = each("a;jsessionid", "jsessionid=1", "a;sid=1", "a;j\u{17f}essionid=1")
@@ -47,7 +47,7 @@ test "a broken escape is caught" {
   expect split(each("/%", "/a%2", "/a%2/b", "/%zz", "/%%32F", "/%u00e9", "/%2?0")) == :broken_escape
 }
 
-test "other things aren't addresses" {
+test "only a path, or an HTTP URL with a host, is an address" {
   address =
     each("", "*", "a/b", "shop.example:443", "ftp://h/a", "http:/a", "http://[/a", "/a\tb", "/a b")
   expect split(address) == :not_an_address

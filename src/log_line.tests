@@ -35,7 +35,7 @@ test "the referrer and the user agent never stand in for a bad request" {
   expect address_in(logged(request)) is none
 }
 
-test "other lines have no address" {
+test "a message, or a line that's cut short in its request, has no address" {
   expect address_in(each("server started", `a b "GET /cut/sho`, `a b "GET /a\`)) is none
 }
 
@@ -66,7 +66,7 @@ test "any bytes that a server escapes are read back" (bytes: List<u8>) {
   expect address_in(logged("GET {all_in_hex} HTTP/1.1")) == address
 }
 
-test "so is each byte, at the start, in the middle and at the end" {
+test "each escaped byte is read back, at an address's start, in its middle and at its end" {
   (before, after) = each(("", "/a"), (`/a\`, "n"), ("/a", ""))
   byte = u8(each(0..256))
   check_read_back(concat([before, [byte], after]))
@@ -110,7 +110,7 @@ test "the status is the first word after the request's closing quote" {
   expect status_in(line) == 404
 }
 
-test "a request with anything else there has no status, and is still accepted" {
+test "a request that no status follows has none, and is still accepted" {
   after = each("", " ", " - 404", " 0404", " +404", " +40", " 404,", " 4o4", ` "404"`)
   expect status_in(`404 [now] "GET /a HTTP/1.1"` + after) is none
   expect status_in(each("GET /404 HTTP/1.1", `GET /"a"404`, `/"a"404`)) is none

@@ -134,7 +134,7 @@ test "static files keep their ending, whatever @s and dots their names have" (pi
   expect rows.size == 1 and rows[0].ends_with("}{ending}")
 }
 
-test "an address is one whatever comes before it" (pieces: List<Piece>) {
+test "an e-mail address is recognized whatever comes before it" (pieces: List<Piece>) {
   start = pieces.map(piece => copy piece.text).join("")
   paths = ["ann", "bob", "cy"].map(user => "/{start}{user}@example.org")
   expect templates(paths) == [`/{email}`]

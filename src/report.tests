@@ -106,9 +106,104 @@ fn check_with_model(output: Str, accepted: [Logged], routes: [Text], rejected: I
     == model.sections(accepted, routes, rejected)
 }
 
-test "the printed report keeps every rule" (lines: List<Line>, routes: List<(Verb, Pieces)>) {
+test "the report keeps every rule for drawn logs and routes" (
+  lines: List<Line>,
+  routes: List<(Verb, Pieces)>,
+) {
   set_time_limit(120s)
   check_report(lines, route_texts(routes))
+}
+
+// Generated routes seldom come close enough to each other, and to a stray word, to interfere.
+const close_routes: List<Text> = [
+  `/users/{id}`,
+  `/users/{id}.json`,
+  `/users/{id}%2Fb`,
+  `/users/{id}/me`,
+  `/users/me`,
+  `/users/1/{id}`,
+  `/{id}/me`,
+  `/{id}/{id}`,
+  `/me/me`,
+  `/me/{id}`,
+  `/me/users/{id}`,
+]
+
+test "the report keeps every rule for any three routes that are close together" {
+  lines: List<Line> = [
+    :numbered(:get, [:users, :me], :unlogged),
+    :numbered(:get, [:users, :one, :me], :unlogged),
+    :numbered(:get, [:me, :users], :unlogged),
+    :request(:get, [:users, :json], :unlogged),
+    :request(:get, [:users, :one_slash], :unlogged),
+    :request(:get, [:users, :me, :me], :unlogged),
+    :request(:get, [:users, :two, :me], :unlogged),
+    :request(:get, [:users, :empty], :unlogged),
+    :request(:get, [:me, :hash], :unlogged),
+  ]
+  for third in 0..close_routes.size {
+    for second in 0..=third {
+      for first in 0..=second {
+        check_report(lines, [close_routes[third], close_routes[first], close_routes[second]])
+      }
+    }
+  }
+}
+
+test "the report keeps every rule for any methods on a request and on three routes that it fits" {
+  paths = each(
+    [`/users/{id}`, "/users/me", "/users/me"],
+    [`/users/{id}`, `/users/{id}`, "/users/me"],
+    [`/{id}/{id}`, `/users/{id}`, "/users/me"],
+    [`/{id}/me`, `/users/{id}`, "/users/me"],
+  )
+  routes = paths.map(path => each(Verb.all).prefix + path)
+  for verb in Verb.all {
+    for answer in [Answer.unlogged, Answer.not_found] {
+      check_report([:request(verb, [:users, :me], answer)], routes)
+    }
+  }
+}
+
+test "the report keeps every rule for any answers to two requests that share a row or a route" {
+  routes: List<Text> = each([], ["GET /users/me"], [`GET /users/{id}`, `/{id}/me`, `/{id}/{id}`])
+  (verb, first) = (each(Verb.all), each(Answer.all))
+  for second in Answer.all {
+    check_report(
+      [:request(:head, [:users, :me], first), :request(verb, [:users, :me], second)],
+      routes,
+    )
+    check_report(
+      [:request(verb, [:users, :me], first), :numbered(verb, [:users, :me], second)],
+      routes,
+    )
+  }
+}
+
+// Each of these fixes a file or an ending, or has a parameter where the files are.
+const routes_near_files: List<Text> = [
+  "/users/app.js",
+  "/users/app.js/me",
+  "/me/app.js",
+  `/{id}/7.js`,
+  `GET /users/{id}`,
+  `/users/{id}.js`,
+  `/users/{id}.min.js`,
+  `/users/{id}/{id}`,
+]
+
+test "the report keeps every rule for any two routes near files, whichever files are misses" {
+  (first, second) = (each(Answer.ok, Answer.not_found), each(Answer.broken, Answer.gone))
+  lines: List<Line> = [
+    each(Line.files(:get, [:users, :me], first), Line.stray_files(:get, [:users, :me], first)),
+    :request(:delete, [:users, :script], second),
+    :request(:get, [:users, :script, :me], second),
+    :files(:get, [:users, :one, :script], second),
+    :files(:head, [:script], first),
+  ]
+  for at, route in routes_near_files {
+    for other in routes_near_files[at..] { check_report(lines, [route, other]) }
+  }
 }
 
 test "adding misses changes no other row" (lines: List<Line>, routes: List<(Verb, Pieces)>) {
@@ -153,99 +248,7 @@ test "no 404, 405 or 410 makes a name of a stray word" (
   check_scanner(parameter, visitors, answer, scanner)
 }
 
-test "nor of a busy word among names, by making it seem quiet" {
+test "no 404, 405 or 410 makes a name of a busy word, by making it seem quiet" {
   visitors = Burst { numbers: 99, words: 20, repeats: 2 }
   check_scanner(:last, visitors, :ok, scanner: Burst { numbers: 0, words: 30, repeats: 0 })
-}
-
-// Generated routes seldom come close enough to each other, and to a stray word, to interfere.
-const close_routes: List<Text> = [
-  `/users/{id}`,
-  `/users/{id}.json`,
-  `/users/{id}%2Fb`,
-  `/users/{id}/me`,
-  `/users/me`,
-  `/users/1/{id}`,
-  `/{id}/me`,
-  `/{id}/{id}`,
-  `/me/me`,
-  `/me/{id}`,
-  `/me/users/{id}`,
-]
-
-test "so does the report for any three routes that are close together" {
-  lines: List<Line> = [
-    :numbered(:get, [:users, :me], :unlogged),
-    :numbered(:get, [:users, :one, :me], :unlogged),
-    :numbered(:get, [:me, :users], :unlogged),
-    :request(:get, [:users, :json], :unlogged),
-    :request(:get, [:users, :one_slash], :unlogged),
-    :request(:get, [:users, :me, :me], :unlogged),
-    :request(:get, [:users, :two, :me], :unlogged),
-    :request(:get, [:users, :empty], :unlogged),
-    :request(:get, [:me, :hash], :unlogged),
-  ]
-  for third in 0..close_routes.size {
-    for second in 0..=third {
-      for first in 0..=second {
-        check_report(lines, [close_routes[third], close_routes[first], close_routes[second]])
-      }
-    }
-  }
-}
-
-test "so does the report for any methods on a request and on three routes that it fits" {
-  paths = each(
-    [`/users/{id}`, "/users/me", "/users/me"],
-    [`/users/{id}`, `/users/{id}`, "/users/me"],
-    [`/{id}/{id}`, `/users/{id}`, "/users/me"],
-    [`/{id}/me`, `/users/{id}`, "/users/me"],
-  )
-  routes = paths.map(path => each(Verb.all).prefix + path)
-  for verb in Verb.all {
-    for answer in [Answer.unlogged, Answer.not_found] {
-      check_report([:request(verb, [:users, :me], answer)], routes)
-    }
-  }
-}
-
-test "so does the report for any answers to two requests that share a row or a route" {
-  routes: List<Text> = each([], ["GET /users/me"], [`GET /users/{id}`, `/{id}/me`, `/{id}/{id}`])
-  (verb, first) = (each(Verb.all), each(Answer.all))
-  for second in Answer.all {
-    check_report(
-      [:request(:head, [:users, :me], first), :request(verb, [:users, :me], second)],
-      routes,
-    )
-    check_report(
-      [:request(verb, [:users, :me], first), :numbered(verb, [:users, :me], second)],
-      routes,
-    )
-  }
-}
-
-// Each of these fixes a file or an ending, or has a parameter where the files are.
-const routes_near_files: List<Text> = [
-  "/users/app.js",
-  "/users/app.js/me",
-  "/me/app.js",
-  `/{id}/7.js`,
-  `GET /users/{id}`,
-  `/users/{id}.js`,
-  `/users/{id}.min.js`,
-  `/users/{id}/{id}`,
-]
-
-test "so does the report for any two routes near files, whichever of the files are misses" {
-  (first, second) = (each(Answer.ok, Answer.not_found), each(Answer.broken, Answer.gone))
-  lines: List<Line> = [
-    each(Line.files(:get, [:users, :me], first), Line.stray_files(:get, [:users, :me], first)),
-    :request(:delete, [:users, :script], second),
-    :request(:get, [:users, :script, :me], second),
-    :files(:get, [:users, :one, :script], second),
-    :files(:head, [:script], first),
-  ]
-  for at, route in routes_near_files {
-    for other in routes_near_files[at..] { check_report(lines, [route, other]) }
-  }
 }

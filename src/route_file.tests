@@ -128,24 +128,24 @@ test "a route is either refused, or fits a request that its own router would sen
   expect is_refused_or_called("/{before}{each(named + others)}{after}", "/{before}7{after}")
 }
 
-test "so is one whose pattern stands alone" {
+test "a route whose pattern stands alone is refused, or fits its router's request" {
   (route, request) = each(("/a/...", "/a/7"), ("/a/(7)", "/a/7"), ("/a$", "/a"), ("/a/$", "/a/"))
   expect is_refused_or_called(route, request)
 }
 
-test "so is one with a session id" {
+test "a route with a session id is refused, or fits its router's request" {
   (route, request) = each(("/a", "/a"), ("/", "/"), ("/a;v=1", "/a;v=1"), (`/{id}`, "/7"))
   (marker, after) = (each(";jsessionid=", ";JSessionID="), each("", "/b"))
   expect is_refused_or_called(route + marker + each("", "AB") + after, request + after)
 }
 
-test "so is one with two parameters in a segment" {
+test "a route with two parameters in a segment is refused, or fits its router's request" {
   (first, second) = (each(":a", `{a}`), each(named + others))
   between = each("-", ".", ",", "@")
   expect is_refused_or_called("/{first}{between}{second}", "/7{between}7")
 }
 
-test "so is one with a parameter straight after a letter, if the file has :name elsewhere" {
+test "a parameter straight after a letter is refused or fits, if the file has :name elsewhere" {
   (rest, more_lines) = each(("/:x", ""), ("", "\nGET /b/:x"))
   request = if rest == "" { "/v7" } else { "/v7/7" }
   expect is_refused_or_called("/v{each(named + others)}{rest}{more_lines}", request)

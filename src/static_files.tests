@@ -12,6 +12,6 @@ test "each of the thirteen endings makes a file of whatever is before it" {
   }
 }
 
-test "no other ending does" {
+test "only the thirteen endings make a static file" {
   expect identifier_for(each("", ".", "a", "a.", "a.json", "a.html", "a.js.gz", "a.woff3")) is none
 }
