@@ -163,20 +163,6 @@ pub fn count_by_call(groups: [Group], routes: Routes) -> Counts {
   Counts { calls, groups: proof_only(groups), tree: proof_only(tree) }
 }
 
-pub proof fn call_tally_is_right(
-  call: Call,
-  tally: Tally,
-  calls: Map<Call, Tally>,
-  groups: [Group],
-  tree: PathTree,
-  routes: Routes,
-) {
-  require calls_mirror_groups(calls, groups, routes) and are_counts_of(calls, groups, tree, routes)
-  require calls.get(call) == tally
-  claim is_tally_of_groups(tally, groups, group => has_call(group, call, tree, routes))
-  claim any group in groups { stands_for(call, group, routes) }
-}
-
 pub proof fn group_has_a_call(
   group: Group,
   calls: Map<Call, Tally>,

@@ -1,8 +1,8 @@
 // Makes the list of undocumented methods. Its rows go by method and template, as the misses' do.
 import ./address { RequestPath }
 import ./calls {
-  Call, Counts, are_counts_of, call_tally_is_right, calls_mirror_groups, group_has_a_call, has_call,
-  is_tally_of_groups, requests_in_calls, stands_for,
+  Call, Counts, are_counts_of, calls_mirror_groups, group_has_a_call, has_call, is_tally_of_groups,
+  requests_in_calls, stands_for,
 }
 import ./log_line { Method }
 import ./path_tree { PathTree }
@@ -52,8 +52,6 @@ pub proof fn method_rows_are_right(
   claim every row in rows {
     is_tally_of_groups(row.tally, groups, group => has_call(group, row.call(), tree, routes))
       and any group in groups { stands_for(row.call(), group, routes) }
-  } by {
-    call_tally_is_right(row.call(), row.tally, calls, groups, tree, routes)
   }
 }
 
