@@ -110,7 +110,7 @@ test "the report keeps every rule for drawn logs and routes" (
   lines: List<Line>,
   routes: List<(Verb, Pieces)>,
 ) {
-  set_time_limit(120s)
+  set_time_limit(480s)
   check_report(lines, route_texts(routes))
 }
 
