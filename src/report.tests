@@ -106,10 +106,7 @@ fn check_with_model(output: Str, accepted: [Logged], routes: [Text], rejected: I
     == model.sections(accepted, routes, rejected)
 }
 
-test "the report keeps every rule for drawn logs and routes" (
-  lines: List<Line>,
-  routes: List<(Verb, Pieces)>,
-) {
+test "the printed report keeps every rule" (lines: List<Line>, routes: List<(Verb, Pieces)>) {
   set_time_limit(480s)
   check_report(lines, route_texts(routes))
 }
